@@ -1,0 +1,20 @@
+# Notes
+
+## Open questions for the owner
+SPEC.md is a brief, so each of these was decided without asking.
+
+1. **Are costs a loss while a buyer still owes enough to cover them?** We say no. They wait for that buyer, and only what the trip's own sales can't cover is carried forward. Otherwise the next crew would pay the costs, and the first crew would then share the buyer's whole payment. If a buyer won't pay, the bookkeeper writes the debt off, and the costs become a loss.
+2. **What is "the agreed portion of a good trip" a portion of?** We take it of the cash that the trip has received above its own costs, and not of its sales. That is the smaller of the two.
+3. **Does late money pay old losses too?** We say yes, by the portion of the trip that earned it, and only for trips before that one.
+4. **Does a loss belong to the boat or to the crew?** To the boat. A new hand helps to pay for a bad trip that he wasn't on, and no boat pays for another.
+5. **If a buyer pays after a write-off, is a later crew that covered the loss paid back?** We say no. The money goes to those who were aboard the trip that earned it.
+6. **What finally happens to remainders?** They stay recorded under their trip, and no command spends them.
+7. **Which language is read on the beach?** The sheets are in English, like the brief. All of their words are in src/sheet.stet.
+
+## Rules that must always hold
+1. Every franc received goes to an expense, a share or a recorded remainder.
+2. Late money is shared under the crew list and the agreement of the trip that earned it.
+3. Recovering old losses never takes more than the agreed portion of a good trip.
+4. No expense is paid twice, and no buyer pays more than was owed.
+5. Nobody's share is taken back, and rounding costs nobody a whole coin on a trip, however many payments it takes.
+6. A sheet that was read aloud stays in the book, and says the same whenever it's printed again.
