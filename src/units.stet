@@ -30,7 +30,7 @@ pub type Denominator = Int where 1 <= it <= 1000
 // A fraction of some money, from none of it to all of it. It's exact, so a third is a third.
 pub data Portion { numerator: Int, denominator: Denominator } where 0 <= numerator <= denominator
 
-pub const everything = Portion { numerator: 1, denominator: 1 }
+pub const everything = Portion { numerator: 100, denominator: 100 }
 
 // Rounds down, so that it's never more than the portion.
 pub fn Portion.of_francs(self, amount: Francs) -> Francs {
@@ -44,9 +44,8 @@ pub fn Portion.of_francs(self, amount: Francs) -> Francs {
 pub Portion is Shown {
   fn text(self) -> Text {
     match @denominator {
-      1 => "{@numerator * 100}%"
       100 => "{@numerator}%"
-      1000 => "{@numerator / 10}.{@numerator % 10}%"
+      1000 if @numerator % 10 != 0 => "{@numerator / 10}.{@numerator % 10}%"
       else => "{@numerator}/{@denominator}"
     }
   }

@@ -22,6 +22,10 @@ test "a portion is printed as it was agreed" {
   expect Portion.read(text)?.text() == text
 }
 
+test "a portion reads back as it's printed" (given: Portion) {
+  expect Portion.read("{given}") == given
+}
+
 test "a portion is never more than the whole" {
   text = each("101%", "100.1%", "4/3", "1/0", "0/0", "-1%", "25", "0.25", "%", "1.%", ".5%", "1/")
   expect Portion.read(text) is none
