@@ -1,0 +1,36 @@
+import ./samples { hand, terms }
+
+test "the net's third comes off the top, and the rest goes by parts" {
+  split = terms("1/3", "1part", "1part").split([hand("Moussa", "2"), hand("Ibou")])
+  expect split.shares(150_000) == [50_000, 20_000, 20_000, 40_000, 20_000]
+}
+
+test "the crew has what the gear's percentages leave" {
+  split = terms("20%", "17.5%", "12.5%").split([hand("Moussa"), hand("Pape", "0.25")])
+  expect split.shares(100_000) == [20_000, 17_500, 12_500, 40_000, 10_000]
+}
+
+test "a boat with no net gives it nothing" {
+  split = terms("0%", "1part", "1part").split([hand("Moussa"), hand("Ibou")])
+  expect split.shares(100) == [0, 25, 25, 25, 25]
+}
+
+test "the gear can't take everything" {
+  expect terms("1/3", "1/3", "1/3").split([hand("Ibou")]) fails :nothing_for_the_crew
+  expect terms("60%", "60%", "1part").split([hand("Ibou")]) fails :nothing_for_the_crew
+}
+
+test "somebody has to have a part" {
+  expect terms("1/3", "10%", "10%").split([hand("Ibou", "0")]) fails :no_parts
+}
+
+test "more parts than can be counted are refused" {
+  crowd = List.filled(100_000, hand("Ibou", "1000"))
+  expect terms("1/1000", "1/1000", "1/1000").split(crowd) fails :too_many_parts
+}
+
+test "a stake reads back as it's printed" (given: Stake) { expect Stake.read("{given}") == given }
+
+test "a stake has to say whether it's a portion or parts" {
+  expect Stake.read(each("1", "0.5", "parts", "1/2part")) is none
+}
