@@ -1,0 +1,139 @@
+// One trip's account: what it cost, what it has received, and where that went.
+import time
+import ./agreement { Agreement, Hand }
+import ./split { Split }
+import ./units { Francs, Name }
+
+// A sale to a buyer, or a cost such as ice.
+pub data Item { name: Name, amount: Francs }
+
+// What the bookkeeper enters when a boat lands.
+pub data Landing {
+  date: time.Date,
+  crew: List<Hand>,
+  fuel: Francs,
+  food: Francs,
+  other_costs: List<Item>,
+  cash: List<Item>,    // Sales that were paid on the spot.
+  credit: List<Item>,  // Sales that are still to be paid.
+}
+
+// What is fixed on the day of a trip, and decides how all of its money is shared.
+pub data Terms {
+  sheet: Int,  // The number of the trip's sheet, which identifies it.
+  date: time.Date,
+  agreement: Agreement,
+  crew: List<Hand>,
+  split: Split,
+}
+
+// An earlier trip's loss, and how much of it was just paid.
+pub data Recovery { sheet: Int, date: time.Date, amount: Francs }
+
+// Where some cash went. This is what a sheet prints.
+pub type Receipt {
+  pub readonly terms: Frozen<Terms>,
+  pub readonly amount: Francs,
+  pub readonly old_remainder: Francs,
+  pub readonly to_costs: Francs,
+  pub readonly profit: Francs,  // The part of the amount that's above the trip's costs.
+  pub readonly recoveries: List<Recovery>,
+  pub readonly payouts: List<Francs>,  // In the order of `Agreement.stakes`.
+  pub readonly remainder: Francs,
+}
+  // Every franc goes to an expense, a share or the remainder.
+  claim @amount + @old_remainder
+    == @to_costs + @recoveries.sum(paid => paid.amount) + @payouts.sum() + @remainder
+
+pub type Trip {
+  pub readonly terms: Frozen<Terms>,
+  pub readonly costs: Francs,
+  pub readonly received: Francs = 0,
+  pub readonly to_costs: Francs = 0,
+  pub readonly to_old_losses: Francs = 0,
+  pub readonly pot: Francs = 0,
+  pub readonly recovered: Francs = 0,  // What later trips have paid of this one's costs.
+}
+  claim @received == @to_costs + @to_old_losses + @pot
+
+  // No cost is paid twice.
+  claim @to_costs + @recovered <= @costs
+
+  // The trip's own costs come first.
+  claim @to_costs == @received or @to_costs + @recovered == @costs
+
+  // Over all of its payments, old losses take at most the agreed portion of the trip's profit.
+  claim @to_old_losses * @terms.agreement.recovery.denominator
+    <= max(@received - @costs, 0) * @terms.agreement.recovery.numerator
+
+  claim every method { identical(@terms, old @terms) and @costs == old @costs }
+
+// Opens a trip's account. Its cash is still to be received.
+pub fn Trip.new(sheet: Int, agreement: Agreement, landing: Landing) -> Trip {
+  claim if succeeds {
+    result.terms.agreement == agreement
+      and result.terms.crew == landing.crew
+      and result.terms.split == agreement.split(landing.crew)
+  }
+
+  claim if succeeds { result.received == 0 and result.recovered == 0 }
+
+  split = agreement.split(landing.crew)
+  terms = Terms { sheet, date: landing.date, agreement, crew: landing.crew, split }
+  costs = agreement.fuel_cost(landing.fuel)
+    + agreement.food_cost(landing.food)
+    + landing.other_costs.sum(cost => cost.amount)
+
+  Trip { terms: Frozen.of(terms), costs }
+}
+
+pub fn Trip.uncovered(self) -> Francs { @costs - @to_costs - @recovered }
+pub fn Trip.remainder(self) -> Francs { @terms.split.remainder(@pot) }
+
+// How much of this new cash would be above the trip's own costs.
+pub fn Trip.profit_from(self, amount: Francs) -> Francs {
+  max(amount - max(@costs - @received, 0), 0)
+}
+
+// The most that old losses may take from this new cash.
+pub fn Trip.recovery_limit(self, amount: Francs) -> Francs {
+  @terms.agreement.recovery.of_francs(@profit_from(amount))
+}
+
+// Takes in cash that this trip earned, of which `recoveries` have gone to earlier trips.
+pub fn Trip.receive(edit self, amount: Francs, take recoveries: List<Recovery>) -> Receipt {
+  proved require recoveries.sum(paid => paid.amount) <= @recovery_limit(amount)
+
+  claim @received == old @received + amount and @recovered == old @recovered
+  claim @to_costs == old @to_costs + min(amount, (old self).uncovered())
+  claim @to_old_losses == old @to_old_losses + (old recoveries).sum(paid => paid.amount)
+  claim @pot >= old @pot
+
+  // The receipt says what happened.
+  claim identical(result.terms, @terms) and result.amount == amount
+  claim result.to_costs == @to_costs - old @to_costs and result.recoveries == old recoveries
+  claim result.old_remainder == (old self).remainder() and result.remainder == @remainder()
+
+  // However late the cash is, it's shared by this trip's own weights.
+  claim result.payouts == @terms.split.payouts(old @pot, @pot)
+
+  to_costs = min(amount, @uncovered())
+  to_old_losses = recoveries.sum(paid => paid.amount)
+  pot = @pot + (amount - to_costs - to_old_losses)
+  receipt = Receipt {
+    terms: @terms,
+    amount,
+    old_remainder: @remainder(),
+    to_costs,
+    profit: @profit_from(amount),
+    recoveries,
+    payouts: @terms.split.payouts(@pot, pot),
+    remainder: @terms.split.remainder(pot),
+  }
+
+  @received += amount
+  @to_costs += to_costs
+  @to_old_losses += to_old_losses
+  @pot = pot
+  receipt
+}
