@@ -27,6 +27,9 @@ pub data Terms {
   split: Split,
 }
 
+// What a buyer still owes for one trip's fish. If it's written off, nobody expects it any more.
+pub data Debt { buyer: Name, amount: Francs, is_written_off: Bool = false }
+
 // An earlier trip's loss, and how much of it was just paid.
 pub data Recovery { sheet: Int, date: time.Date, amount: Francs }
 
@@ -52,7 +55,8 @@ pub type Trip {
   pub readonly to_costs: Francs = 0,
   pub readonly to_old_losses: Francs = 0,
   pub readonly pot: Francs = 0,
-  pub readonly recovered: Francs = 0,  // What later trips have paid of this one's costs.
+  pub readonly recovered: Francs = 0,   // What later trips have paid of this one's costs.
+  pub readonly debts: Map<Text, Debt>,  // By the key of the buyer's name.
 }
   claim @received == @to_costs + @to_old_losses + @pot
 
@@ -84,11 +88,67 @@ pub fn Trip.new(sheet: Int, agreement: Agreement, landing: Landing) -> Trip {
     + agreement.food_cost(landing.food)
     + landing.other_costs.sum(cost => cost.amount)
 
-  Trip { terms: Frozen.of(terms), costs }
+  var debts = Map<Text, Debt>()
+  for sale in landing.credit {
+    if sale.amount == 0 { continue }
+    edit debt = debts.get_or_insert(sale.name.key(), Debt { buyer: sale.name, amount: 0 })
+    debt.amount += sale.amount
+  }
+
+  Trip { terms: Frozen.of(terms), costs, debts }
 }
 
 pub fn Trip.uncovered(self) -> Francs { @costs - @to_costs - @recovered }
 pub fn Trip.remainder(self) -> Francs { @terms.split.remainder(@pot) }
+
+// What buyers owe, and are expected to pay.
+pub fn Trip.expected(self) -> Francs {
+  var total: Francs = 0
+  for _, debt in @debts {
+    if not debt.is_written_off { total += debt.amount }
+  }
+
+  total
+}
+
+// The costs that the trip's own sales will never cover. Only these are carried forward, so that no
+// later crew pays a cost for which a buyer's money is on its way.
+pub fn Trip.loss(self) -> Francs {
+  if @uncovered() == 0 { 0 } else { max(@uncovered() - @expected(), 0) }
+}
+
+// Pays some of this trip's loss with a later trip's cash.
+pub fn Trip.recover(edit self, amount: Francs) {
+  proved require amount <= @loss()
+
+  claim identical(self, Trip { ..old self, recovered: old @recovered + amount })
+
+  @recovered += amount
+}
+
+pub fn Trip.owed_by(self, buyer_key: Str) -> Francs { @debts.get(buyer_key)?.amount else 0 }
+
+// Takes a payment off a buyer's debt. The cash is still to be received.
+pub fn Trip.reduce_debt(edit self, buyer_key: Str, amount: Francs) {
+  proved require 0 < amount <= @owed_by(buyer_key)
+
+  claim @owed_by(buyer_key) == (old self).owed_by(buyer_key) - amount
+  claim identical(self, Trip { ..old self, debts: @debts })
+
+  edit debt = @debts.get(buyer_key) else panic("the buyer owes something")
+  debt.amount -= amount
+  if debt.amount == 0 { _ = @debts.swap_remove(buyer_key) }
+}
+
+// Stops expecting a buyer's money. Returns the debt, or none if nothing was expected of them.
+pub fn Trip.write_off(edit self, buyer_key: Str) -> Debt? {
+  claim identical(self, Trip { ..old self, debts: @debts })
+
+  edit debt = try @debts.get(buyer_key)
+  if debt.is_written_off { return none }
+  debt.is_written_off = true
+  debt
+}
 
 // How much of this new cash would be above the trip's own costs.
 pub fn Trip.profit_from(self, amount: Francs) -> Francs {

@@ -32,3 +32,32 @@ test "old losses may only take their portion of what's above the costs" {
   expect receipt.profit == 400 and receipt.payouts == [0, 75, 75, 75, 75]
   expect trip.recovery_limit(400) == 100
 }
+
+test "costs that a buyer's money will cover aren't a loss" {
+  expect trip_costing(1000, credit: 1500).loss() == 0
+  expect trip_costing(1000, credit: 300).loss() == 700
+}
+
+test "a buyer's sales on one trip are one debt" {
+  landed = Landing { ..landing(1, 0), credit: [item("Awa", 300), item("AWA", 200)] }
+  var trip = Trip(2, terms("0%", "1part", "1part"), landed)
+  expect trip.debts.size == 1 and trip.owed_by("awa") == 500
+  trip.reduce_debt("awa", 500)
+  expect trip.debts.is_empty()
+}
+
+test "writing off a debt turns the costs that waited for it into a loss" {
+  var trip = trip_costing(1000, credit: 1500)
+  expect trip.write_off("fatou") is none
+  expect trip.write_off("awa")?.amount == 1500
+  expect trip.loss() == 1000 and trip.write_off("awa") is none
+}
+
+test "a buyer who pays after all doesn't pay the recovered costs again" {
+  var trip = trip_costing(1000, credit: 1400)
+  _ = trip.write_off("awa")
+  trip.recover(800)
+  receipt = trip.receive(1400, [])
+  expect receipt.to_costs == 200 and receipt.profit == 400
+  expect receipt.payouts == [0, 300, 300, 300, 300]
+}
