@@ -103,6 +103,8 @@ pub fn Trip.remainder(self) -> Francs { @terms.split.remainder(@pot) }
 
 // What buyers owe, and are expected to pay.
 pub fn Trip.expected(self) -> Francs {
+  claim result == @debts.values().sum(debt => if debt.is_written_off { 0 } else { debt.amount })
+
   var total: Francs = 0
   for _, debt in @debts {
     if not debt.is_written_off { total += debt.amount }
@@ -113,15 +115,26 @@ pub fn Trip.expected(self) -> Francs {
 
 // The costs that the trip's own sales will never cover. Only these are carried forward, so that no
 // later crew pays a cost for which a buyer's money is on its way.
+pub spec fn Trip.shortfall(self) -> Int {
+  expected = @debts.values().sum(debt => if debt.is_written_off { 0 } else { debt.amount })
+  max(@costs - @to_costs - @recovered - expected, 0)
+}
+
 pub fn Trip.loss(self) -> Francs {
+  claim result == @shortfall()
+
   if @uncovered() == 0 { 0 } else { max(@uncovered() - @expected(), 0) }
+}
+
+pub spec fn Trip.differs_only_in_recovered(self, before: Trip) -> Bool {
+  identical(self, Trip { ..before, recovered: @recovered })
 }
 
 // Pays some of this trip's loss with a later trip's cash.
 pub fn Trip.recover(edit self, amount: Francs) {
   proved require amount <= @loss()
 
-  claim identical(self, Trip { ..old self, recovered: old @recovered + amount })
+  claim @recovered == old @recovered + amount and @differs_only_in_recovered(old self)
 
   @recovered += amount
 }
