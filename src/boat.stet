@@ -1,13 +1,24 @@
 // One boat's agreements and trips, and how good trips pay for bad ones.
 import time
 import ./agreement { Agreement }
-import ./trip { Landing, Receipt, Recovery, Trip }
+import ./trip { Debt, Landing, Receipt, Recovery, Terms, Trip }
 import ./units { Francs, Name }
 
 // An agreement, and the first day whose trips it governs.
 pub data Dated { date: time.Date, agreement: Agreement }
 
-pub type Refusal = no_agreement_yet(time.Date) | no_crew | aboard_twice(Name) | too_much_money
+// A buyer's late money. With no `trip`, it goes to the buyer's oldest debts first.
+pub data Payment { date: time.Date, buyer: Name, amount: Francs, trip: Int? }
+
+pub type Refusal =
+  | no_agreement_yet(time.Date)
+  | no_crew
+  | aboard_twice(Name)
+  | too_much_money
+  | no_such_trip(Int)
+  | empty_payment
+  | more_than_owed(payment: Payment, owed: Francs)
+  | nothing_to_write_off(buyer: Name, trip: Int)
 
 pub type Boat {
   pub readonly name: Name,
@@ -78,6 +89,84 @@ fn add_amounts(start: Francs, landing: Landing) -> Francs? {
   }
 
   total
+}
+
+// Takes a buyer's late money. There's a receipt for each trip that it pays for.
+pub fn Boat.collect(edit self, payment: Payment) -> List<Receipt> {
+  claim if fails { identical(self, old self) }
+  claim if succeeds { result.sum(receipt => receipt.amount) == payment.amount }
+  claim if succeeds { received(@trips) == received(old @trips) + payment.amount }
+
+  // Each receipt is shared on the terms of a trip whose fish the buyer hadn't paid for.
+  claim if succeeds {
+    every receipt in result {
+      any trip in old @trips {
+        identical(receipt.terms, trip.terms) and receipt.amount <= trip.owed_by(payment.buyer.key())
+      }
+    }
+  }
+
+  if payment.amount == 0 { fail Refusal.empty_payment }
+  if payment.trip is some(sheet) { _ = @position_of(sheet) }
+  plan = plan_payment(@trips, payment)
+
+  buyer_key = payment.buyer.key()
+  var receipts = List<Receipt>()
+  for step in plan {
+    @trips[step.at].reduce_debt(buyer_key, step.amount)
+    receipts.push(divide(edit @trips, step.at, step.amount))
+  }
+
+  receipts
+}
+
+// The part of a payment that's for `trips[at]`.
+data Instalment { at: Size, amount: Francs }
+
+fn plan_payment(trips: [Trip], payment: Payment) -> List<Instalment> {
+  claim if succeeds { result.sum(step => step.amount) == payment.amount }
+  claim if succeeds {
+    every step in result {
+      step.at < trips.size and 0 < step.amount <= trips[step.at].owed_by(payment.buyer.key())
+    }
+  }
+
+  claim if succeeds {
+    every i in 0..result.size {
+      every j in 0..i { result[j].at < result[i].at }
+    }
+  }
+
+  buyer_key = payment.buyer.key()
+  var plan = List<Instalment>(), left = payment.amount
+  for at, trip in trips {
+    debt = trip.debts.get(buyer_key) else continue
+    amount = min(debt.amount, left)
+    if amount == 0 or not payment.is_for(trip.terms, debt) { continue }
+    plan.push(Instalment { at, amount })
+    left -= amount
+  }
+
+  if left > 0 { fail Refusal.more_than_owed(payment, payment.amount - left) }
+  plan
+}
+
+// A debt that was written off is only paid by naming its trip, so that it doesn't swallow what the
+// buyer pays for newer fish.
+fn Payment.is_for(self, terms: Terms, debt: Debt) -> Bool {
+  if terms.date > @date { return false }
+  if @trip is some(sheet) { sheet == terms.sheet } else { not debt.is_written_off }
+}
+
+// Stops expecting what a buyer owes for one trip, and returns that debt.
+pub fn Boat.write_off(edit self, sheet: Int, buyer: Name) -> Debt {
+  at = @position_of(sheet)
+  @trips[at].write_off(buyer.key()) else fail Refusal.nothing_to_write_off(buyer, sheet)
+}
+
+// Where the trip with this sheet number is in `trips`.
+pub fn Boat.position_of(self, sheet: Int) -> Size {
+  @trips.find_last_where(trip => trip.terms.sheet == sheet) else fail Refusal.no_such_trip(sheet)
 }
 
 // Divides cash that `trips[at]` earned. All cash goes through here, whether it's on time or late.

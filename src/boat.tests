@@ -66,3 +66,65 @@ test "money that can't be added up is refused" {
   _ = boat.land(2, landing(1, fuel: most))
   expect boat.land(3, landing(1, fuel: 1)) fails Refusal.too_much_money
 }
+
+fn awa_pays(amount: Francs, on: Int = 28, trip: Int? = none) -> Payment {
+  Payment { date: day(on), buyer: name("awa"), amount, trip }
+}
+
+test "late money goes to those who were aboard, under the agreement they had" {
+  var boat = jamm()
+  _ = boat.land(2, landing(1, fuel: 0, credit: 400))
+  boat.agree(Dated { date: day(1), agreement: terms("50%", "0%", "0%") })
+  _ = boat.land(4, Landing { ..landing(2, fuel: 0, credit: 400), crew: [hand("Pape")] })
+
+  [first, second] = boat.collect(awa_pays(600)) else panic("it pays for two trips")
+  expect first.terms.crew == [hand("Moussa"), hand("Ibou")]
+  expect first.payouts == [0, 100, 100, 100, 100]
+  expect second.terms.crew == [hand("Pape")] and second.payouts == [100, 0, 0, 100]
+}
+
+test "the next crew doesn't pay costs that are waiting for a buyer" {
+  var boat = jamm()
+  _ = boat.land(2, landing(1, fuel: 1000, credit: 1400))
+  expect recovered(boat.land(3, landing(2, fuel: 0, cash: 4000))) == []
+
+  receipt = boat.collect(awa_pays(1400))[0]
+  expect receipt.to_costs == 1000 and receipt.payouts == [0, 100, 100, 100, 100]
+}
+
+test "late money pays earlier losses by its own trip's portion, and never later ones" {
+  var boat = jamm("10%")
+  _ = boat.land(2, landing(1, fuel: 500))
+  _ = boat.land(3, landing(2, fuel: 0, credit: 9000))
+  boat.agree(Dated { date: day(3), agreement: terms("0%", "1part", "1part", "100%") })
+  _ = boat.land(5, landing(3, fuel: 700))
+  expect recovered(boat.collect(awa_pays(1000))[0]) == [(2, 100)]
+  expect recovered(boat.collect(awa_pays(8000))[0]) == [(2, 400)]
+  expect boat.losses() == 700
+}
+
+test "a payment can name its trip" {
+  var boat = jamm()
+  _ = boat.land(2, landing(1, fuel: 0, credit: 400))
+  _ = boat.land(3, landing(2, fuel: 0, credit: 400))
+  expect boat.collect(awa_pays(100, trip: 3)).map(receipt => receipt.terms.sheet) == [3]
+  expect boat.collect(awa_pays(301, trip: 3)) fails Refusal.more_than_owed(_, 300)
+  expect boat.collect(awa_pays(1, trip: 1)) fails Refusal.no_such_trip(1)
+}
+
+test "a buyer can't pay more than is owed, or before the trip" {
+  var boat = jamm()
+  _ = boat.land(2, landing(5, fuel: 0, credit: 400))
+  expect boat.collect(awa_pays(401)) fails Refusal.more_than_owed(_, 400)
+  expect boat.collect(awa_pays(400, on: 4)) fails Refusal.more_than_owed(_, 0)
+  expect boat.collect(awa_pays(0)) fails Refusal.empty_payment
+}
+
+test "a debt that's written off is carried forward, and only paid by naming its trip" {
+  var boat = jamm()
+  _ = boat.land(2, landing(1, fuel: 1000, credit: 1400))
+  expect boat.write_off(2, name("Awa")).amount == 1400 and boat.losses() == 1000
+  expect boat.write_off(2, name("Awa")) fails Refusal.nothing_to_write_off(_, 2)
+  expect boat.collect(awa_pays(600)) fails Refusal.more_than_owed(_, 0)
+  expect boat.collect(awa_pays(600, trip: 2))[0].to_costs == 600 and boat.losses() == 400
+}
