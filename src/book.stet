@@ -1,0 +1,124 @@
+// The cooperative's book: a numbered list of what the bookkeeper entered, one line of JSON each.
+//
+// Only what was entered is saved. Every figure is worked out again by replaying a boat's entries,
+// so a change to the rules would change old sheets too, and has to come as a new kind of entry or a
+// new term of the agreement.
+import json { Json }
+import time
+import ./agreement { Unshareable }
+import ./boat { Boat, Dated, Payment, Refusal }
+import ./trip { Debt, Landing, Receipt }
+import ./units { Name }
+
+pub data WriteOff { date: time.Date, buyer: Name, trip: Int }
+
+pub type Action = agreement(Dated) | trip(Landing) | payment(Payment) | write_off(WriteOff)
+
+// An entry has its sheet's number, so that a line that goes missing is noticed.
+pub data Entry { sheet: Int, boat: Name, action: Action }
+
+Entry is Json { is_saved = true }
+
+// An action, and what came of it.
+pub type Outcome =
+  | agreed(Dated)
+  | landed(Landing, Receipt)
+  | paid(Payment, List<Receipt>)
+  | written_off(WriteOff, Debt)
+
+// All that a sheet says. `boat` is as it stood just afterward.
+pub data Sheet { number: Int, boat: Boat, outcome: Outcome }
+
+pub type Mistake = no_such_boat(Name) | no_such_sheet(Int)
+
+// The saved book has a line that this program wouldn't have written.
+pub data Damaged { line: Int, why: Text }
+
+pub type Book { pub readonly entries: List<Entry> = [] }
+
+pub fn Book.read(saved: [u8]) -> Book {
+  var entries = List<Entry>(), rest = saved
+  while not rest.is_empty() {
+    (text, after) = rest.cut('\n')
+    rest = after else []
+    line = entries.size + 1
+    entry = json.decode_saved<Entry>(text) catch e { fail Damaged { line, why: "{e}" } }
+    if entry.sheet != line { fail Damaged { line, why: "it's numbered {entry.sheet}" } }
+    entries.push(entry)
+  }
+
+  Book { entries }
+}
+
+// Returns the saved book with one more entry, and that entry's sheet.
+pub fn add_entry(saved: [u8], boat: Name, action: Action) -> (List<u8>, Sheet) {
+  // What's already in the book is never changed.
+  claim if succeeds { result.0.starts_with(saved) }
+
+  book = Book.read(saved)
+  entry = Entry { sheet: book.entries.size + 1, boat, action }
+  sheet = book.sheet_for(entry)
+
+  var longer = copy saved
+  if not saved.is_empty() and not saved.ends_with("\n") { longer.push('\n') }
+  longer.extend("{json.encode(entry)}\n")
+  (longer, sheet)
+}
+
+// A saved sheet, as it was when it was entered.
+pub fn Book.sheet(self, number: Int) -> Sheet {
+  if not (1 <= number <= @entries.size) { fail Mistake.no_such_sheet(number) }
+  @sheet_for(@entries[number - 1]) catch e {
+    match e {
+      Damaged(damage) => fail damage
+      else => fail breaks_the_rules(number)
+    }
+  }
+}
+
+// Works out an entry's sheet from the entries before it.
+fn Book.sheet_for(self, entry: Entry) -> Sheet {
+  var boat = if sheets_by_boat(@entries[..entry.sheet - 1]).get(entry.boat.key()) is some(earlier) {
+    @replay(earlier)
+  } else if entry.action is :agreement(_) {
+    Boat(entry.boat)
+  } else {
+    fail Mistake.no_such_boat(entry.boat)
+  }
+
+  outcome = apply(edit boat, entry)
+  Sheet { number: entry.sheet, boat, outcome }
+}
+
+// The numbers of each boat's sheets, by the key of its name.
+fn sheets_by_boat(entries: [Entry]) -> Map<Text, List<Int>> {
+  var sheets = Map<Text, List<Int>>()
+  for entry in entries { sheets.get_or_insert(entry.boat.key(), []).push(entry.sheet) }
+  sheets
+}
+
+// The boat that these sheets leave. Its name is spelled as on the first of them.
+fn Book.replay(self, sheets: [Int]) -> Boat {
+  var boat = Boat(@entries[sheets[0] - 1].boat)
+  for number in sheets {
+    _ = apply(edit boat, @entries[number - 1]) catch _ { fail breaks_the_rules(number) }
+  }
+
+  boat
+}
+
+fn breaks_the_rules(line: Int) -> Damaged {
+  Damaged { line, why: "it doesn't fit the lines before it" }
+}
+
+fn apply(edit boat: Boat, entry: Entry) -> Outcome fails Refusal | Unshareable {
+  match entry.action {
+    :agreement(dated) => {
+      boat.agree(dated)
+      :agreed(dated)
+    }
+    :trip(landing) => :landed(landing, boat.land(entry.sheet, landing))
+    :payment(payment) => :paid(payment, boat.collect(payment))
+    :write_off(asked) => :written_off(asked, boat.write_off(asked.trip, asked.buyer))
+  }
+}

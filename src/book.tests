@@ -1,0 +1,73 @@
+import tasks
+import ./samples { day, landing, name, terms }
+
+fn agreement_action() -> Action {
+  :agreement(Dated { date: day(1), agreement: terms("1/3", "1part", "1part") })
+}
+
+fn payment_action(amount: units.Francs) -> Action {
+  :payment(Payment { date: day(9), buyer: name("Awa"), amount, trip: none })
+}
+
+fn enter(edit saved: List<u8>, boat: Str, action: Action) -> Sheet {
+  (longer, sheet) = add_entry(saved, name(boat), action)
+  saved = longer
+  sheet
+}
+
+// Jamm has a loss of 300, and Awa owes it 100 more.
+fn sample_book() -> List<u8> {
+  var saved = List<u8>()
+  _ = enter(edit saved, "Jamm", agreement_action())
+  _ = enter(edit saved, "Jamm", :trip(landing(2, fuel: 1000, cash: 500, credit: 200)))
+  _ = enter(edit saved, "JAMM", payment_action(100))
+  saved
+}
+
+test "the book remembers a boat's losses, and keeps them from other boats" {
+  var saved = sample_book()
+  _ = enter(edit saved, "Ndar", agreement_action())
+  expect enter(edit saved, "Ndar", :trip(landing(3, fuel: 0, cash: 400))).boat.losses() == 0
+
+  sheet = enter(edit saved, "jamm", :trip(landing(3, fuel: 0, cash: 400)))
+  expect sheet.number == 6 and sheet.boat.name == name("Jamm") and sheet.boat.losses() == 200
+}
+
+test "an old sheet shows the boat as it stood then" {
+  var saved = sample_book()
+  _ = enter(edit saved, "Jamm", :write_off(WriteOff { date: day(9), buyer: name("Awa"), trip: 2 }))
+  book = Book.read(saved)
+  expect book.sheet(3).boat.losses() == 300 and book.sheet(4).boat.losses() == 400
+  expect book.sheet(each(Int.min_value(), 0, 5)) fails Mistake.no_such_sheet(_)
+}
+
+test "only an agreement starts a boat" {
+  expect add_entry(sample_book(), name("Jam"), payment_action(1)) fails Mistake.no_such_boat(_)
+}
+
+test "a book whose last line has lost its newline can be added to" {
+  var saved = sample_book()
+  _ = saved.pop()
+  _ = enter(edit saved, "Jamm", payment_action(1))
+  expect Book.read(saved).entries.size == 4
+}
+
+test "a line that's missing, cut short or impossible is noticed" {
+  text = sample_book().into_text() else panic("the book is text")
+  lines = text.lines()
+  expect Book.read("{lines[0]}\n{lines[2]}\n") fails Damaged { line: 2, .. }
+  expect Book.read(text.bytes[..text.size - 5]) fails Damaged { line: 3, .. }
+
+  overpaid = text.replace(`"amount":100`, `"amount":900`)
+  expect Book.read(overpaid).sheet(3) fails Damaged { line: 3, .. }
+  expect add_entry(overpaid, name("Jamm"), payment_action(1)) fails Damaged { line: 3, .. }
+}
+
+test "a damaged book never makes the program panic or hang" (position: u16, new_byte: u8?) {
+  var saved = sample_book()
+  at = Int(position) % saved.size
+  if new_byte is some(byte) { saved[at] = byte } else { saved.truncate(at) }
+  tasks.isolated(limits: tasks.Limits { cpu: :total(1s), memory: 1 << 28 }, () => {
+    _ = add_entry(saved, name("Jamm"), payment_action(1)) catch _ {}
+  })
+}
