@@ -1,0 +1,39 @@
+// Says why an entry was refused, and what to do about it.
+import ./agreement { Unshareable }
+import ./boat { Refusal }
+import ./book { Damaged, Mistake }
+import ./sheet { francs }
+
+pub fn refusal(reason: Refusal) -> Text {
+  match reason {
+    :no_agreement_yet(date) => "the boat had no agreement on {date}; enter one with agree --date"
+    :no_crew => "a trip needs a crew; list it with --crew"
+    :aboard_twice(name) => "{name} is in the crew twice; tell two people apart by their names"
+    :too_much_money => "the boat's amounts are too large to add up"
+    :no_such_trip(number) => "sheet {number} isn't one of this boat's trips"
+    :empty_payment => "a payment can't be 0 F"
+    :more_than_owed(payment, owed) => {
+      which = if payment.trip is some(number) { " for sheet {number}" } else { "" }
+      debt = "{payment.buyer} owes this boat {francs(owed)}{which} as of {payment.date}"
+      "{debt}, so can't pay {francs(payment.amount)}"
+    }
+    :nothing_to_write_off(buyer, number) => "nothing is expected from {buyer} for sheet {number}"
+  }
+}
+
+pub table unshareable(reason: Unshareable) -> Str {
+  :nothing_for_the_crew => "the net, the engine and the canoe would leave nothing for the crew"
+  :no_parts             => "nobody has a part, so the money can't be shared"
+  :too_many_parts       => "there are too many parts to add up"
+}
+
+pub fn mistake(reason: Mistake) -> Text {
+  match reason {
+    :no_such_boat(name) => "the book has no boat named {name}; a boat starts with agree"
+    :no_such_sheet(number) => "the book has no sheet {number}"
+  }
+}
+
+pub fn damaged(damage: Damaged) -> Text {
+  "line {damage.line} of the book is damaged: {damage.why}"
+}
