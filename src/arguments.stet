@@ -1,11 +1,12 @@
 // The command line. The comments beside its fields and cases are what --help prints.
 import cli
 import time
-import ./agreement { Agreement, Stake }
+import ./agreement { Agreement, Hand, Stake }
 import ./boat { Dated }
 import ./book { Action }
 import ./split { Coin }
-import ./units { Name, Portion }
+import ./trip { Item, Landing }
+import ./units { Francs, Name, Parts, Portion }
 
 // Shares out each fishing trip's money, and prints a sheet to read aloud.
 pub data Arguments {
@@ -17,7 +18,8 @@ pub data Arguments {
 pub Arguments is cli.Cli { command as "COMMAND" }
 
 pub type Command =
-  | agree(boat: Name, Agree)  // start a boat, or give it a new agreement
+  | agree(boat: Name, Agree)   // start a boat, or give it a new agreement
+  | trip(boat: Name, NewTrip)  // enter a trip, and share out its cash
 
 pub data Agree {
   net: Stake,  // what the net earns: a portion (1/3, 20%) or parts (2parts)
@@ -52,4 +54,88 @@ pub fn Agree.action(self, date: time.Date) -> Action {
   }
 
   :agreement(Dated { date, agreement })
+}
+
+pub data NewTrip {
+  crew: List<CrewList>,  // who was aboard, with one part each unless given: Moussa:2,Ibou,Pape:0.5
+  fuel: Amount,  // what the fuel cost
+  food: Amount,  // what the food cost
+  cost: List<NamedAmount>,  // another cost, such as ice=2000
+  cash: List<NamedAmount>,  // what a buyer paid on the spot
+  credit: List<NamedAmount>,  // what a buyer will pay later, on top of any cash
+  date: time.Date?,  // the day that the boat landed (today unless given)
+}
+
+pub NewTrip is cli.Cli {
+  crew as "--crew NAMES",
+  fuel as "--fuel FRANCS",
+  food as "--food FRANCS",
+  cost as "--cost WHAT=FRANCS",
+  cash as "--cash BUYER=FRANCS",
+  credit as "--credit BUYER=FRANCS"
+}
+
+pub fn NewTrip.action(self, date: time.Date) -> Action {
+  :trip(Landing {
+    date,
+    crew: @crew.flat_map(listed => listed.hands),
+    fuel: @fuel.francs,
+    food: @food.francs,
+    other_costs: @cost.map(given => given.item),
+    cash: @cash.map(given => given.item),
+    credit: @credit.map(given => given.item),
+  })
+}
+
+pub data Amount { francs: Francs }
+
+pub Amount is Shown {
+  fn text(self) -> Text { "{@francs}" }
+}
+
+pub Amount is FromText {
+  misfit = "must be whole francs, such as 40000"
+
+  fn read(text: Str) -> Amount? { Amount { francs: try units.read_francs(text) } }
+}
+
+pub data NamedAmount { item: Item }
+
+pub NamedAmount is Shown {
+  fn text(self) -> Text { "{@item.name}={@item.amount}" }
+}
+
+pub NamedAmount is FromText {
+  misfit = "must be a name and whole francs, such as Awa=40000"
+
+  fn read(text: Str) -> NamedAmount? {
+    (name, amount) = text.cut('=')
+    NamedAmount {
+      item: Item { name: try Name.read(name), amount: try units.read_francs(try amount) },
+    }
+  }
+}
+
+pub data CrewList { hands: List<Hand> }
+
+pub CrewList is Shown {
+  fn text(self) -> Text { @hands.map(hand => "{hand.name}:{hand.parts}").join(",") }
+}
+
+pub CrewList is FromText {
+  misfit = "must be names with commas between them, each with any parts, such as Moussa:1.5,Ibou"
+
+  fn read(text: Str) -> CrewList? {
+    var hands = List<Hand>()
+    for listed in text.split(',') {
+      (name, number) = listed.cut(':')
+
+      // "Pape:0,5" means half a part, and not a fisher named 5.
+      if name.trim().to_u64() is not none { return none }
+      parts = if number is some(given) { try Parts.read(given.trim()) } else { units.one_part }
+      hands.push(Hand { name: try Name.read(name), parts })
+    }
+
+    CrewList { hands }
+  }
 }

@@ -14,6 +14,8 @@ import ./units { Name }
 // The entry was saved, so it mustn't be entered again.
 data SheetLost { number: Int, cause: io.Error }
 
+data FutureDate { date: time.Date }
+
 // Senegal keeps UTC all year.
 fn today() -> time.Date { time.date(Clock.now()) }
 
@@ -43,12 +45,21 @@ fn enter(path: Path, boat: Name, action: Action, is_dry_run: Bool) {
   io.write_stdout(text) catch cause { fail SheetLost { number, cause } }
 }
 
+// A mistyped year would put a trip after all the others, where none of them could pay its loss.
+fn day_so_far(given: time.Date?) -> time.Date {
+  date = given else today()
+  if date > today() { fail FutureDate { date } }
+  date
+}
+
 fn run(given: Arguments) {
   path: Path = given.book?.path() else "catch.book"
-  match given.command {
-    :agree(boat, options) =>
-      enter(path, boat, options.action(options.date else today()), given.dry_run)
+  (boat, action) = match given.command {
+    :agree(boat, options) => (boat, options.action(options.date else today()))
+    :trip(boat, options) => (boat, options.action(day_so_far(options.date)))
   }
+
+  enter(path, boat, action, given.dry_run)
 }
 
 fn report(exit_code: u8, message: Str) -> u8 {
@@ -62,6 +73,7 @@ fn main() -> u8 {
       Refusal(reason) => report(1, messages.refusal(reason))
       Unshareable(reason) => report(1, messages.unshareable(reason))
       Mistake(reason) => report(1, messages.mistake(reason))
+      FutureDate(future) => report(1, "{future.date} is still to come; today is {today()}")
       Damaged(damage) => report(3, messages.damaged(damage))
       io.Error(cause) => report(3, "{cause}")
       SheetLost(lost) => report(4, "sheet {lost.number} was saved, but not printed: {lost.cause}")

@@ -68,3 +68,104 @@ test "a damaged book is left as it is" with scenarios {
     expect_refused(agree_jamm, "line 1 of the book is damaged: must be an object", exit_code: 3)
   })
 }
+
+const bad_trip = "trip Jamm --date 2020-03-02 --crew Moussa:2,Ibou,Cheikh"
+  + " --fuel 40000 --food 5000 --cash Fatou=15000"
+
+const good_trip = "trip Jamm --date 2020-03-03 --crew Moussa:2,Ibou,Pape:0.5"
+  + " --fuel 40000 --food 5000 --cost Ice=2000 --cash Fatou=127000 --credit Awa=90000"
+
+test "a bad trip's loss is carried forward, and a good trip pays a part of it" with scenarios {
+  with_tool(() => {
+    _ = output_of(agree_jamm)
+    expect output_of(bad_trip).contains("  Loss carried forward ........................ 30 000 F")
+    expect output_of(good_trip) == """
+      Sheet 3: Jamm, trip of 2020-03-03
+      Aboard: Moussa, Ibou, Pape
+
+      Sales
+        Fatou paid ................................. 127 000 F
+        Awa will pay later .......................... 90 000 F
+
+      Costs for the catch to pay
+        Fuel ........................................ 40 000 F
+        Food ......................................... 5 000 F
+        Ice .......................................... 2 000 F
+
+      Cash received ................................ 127 000 F
+        To this trip's costs ........................ 47 000 F
+        To the loss of 2020-03-02, sheet 2 .......... 20 000 F
+        To shares ................................... 60 000 F
+      Old losses could take up to 25% of 80 000 F.
+
+      Shared out .................................... 60 000 F
+        The net, 1/3 ................................ 20 000 F
+        The engine, 1 part ........................... 7 250 F
+        The canoe, 1 part ............................ 7 250 F
+        Moussa, 2 parts ............................. 14 525 F
+        Ibou, 1 part ................................. 7 250 F
+        Pape, 0.5 parts .............................. 3 625 F
+        Remainder, kept in the box ..................... 100 F
+
+      Still open on this trip
+        Awa owes .................................... 90 000 F
+
+      Jamm, all trips together
+        Losses carried forward ...................... 10 000 F
+        Expected from buyers ........................ 90 000 F
+        Remainders in the box .......................... 100 F
+
+      """
+  })
+}
+
+test "a sheet shows the catch's part of the food, and leaves out gear with no share"
+    with scenarios {
+  with_tool(() => {
+    _ = output_of(agree_jamm.replace("--net 1/3", "--net 0% --food 1/2"))
+    printed = output_of(good_trip)
+    expect printed.contains("  Food, 1/2 of 5 000 F ......................... 2 500 F")
+    expect not printed.contains("The net")
+  })
+}
+
+test "a long crew list is wrapped" with scenarios {
+  with_tool(() => {
+    _ = output_of(agree_jamm)
+    printed = output_of("{bad_trip} --crew 'Ndèye Fall, Abdoulaye Diop' --crew Souleymane")
+    expect printed.contains("Cheikh, Ndèye Fall,\n  Abdoulaye Diop, Souleymane\n")
+  })
+}
+
+test "a trip with a mistake in it is refused" with scenarios {
+  with_tool(() => {
+    expect_refused(bad_trip, "\"catch.book\": no such file or folder", exit_code: 3)
+    _ = output_of(agree_jamm)
+    expect_refused(
+      bad_trip.replace("Jamm", "Jam"),
+      "the book has no boat named Jam; a boat starts with agree",
+    )
+
+    expect_refused(
+      bad_trip.replace("03-02", "02-02"),
+      "the boat had no agreement on 2020-02-02; enter one with agree --date",
+    )
+
+    expect_refused(
+      "{bad_trip} --crew ibou",
+      "ibou is in the crew twice; tell two people apart by their names",
+    )
+
+    expect_refused("trip Jamm --fuel 0 --food 0", "a trip needs a crew; list it with --crew")
+    future = run_command(bad_trip.replace("2020", "2920"))
+    expect future.exit_code == 1 and future.stderr.contains("2920-03-02 is still to come")
+  })
+}
+
+test "a command line that could be misread is refused" with scenarios {
+  extra = each("--crew Pape:0,5", "--crew Pape,", "--cash 500", "--cash Awa=5.000", "--fuel 1")
+  with_tool(() => {
+    _ = output_of(agree_jamm)
+    expect run_command("{bad_trip} {extra}").exit_code == 2
+  })
+}

@@ -1,9 +1,10 @@
 // Words the sheets. They're read aloud, so each line says one thing, with at most one amount.
 import unicode
-import ./agreement { Stake }
-import ./boat { Dated }
+import ./agreement { Agreement, Stake }
+import ./boat { Boat, Dated }
 import ./book { Sheet }
-import ./units
+import ./trip { Landing, Receipt, Terms, Trip }
+import ./units { Francs, Portion }
 
 const width = 56
 
@@ -23,6 +24,12 @@ fn Page.row(edit self, words: Str, value: Str) {
   @line("{words} {".".repeat(dots)} {value}")
 }
 
+fn Page.money(edit self, words: Str, amount: Int) { @row(words, francs(amount)) }
+
+fn Page.money_if_any(edit self, words: Str, amount: Int) {
+  if amount > 0 { @money(words, amount) }
+}
+
 pub fn sheet_text(sheet: Sheet) -> Text {
   var page = Page {}
   title = "Sheet {sheet.number}: {sheet.boat.name}"
@@ -30,6 +37,15 @@ pub fn sheet_text(sheet: Sheet) -> Text {
     :agreed(dated) => {
       page.line("{title}, agreement from {dated.date}")
       page.agreement(dated)
+    }
+    :landed(landing, receipt) => {
+      page.line("{title}, trip of {landing.date}")
+      page.crew(receipt.terms)
+      page.sales_and_costs(landing, receipt.terms.agreement)
+      page.line("")
+      page.receipt(receipt)
+      page.still_open(sheet.boat, sheet.number)
+      page.totals(sheet.boat)
     }
     else => page.line(title)
   }
@@ -61,4 +77,102 @@ fn Page.agreement(edit self, dated: Dated) {
 
   @row("  The crew", "by their parts")
   @row("  Shares are paid in steps of", francs(agreed.coin))
+}
+
+fn Page.crew(edit self, terms: Terms) {
+  var line = "Aboard:"
+  for at, hand in terms.crew {
+    word = " {hand.name}{if at + 1 < terms.crew.size { "," } else { "" }}"
+    if at > 0 and unicode.display_width(line + word) > width {
+      @line(line)
+      line = " "
+    }
+
+    line.add(word)
+  }
+
+  @line(line)
+}
+
+fn Page.sales_and_costs(edit self, landing: Landing, agreed: Agreement) {
+  @heading(
+    if landing.cash.is_empty() and landing.credit.is_empty() {
+      "Nothing was sold."
+    } else {
+      "Sales"
+    }
+  )
+  for sale in landing.cash { @money("  {sale.name} paid", sale.amount) }
+  for sale in landing.credit { @money("  {sale.name} will pay later", sale.amount) }
+
+  @heading("Costs for the catch to pay")
+  @money(cost_words("Fuel", agreed.fuel, landing.fuel), agreed.fuel_cost(landing.fuel))
+  @money(cost_words("Food", agreed.food, landing.food), agreed.food_cost(landing.food))
+  for cost in landing.other_costs { @money("  {cost.name}", cost.amount) }
+}
+
+fn cost_words(what: Str, portion: Portion, spent: Francs) -> Text {
+  is_all = portion.numerator == portion.denominator
+  if is_all { "  {what}" } else { "  {what}, {portion} of {francs(spent)}" }
+}
+
+// The amounts under each heading add up to the heading's own.
+fn Page.receipt(edit self, receipt: Receipt) {
+  @money("Cash received", receipt.amount)
+  @money("  To this trip's costs", receipt.to_costs)
+  for paid in receipt.recoveries {
+    @money("  To the loss of {paid.date}, sheet {paid.sheet}", paid.amount)
+  }
+
+  to_shares = receipt.amount - receipt.to_costs - receipt.recoveries.sum(paid => paid.amount)
+  @money("  To shares", to_shares)
+  if not receipt.recoveries.is_empty() {
+    limit = receipt.terms.agreement.recovery
+    @line("Old losses could take up to {limit} of {francs(receipt.profit)}.")
+  }
+
+  if to_shares > 0 { @shares(receipt, to_shares) }
+}
+
+fn Page.shares(edit self, receipt: Receipt, new_money: Int) {
+  @line("")
+  @money_if_any("Remainder from before", receipt.old_remainder)
+  @money("Shared out", new_money + receipt.old_remainder)
+
+  crew = receipt.terms.crew
+  gear: List<Text> = ["The net", "The engine", "The canoe"]
+  holders = gear + crew.map(hand => "{hand.name}")
+  for at, stake in receipt.terms.agreement.stakes(crew) {
+    is_gear_without_a_share = at < gear.size and receipt.terms.split.weights[at] == 0
+    if not is_gear_without_a_share { @money("  {holders[at]}, {stake}", receipt.payouts[at]) }
+  }
+
+  @money("  Remainder, kept in the box", receipt.remainder)
+}
+
+fn is_open(trip: Trip) -> Bool { trip.uncovered() > 0 or not trip.debts.is_empty() }
+
+fn Page.still_open(edit self, boat: Boat, trip_sheet: Int) {
+  trip = boat.trips[boat.position_of(trip_sheet) catch _ { panic("the sheet's trip is there") }]
+  if not is_open(trip) { return }
+  @heading("Still open on this trip")
+  @open_items(trip)
+}
+
+fn Page.open_items(edit self, trip: Trip) {
+  @money_if_any("  Loss carried forward", trip.loss())
+  @money_if_any("  Costs waiting for buyers", trip.uncovered() - trip.loss())
+  for _, debt in trip.debts {
+    @money(
+      "  {debt.buyer} owes{if debt.is_written_off { ", written off" } else { "" }}",
+      debt.amount,
+    )
+  }
+}
+
+fn Page.totals(edit self, boat: Boat) {
+  @heading("{boat.name}, all trips together")
+  @money("  Losses carried forward", boat.losses())
+  @money("  Expected from buyers", boat.trips.sum(trip => trip.expected()))
+  @money("  Remainders in the box", boat.trips.sum(trip => trip.remainder()))
 }
