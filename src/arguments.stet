@@ -2,8 +2,8 @@
 import cli
 import time
 import ./agreement { Agreement, Hand, Stake }
-import ./boat { Dated }
-import ./book { Action }
+import ./boat { Dated, Payment }
+import ./book { Action, WriteOff }
 import ./split { Coin }
 import ./trip { Item, Landing }
 import ./units { Francs, Name, Parts, Portion }
@@ -18,8 +18,10 @@ pub data Arguments {
 pub Arguments is cli.Cli { command as "COMMAND" }
 
 pub type Command =
-  | agree(boat: Name, Agree)   // start a boat, or give it a new agreement
+  | agree(boat: Name, Agree)  // start a boat, or give it a new agreement
   | trip(boat: Name, NewTrip)  // enter a trip, and share out its cash
+  | pay(boat: Name, buyer: Name, francs: Amount, Pay)  // share out a buyer's late money
+  | write_off(boat: Name, buyer: Name, GiveUp)  // stop expecting what a buyer owes for a trip
 
 pub data Agree {
   net: Stake,  // what the net earns: a portion (1/3, 20%) or parts (2parts)
@@ -85,6 +87,28 @@ pub fn NewTrip.action(self, date: time.Date) -> Action {
     cash: @cash.map(given => given.item),
     credit: @credit.map(given => given.item),
   })
+}
+
+pub data Pay {
+  trip: Int?,        // the sheet of the trip that it's for (the oldest debts unless given)
+  date: time.Date?,  // the day that it was paid (today unless given)
+}
+
+pub Pay is cli.Cli { trip as "--trip SHEET" }
+
+pub fn Pay.action(self, buyer: Name, amount: Amount, date: time.Date) -> Action {
+  :payment(Payment { date, buyer, amount: amount.francs, trip: @trip })
+}
+
+pub data GiveUp {
+  trip: Int,         // the sheet of the trip
+  date: time.Date?,  // the day that it was decided (today unless given)
+}
+
+pub GiveUp is cli.Cli { trip as "--trip SHEET" }
+
+pub fn GiveUp.action(self, buyer: Name, date: time.Date) -> Action {
+  :write_off(WriteOff { date, buyer, trip: @trip })
 }
 
 pub data Amount { francs: Francs }

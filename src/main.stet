@@ -57,6 +57,9 @@ fn run(given: Arguments) {
   (boat, action) = match given.command {
     :agree(boat, options) => (boat, options.action(options.date else today()))
     :trip(boat, options) => (boat, options.action(day_so_far(options.date)))
+    :pay(boat, buyer, amount, options) =>
+      (boat, options.action(buyer, amount, day_so_far(options.date)))
+    :write_off(boat, buyer, options) => (boat, options.action(buyer, day_so_far(options.date)))
   }
 
   enter(path, boat, action, given.dry_run)

@@ -169,3 +169,100 @@ test "a command line that could be misread is refused" with scenarios {
     expect run_command("{bad_trip} {extra}").exit_code == 2
   })
 }
+
+// Five sheets. Awa owes 90 000 F for sheet 3, and 50 000 F for sheet 5, whose crew and agreement
+// are new.
+fn enter_first_week() {
+  for command in [agree_jamm, bad_trip, good_trip] { _ = output_of(command) }
+  _ = output_of(
+    "agree Jamm --net 50% --engine 1part --canoe 1part --recovery 100% --date 2020-03-04"
+  )
+  _ = output_of("trip Jamm --date 2020-03-04 --crew Samba --fuel 30000 --food 0 --credit Awa=50000")
+}
+
+test "late money goes to those who were aboard, under the agreement of that day" with scenarios {
+  with_tool(() => {
+    enter_first_week()
+    expect output_of("pay Jamm Awa 100000 --date 2020-03-09") == """
+      Sheet 6: Jamm, payment of 2020-03-09
+      Awa paid ..................................... 100 000 F
+
+      For the trip of 2020-03-03, sheet 3
+      Aboard: Moussa, Ibou, Pape
+
+      Cash received ................................. 90 000 F
+        To this trip's costs ............................. 0 F
+        To the loss of 2020-03-02, sheet 2 .......... 10 000 F
+        To shares ................................... 80 000 F
+      Old losses could take up to 25% of 90 000 F.
+
+      Remainder from before ............................ 100 F
+      Shared out .................................... 80 100 F
+        The net, 1/3 ................................ 26 650 F
+        The engine, 1 part ........................... 9 700 F
+        The canoe, 1 part ............................ 9 700 F
+        Moussa, 2 parts ............................. 19 400 F
+        Ibou, 1 part ................................. 9 700 F
+        Pape, 0.5 parts .............................. 4 850 F
+        Remainder, kept in the box ..................... 100 F
+
+      For the trip of 2020-03-04, sheet 5
+      Aboard: Samba
+
+      Cash received ................................. 10 000 F
+        To this trip's costs ........................ 10 000 F
+        To shares ........................................ 0 F
+
+      Still open on this trip
+        Costs waiting for buyers .................... 20 000 F
+        Awa owes .................................... 40 000 F
+
+      Jamm, all trips together
+        Losses carried forward ........................... 0 F
+        Expected from buyers ........................ 40 000 F
+        Remainders in the box .......................... 100 F
+
+      """
+  })
+}
+
+test "a write-off turns waiting costs into a loss" with scenarios {
+  with_tool(() => {
+    enter_first_week()
+    expect output_of("write-off Jamm awa --trip 5 --date 2020-04-01") == """
+      Sheet 6: Jamm, write-off of 2020-04-01
+      No longer expected from Awa ................... 50 000 F
+      For the trip of 2020-03-04, sheet 5
+
+      Still open on this trip
+        Loss carried forward ........................ 30 000 F
+        Awa owes, written off ....................... 50 000 F
+
+      Jamm, all trips together
+        Losses carried forward ...................... 40 000 F
+        Expected from buyers ........................ 90 000 F
+        Remainders in the box .......................... 100 F
+
+      """
+    expect_refused("write-off Jamm Awa --trip 5", "nothing is expected from Awa for sheet 5")
+    expect output_of("pay Jamm Awa 50000 --trip 5 --date 2020-05-01").contains("Samba, 1 part")
+  })
+}
+
+test "a payment that wasn't owed is refused" with scenarios {
+  with_tool(() => {
+    enter_first_week()
+    expect_refused(
+      "pay Jamm Awa 140001 --date 2020-03-09",
+      "Awa can't pay 140 001 F: on 2020-03-09, 140 000 F was due for trips not written off",
+    )
+
+    expect_refused(
+      "pay Jamm Fatou 5 --trip 3 --date 2020-03-09",
+      "Fatou can't pay 5 F: on 2020-03-09, 0 F was due for sheet 3",
+    )
+
+    expect_refused("pay Jamm Awa 5 --trip 4", "sheet 4 isn't one of this boat's trips")
+    expect_refused("pay Jamm Awa 0", "a payment can't be 0 F")
+  })
+}

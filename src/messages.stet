@@ -13,9 +13,9 @@ pub fn refusal(reason: Refusal) -> Text {
     :no_such_trip(number) => "sheet {number} isn't one of this boat's trips"
     :empty_payment => "a payment can't be 0 F"
     :more_than_owed(payment, owed) => {
-      which = if payment.trip is some(number) { " for sheet {number}" } else { "" }
-      debt = "{payment.buyer} owes this boat {francs(owed)}{which} as of {payment.date}"
-      "{debt}, so can't pay {francs(payment.amount)}"
+      which = if payment.trip is some(number) { "sheet {number}" } else { "trips not written off" }
+      "{payment.buyer} can't pay {francs(payment.amount)}: "
+        + "on {payment.date}, {francs(owed)} was due for {which}"
     }
     :nothing_to_write_off(buyer, number) => "nothing is expected from {buyer} for sheet {number}"
   }

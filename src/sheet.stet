@@ -47,7 +47,26 @@ pub fn sheet_text(sheet: Sheet) -> Text {
       page.still_open(sheet.boat, sheet.number)
       page.totals(sheet.boat)
     }
-    else => page.line(title)
+    :paid(payment, receipts) => {
+      page.line("{title}, payment of {payment.date}")
+      page.money("{payment.buyer} paid", payment.amount)
+      for receipt in receipts {
+        page.heading("For the trip of {receipt.terms.date}, sheet {receipt.terms.sheet}")
+        page.crew(receipt.terms)
+        page.line("")
+        page.receipt(receipt)
+        page.still_open(sheet.boat, receipt.terms.sheet)
+      }
+
+      page.totals(sheet.boat)
+    }
+    :written_off(asked, debt) => {
+      page.line("{title}, write-off of {asked.date}")
+      page.money("No longer expected from {debt.buyer}", debt.amount)
+      page.line("For the trip of {trip_of(sheet.boat, asked.trip).terms.date}, sheet {asked.trip}")
+      page.still_open(sheet.boat, asked.trip)
+      page.totals(sheet.boat)
+    }
   }
 
   page.text
@@ -152,8 +171,12 @@ fn Page.shares(edit self, receipt: Receipt, new_money: Int) {
 
 fn is_open(trip: Trip) -> Bool { trip.uncovered() > 0 or not trip.debts.is_empty() }
 
+fn trip_of(boat: Boat, trip_sheet: Int) -> read Trip {
+  boat.trips[boat.position_of(trip_sheet) catch _ { panic("a sheet's trips are its boat's") }]
+}
+
 fn Page.still_open(edit self, boat: Boat, trip_sheet: Int) {
-  trip = boat.trips[boat.position_of(trip_sheet) catch _ { panic("the sheet's trip is there") }]
+  trip = trip_of(boat, trip_sheet)
   if not is_open(trip) { return }
   @heading("Still open on this trip")
   @open_items(trip)
