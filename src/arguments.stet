@@ -22,6 +22,9 @@ pub type Command =
   | trip(boat: Name, NewTrip)  // enter a trip, and share out its cash
   | pay(boat: Name, buyer: Name, francs: Amount, Pay)  // share out a buyer's late money
   | write_off(boat: Name, buyer: Name, GiveUp)  // stop expecting what a buyer owes for a trip
+  | status(boat: Name?)  // print the losses and debts that are open, for one boat or all
+  | history(boat: Name?)  // list the sheets, of one boat or all
+  | sheet(number: Int)  // print a sheet again
 
 pub data Agree {
   net: Stake,  // what the net earns: a portion (1/3, 20%) or parts (2parts)

@@ -76,6 +76,25 @@ pub fn Book.sheet(self, number: Int) -> Sheet {
   }
 }
 
+// Visits the named boat as it stands now, or else every boat.
+pub fn Book.each_boat(self, only: Name?, visit: fn(Boat)) {
+  boats = sheets_by_boat(@entries)
+  if only is some(name) {
+    return visit(@replay(boats.get(name.key()) else fail Mistake.no_such_boat(name)))
+  }
+
+  for _, sheets in boats { visit(@replay(sheets)) }
+}
+
+// The named boat's entries, or else all of them.
+pub fn Book.history(self, only: Name?) -> List<Entry> {
+  name = only else return @entries
+  key = name.key()
+  entries = @entries.filter(entry => entry.boat.key() == key)
+  if entries.is_empty() { fail Mistake.no_such_boat(name) }
+  entries
+}
+
 // Works out an entry's sheet from the entries before it.
 fn Book.sheet_for(self, entry: Entry) -> Sheet {
   var boat = if sheets_by_boat(@entries[..entry.sheet - 1]).get(entry.boat.key()) is some(earlier) {

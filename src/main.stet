@@ -6,7 +6,7 @@ import time
 import ./agreement { Unshareable }
 import ./arguments { Arguments }
 import ./boat { Refusal }
-import ./book { Action, Damaged, Mistake }
+import ./book { Action, Book, Damaged, Mistake }
 import ./messages
 import ./sheet
 import ./units { Name }
@@ -52,6 +52,8 @@ fn day_so_far(given: time.Date?) -> time.Date {
   date
 }
 
+fn read_book(path: Path) -> Book { Book.read(io.read(path)) }
+
 fn run(given: Arguments) {
   path: Path = given.book?.path() else "catch.book"
   (boat, action) = match given.command {
@@ -60,6 +62,13 @@ fn run(given: Arguments) {
     :pay(boat, buyer, amount, options) =>
       (boat, options.action(buyer, amount, day_so_far(options.date)))
     :write_off(boat, buyer, options) => (boat, options.action(buyer, day_so_far(options.date)))
+    :status(boat) => {
+      var pages = List<Text>()
+      read_book(path).each_boat(boat, found => pages.push(sheet.status_text(found)))
+      return io.write_stdout(pages.join("\n"))
+    }
+    :history(boat) => return io.write_stdout(sheet.history_text(read_book(path).history(boat)))
+    :sheet(number) => return io.write_stdout(sheet.sheet_text(read_book(path).sheet(number)))
   }
 
   enter(path, boat, action, given.dry_run)

@@ -2,7 +2,7 @@
 import unicode
 import ./agreement { Agreement, Stake }
 import ./boat { Boat, Dated }
-import ./book { Sheet }
+import ./book { Entry, Sheet }
 import ./trip { Landing, Receipt, Terms, Trip }
 import ./units { Francs, Portion }
 
@@ -67,6 +67,36 @@ pub fn sheet_text(sheet: Sheet) -> Text {
       page.still_open(sheet.boat, asked.trip)
       page.totals(sheet.boat)
     }
+  }
+
+  page.text
+}
+
+pub fn status_text(boat: Boat) -> Text {
+  var page = Page {}
+  page.line("{boat.name}: {boat.trips.size.with_noun("trip", "trips")}")
+  for trip in boat.trips {
+    if not is_open(trip) { continue }
+    page.heading("Trip of {trip.terms.date}, sheet {trip.terms.sheet}")
+    page.open_items(trip)
+  }
+
+  page.totals(boat)
+  page.text
+}
+
+pub fn history_text(entries: [Entry]) -> Text {
+  var page = Page {}
+  for entry in entries {
+    what = match entry.action {
+      :agreement(dated) => "agreement from {dated.date}"
+      :trip(landing) => "trip of {landing.date}, with {landing.crew.size} aboard"
+      :payment(payment) =>
+        "payment of {payment.date}, {francs(payment.amount)} from {payment.buyer}"
+      :write_off(asked) => "write-off of {asked.date}, {asked.buyer}'s debt for sheet {asked.trip}"
+    }
+
+    page.line("Sheet {entry.sheet}: {entry.boat}, {what}")
   }
 
   page.text
