@@ -22,6 +22,7 @@ pub type Command =
   | trip(boat: Name, NewTrip)  // enter a trip, and share out its cash
   | pay(boat: Name, buyer: Name, francs: Amount, Pay)  // share out a buyer's late money
   | write_off(boat: Name, buyer: Name, GiveUp)  // stop expecting what a buyer owes for a trip
+  | cancel(boat: Name, sheet: Int)  // take back a boat's latest sheet, if it was a mistake
   | status(boat: Name?)  // print the losses and debts that are open, for one boat or all
   | history(boat: Name?)  // list the sheets, of one boat or all
   | sheet(number: Int)  // print a sheet again

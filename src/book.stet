@@ -12,7 +12,12 @@ import ./units { Name }
 
 pub data WriteOff { date: time.Date, buyer: Name, trip: Int }
 
-pub type Action = agreement(Dated) | trip(Landing) | payment(Payment) | write_off(WriteOff)
+pub type Action =
+  | agreement(Dated)
+  | trip(Landing)
+  | payment(Payment)
+  | write_off(WriteOff)
+  | cancel(Int)
 
 // An entry has its sheet's number, so that a line that goes missing is noticed.
 pub data Entry { sheet: Int, boat: Name, action: Action }
@@ -25,11 +30,12 @@ pub type Outcome =
   | landed(Landing, Receipt)
   | paid(Payment, List<Receipt>)
   | written_off(WriteOff, Debt)
+  | canceled(Entry)
 
 // All that a sheet says. `boat` is as it stood just afterward.
-pub data Sheet { number: Int, boat: Boat, outcome: Outcome }
+pub data Sheet { number: Int, boat: Boat, outcome: Outcome, canceled_by: Int? = none }
 
-pub type Mistake = no_such_boat(Name) | no_such_sheet(Int)
+pub type Mistake = no_such_boat(Name) | no_such_sheet(Int) | not_the_latest(latest: Int)
 
 // The saved book has a line that this program wouldn't have written.
 pub data Damaged { line: Int, why: Text }
@@ -68,11 +74,16 @@ pub fn add_entry(saved: [u8], boat: Name, action: Action) -> (List<u8>, Sheet) {
 // A saved sheet, as it was when it was entered.
 pub fn Book.sheet(self, number: Int) -> Sheet {
   if not (1 <= number <= @entries.size) { fail Mistake.no_such_sheet(number) }
-  @sheet_for(@entries[number - 1]) catch e {
+  sheet = @sheet_for(@entries[number - 1]) catch e {
     match e {
       Damaged(damage) => fail damage
       else => fail breaks_the_rules(number)
     }
+  }
+
+  Sheet {
+    ..sheet,
+    canceled_by: @entries.first_where(entry => entry.action == :cancel(number))?.sheet,
   }
 }
 
@@ -80,10 +91,12 @@ pub fn Book.sheet(self, number: Int) -> Sheet {
 pub fn Book.each_boat(self, only: Name?, visit: fn(Boat)) {
   boats = sheets_by_boat(@entries)
   if only is some(name) {
-    return visit(@replay(boats.get(name.key()) else fail Mistake.no_such_boat(name)))
+    return visit(@replay(boats.get(name.key()) else []) else fail Mistake.no_such_boat(name))
   }
 
-  for _, sheets in boats { visit(@replay(sheets)) }
+  for _, sheets in boats {
+    if @replay(sheets) is some(boat) { visit(boat) }
+  }
 }
 
 // The named boat's entries, or else all of them.
@@ -97,28 +110,44 @@ pub fn Book.history(self, only: Name?) -> List<Entry> {
 
 // Works out an entry's sheet from the entries before it.
 fn Book.sheet_for(self, entry: Entry) -> Sheet {
-  var boat = if sheets_by_boat(@entries[..entry.sheet - 1]).get(entry.boat.key()) is some(earlier) {
-    @replay(earlier)
-  } else if entry.action is :agreement(_) {
-    Boat(entry.boat)
-  } else {
+  boats = sheets_by_boat(@entries[..entry.sheet - 1])
+  earlier: [Int] = boats.get(entry.boat.key()) else []
+  if earlier.is_empty() and entry.action is not :agreement(_) {
     fail Mistake.no_such_boat(entry.boat)
   }
 
+  // Later sheets were worked out from earlier ones, so only a boat's latest can be taken back.
+  if entry.action is :cancel(number) {
+    latest = earlier[earlier.size - 1]
+    if number != latest { fail Mistake.not_the_latest(latest) }
+    restored = @replay(earlier[..earlier.size - 1]) else Boat(entry.boat)
+    return Sheet { number: entry.sheet, boat: restored, outcome: :canceled(@entries[latest - 1]) }
+  }
+
+  var boat = @replay(earlier) else Boat(entry.boat)
   outcome = apply(edit boat, entry)
   Sheet { number: entry.sheet, boat, outcome }
 }
 
-// The numbers of each boat's sheets, by the key of its name.
+// The numbers of the sheets that still stand, by the key of their boat's name. Cancellations are
+// left out, with what they canceled.
 fn sheets_by_boat(entries: [Entry]) -> Map<Text, List<Int>> {
-  var sheets = Map<Text, List<Int>>()
-  for entry in entries { sheets.get_or_insert(entry.boat.key(), []).push(entry.sheet) }
-  sheets
+  var boats = Map<Text, List<Int>>()
+  for entry in entries {
+    edit sheets = boats.get_or_insert(entry.boat.key(), [])
+    if entry.action is :cancel(number) {
+      if sheets.pop() != number { fail breaks_the_rules(entry.sheet) }
+    } else {
+      sheets.push(entry.sheet)
+    }
+  }
+
+  boats
 }
 
-// The boat that these sheets leave. Its name is spelled as on the first of them.
-fn Book.replay(self, sheets: [Int]) -> Boat {
-  var boat = Boat(@entries[sheets[0] - 1].boat)
+// The boat that these sheets leave, if there are any. Its name is spelled as on the first of them.
+fn Book.replay(self, sheets: [Int]) -> Boat? {
+  var boat = Boat(@entries[(try sheets.first()) - 1].boat)
   for number in sheets {
     _ = apply(edit boat, @entries[number - 1]) catch _ { fail breaks_the_rules(number) }
   }
@@ -139,5 +168,6 @@ fn apply(edit boat: Boat, entry: Entry) -> Outcome fails Refusal | Unshareable {
     :trip(landing) => :landed(landing, boat.land(entry.sheet, landing))
     :payment(payment) => :paid(payment, boat.collect(payment))
     :write_off(asked) => :written_off(asked, boat.write_off(asked.trip, asked.buyer))
+    :cancel(_) => panic("a cancellation isn't replayed")
   }
 }

@@ -62,6 +62,7 @@ fn run(given: Arguments) {
     :pay(boat, buyer, amount, options) =>
       (boat, options.action(buyer, amount, day_so_far(options.date)))
     :write_off(boat, buyer, options) => (boat, options.action(buyer, day_so_far(options.date)))
+    :cancel(boat, number) => (boat, Action.cancel(number))
     :status(boat) => {
       var pages = List<Text>()
       read_book(path).each_boat(boat, found => pages.push(sheet.status_text(found)))

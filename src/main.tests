@@ -322,3 +322,45 @@ test "a sheet says the same when it's printed again" with scenarios {
     expect_refused("sheet 5", "the book has no sheet 5")
   })
 }
+
+test "canceling a sheet puts the boat back as it was, and keeps the sheet" with scenarios {
+  with_tool(() => {
+    for command in [agree_jamm, bad_trip] { _ = output_of(command) }
+    before = output_of("status Jamm")
+    mistaken = output_of(good_trip)
+    _ = output_of(agree_jamm.replace("Jamm", "Ndar"))
+    expect output_of("cancel Jamm 3") == """
+      Sheet 5: Jamm, cancellation of sheet 3
+      That was the trip of 2020-03-03, with 3 aboard.
+      Any money that was handed out by it has to come back.
+
+      Jamm, all trips together
+        Losses carried forward ...................... 30 000 F
+        Expected from buyers ............................. 0 F
+        Remainders in the box ............................ 0 F
+
+      """
+    expect output_of("status Jamm") == before
+    expect output_of("sheet 3") == "CANCELED by sheet 5.\n\n{mistaken}"
+    expect output_of("history").contains("with 3 aboard (canceled)\nSheet 4")
+    expect output_of(good_trip) == mistaken.replace("Sheet 3", "Sheet 6")
+  })
+}
+
+test "sheets are canceled latest first, and only once" with scenarios {
+  with_tool(() => {
+    for command in [agree_jamm, bad_trip] { _ = output_of(command) }
+    expect_refused("cancel Jamm 1", "only the boat's latest sheet can be canceled, which is 2")
+    _ = output_of("cancel Jamm 2")
+    for number in [2, 3] {
+      expect_refused(
+        "cancel Jamm {number}",
+        "only the boat's latest sheet can be canceled, which is 1",
+      )
+    }
+
+    _ = output_of("cancel Jamm 1")
+    expect output_of("status") == ""
+    expect_refused(bad_trip, "the book has no boat named Jamm; a boat starts with agree")
+  })
+}

@@ -31,6 +31,7 @@ pub fn mistake(reason: Mistake) -> Text {
   match reason {
     :no_such_boat(name) => "the book has no boat named {name}; a boat starts with agree"
     :no_such_sheet(number) => "the book has no sheet {number}"
+    :not_the_latest(latest) => "only the boat's latest sheet can be canceled, which is {latest}"
   }
 }
 

@@ -2,7 +2,7 @@
 import unicode
 import ./agreement { Agreement, Stake }
 import ./boat { Boat, Dated }
-import ./book { Entry, Sheet }
+import ./book { Action, Entry, Sheet }
 import ./trip { Landing, Receipt, Terms, Trip }
 import ./units { Francs, Portion }
 
@@ -32,6 +32,7 @@ fn Page.money_if_any(edit self, words: Str, amount: Int) {
 
 pub fn sheet_text(sheet: Sheet) -> Text {
   var page = Page {}
+  if sheet.canceled_by is some(later) { page.line("CANCELED by sheet {later}.\n") }
   title = "Sheet {sheet.number}: {sheet.boat.name}"
   match sheet.outcome {
     :agreed(dated) => {
@@ -67,6 +68,15 @@ pub fn sheet_text(sheet: Sheet) -> Text {
       page.still_open(sheet.boat, asked.trip)
       page.totals(sheet.boat)
     }
+    :canceled(entry) => {
+      page.line("{title}, cancellation of sheet {entry.sheet}")
+      page.line("That was the {describe(entry.action)}.")
+      if entry.action is :trip(_) | :payment(_) {
+        page.line("Any money that was handed out by it has to come back.")
+      }
+
+      page.totals(sheet.boat)
+    }
   }
 
   page.text
@@ -86,20 +96,27 @@ pub fn status_text(boat: Boat) -> Text {
 }
 
 pub fn history_text(entries: [Entry]) -> Text {
-  var page = Page {}
+  var canceled = Set<Int>(), page = Page {}
   for entry in entries {
-    what = match entry.action {
-      :agreement(dated) => "agreement from {dated.date}"
-      :trip(landing) => "trip of {landing.date}, with {landing.crew.size} aboard"
-      :payment(payment) =>
-        "payment of {payment.date}, {francs(payment.amount)} from {payment.buyer}"
-      :write_off(asked) => "write-off of {asked.date}, {asked.buyer}'s debt for sheet {asked.trip}"
-    }
+    if entry.action is :cancel(number) { canceled.add(number) }
+  }
 
-    page.line("Sheet {entry.sheet}: {entry.boat}, {what}")
+  for entry in entries {
+    mark = if canceled.has(entry.sheet) { " (canceled)" } else { "" }
+    page.line("Sheet {entry.sheet}: {entry.boat}, {describe(entry.action)}{mark}")
   }
 
   page.text
+}
+
+fn describe(action: Action) -> Text {
+  match action {
+    :agreement(dated) => "agreement from {dated.date}"
+    :trip(landing) => "trip of {landing.date}, with {landing.crew.size} aboard"
+    :payment(payment) => "payment of {payment.date}, {francs(payment.amount)} from {payment.buyer}"
+    :write_off(asked) => "write-off of {asked.date}, {asked.buyer}'s debt for sheet {asked.trip}"
+    :cancel(number) => "cancellation of sheet {number}"
+  }
 }
 
 fn Page.agreement(edit self, dated: Dated) {
