@@ -364,3 +364,41 @@ test "sheets are canceled latest first, and only once" with scenarios {
     expect_refused(bad_trip, "the book has no boat named Jamm; a boat starts with agree")
   })
 }
+
+// Every kind of command that writes, and one that reads. Each can follow the first week.
+table Sample | arguments: Str {
+  agree      | "agree Ndar --net 0% --engine 1part --canoe 1part --recovery 10% --date 2020-03-01"
+  trip       | "trip Jamm --date 2020-03-05 --crew Ibou --fuel 100 --food 0 --cash Fatou=5000"
+  pay        | "pay Jamm Awa 100000 --date 2020-03-09"
+  write_off  | "write-off Jamm Awa --trip 5 --date 2020-03-09"
+  cancel     | "cancel Jamm 5"
+  status     | "status"
+}
+
+test "two commands at once act as if one ran after the other" with scenarios {
+  (first, second) = (each(Sample.all), each(Sample.pay, Sample.cancel))
+  with_tool(() => {
+    enter_first_week()
+    scenarios.check_concurrent(first.arguments, second.arguments, reads: ["history", "status"])
+  })
+}
+
+test "whatever fails, a payment is wholly in the book or not at all" with scenarios {
+  with_tool(() => {
+    enter_first_week()
+    scenarios.check_all_or_nothing(Sample.pay.arguments, reads: ["history", "status"])
+  })
+}
+
+test "whatever fails, a new book is whole or missing" with scenarios {
+  with_tool(() => scenarios.check_all_or_nothing(agree_jamm, reads: ["history"]))
+}
+
+test "a sheet that can't be printed is reported as saved" with scenarios {
+  with_tool(() => {
+    process = scenarios.start_command(agree_jamm)
+    process.close_output()
+    expect process.wait_for_exit(1m) == 4
+    expect output_of("history") == "Sheet 1: Jamm, agreement from 2020-03-01\n"
+  })
+}
