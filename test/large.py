@@ -1,0 +1,63 @@
+#!/usr/bin/env python3
+# Runs each command of the built program on ten years of a large cooperative's book, and on a trip
+# with as many people as a command line comfortably holds.
+import datetime, json, os, subprocess, time
+
+BOATS, DAYS = 30, 3000
+
+
+def run(*arguments):
+    start = time.monotonic()
+    done = subprocess.run([os.environ["PROGRAM"], *arguments], capture_output=True, text=True)
+    assert done.returncode == 0, (arguments[:2], done.stderr)
+    print(f"{' '.join(arguments[:2])}: {time.monotonic() - start:.2f} s")
+    return done.stdout
+
+
+def amount(printed, words):
+    [line] = [line for line in printed.splitlines() if line.strip().startswith(words)]
+    return int(line.split("..")[-1].strip(". F").replace(" ", ""))
+
+
+agreement = dict(fuel="100%", food="100%", recovery="25%", net="1/3", engine="1 part",
+                 canoe="1 part", coin=25)
+crew = [dict(name=f"Fisher {n}", parts="1") for n in range(10)]
+first_day = datetime.date(2010, 1, 1)
+sheets = 0
+with open("catch.book", "w") as book:
+    def enter(boat, **action):
+        global sheets
+        sheets += 1
+        print(json.dumps(dict(sheet=sheets, boat=f"Boat {boat}", action=action)), file=book)
+
+    for boat in range(BOATS):
+        enter(boat, agreement=dict(date=str(first_day), agreement=agreement))
+
+    # One trip in three is bad. The others are paid partly in cash, and the rest later.
+    for day in range(DAYS):
+        date = str(first_day + datetime.timedelta(day))
+        is_bad = day % 3 == 0
+        for boat in range(BOATS):
+            enter(boat, trip=dict(
+                date=date, crew=crew, fuel=40000, food=5000, other_costs=[],
+                cash=[dict(name="Fatou", amount=10000 if is_bad else 90000)],
+                credit=[] if is_bad else [dict(name="Awa", amount=60000)]))
+            if not is_bad:
+                enter(boat, payment=dict(date=date, buyer="Awa", amount=59000))
+
+owed = DAYS * 2 // 3 * 1000
+assert amount(run("status", "Boat 7"), "Expected from buyers") == owed
+assert run("status").count("all trips together") == BOATS
+assert len(run("history").splitlines()) == sheets
+
+paid = run("pay", "Boat 7", "Awa", str(owed))
+assert amount(paid, "Expected from buyers") == 0
+assert run("sheet", str(sheets + 1)) == paid
+assert amount(run("cancel", "Boat 7", str(sheets + 1)), "Expected from buyers") == owed
+
+run("agree", "Boat 7", "--net", "0%", "--engine", "0%", "--canoe", "0%", "--recovery", "0%")
+crowd = [word for n in range(20000) for word in ("--crew", f"Hand {n}")]
+landed = run("trip", "Boat 7", *crowd, "--fuel", "0", "--food", "0",
+             "--cash", f"Fatou={9 * 10**18}", "--credit", "Awa=5")
+assert amount(landed, "Hand 19999, 1 part") == 9 * 10**18 // 20000
+assert amount(run("write-off", "Boat 7", "Awa", "--trip", str(sheets + 4)), "No longer") == 5
