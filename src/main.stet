@@ -14,10 +14,16 @@ import ./units { Name }
 // The entry was saved, so it mustn't be entered again.
 data SheetLost { number: Int, cause: io.Error }
 
+// A save that fails at its last step may still have reached the book.
+data SaveFailed { cause: io.Error }
+
 data FutureDate { date: time.Date }
 
 // Senegal keeps UTC all year.
 fn today() -> time.Date { time.date(Clock.now()) }
+
+// For a command that saves nothing. It ends quietly if the reader goes away, as after `| head`.
+fn print(text: Str) { io.with_stdout(add => add(text)) }
 
 // Only an agreement may start a book. For anything else, a missing book means a wrong folder.
 fn saved_or_new(saved: [u8]?, path: Path, action: Action) -> [u8] {
@@ -32,7 +38,7 @@ fn enter(path: Path, boat: Name, action: Action, is_dry_run: Bool) {
   if is_dry_run {
     saved: List<u8>? = io.read(path) catch io.Error { reason: :missing, .. } { none }
     (_, trial) = book.add_entry(saved_or_new(saved, path, action), boat, action)
-    return io.write_stdout("TRIAL ONLY: nothing was saved.\n\n{sheet.sheet_text(trial)}")
+    return print("TRIAL ONLY: nothing was saved.\n\n{sheet.sheet_text(trial)}")
   }
 
   var number = 0, text = ""
@@ -40,7 +46,10 @@ fn enter(path: Path, boat: Name, action: Action, is_dry_run: Bool) {
     (longer, entered) = book.add_entry(saved_or_new(saved, path, action), boat, action)
     (number, text) = (entered.number, sheet.sheet_text(entered))
     longer
-  })
+  }) catch io.Error(cause) {
+    if cause.reason is :missing { fail cause }
+    fail SaveFailed { cause }
+  }
 
   io.write_stdout(text) catch cause { fail SheetLost { number, cause } }
 }
@@ -66,10 +75,10 @@ fn run(given: Arguments) {
     :status(boat) => {
       var pages = List<Text>()
       read_book(path).each_boat(boat, found => pages.push(sheet.status_text(found)))
-      return io.write_stdout(pages.join("\n"))
+      return print(pages.join("\n"))
     }
-    :history(boat) => return io.write_stdout(sheet.history_text(read_book(path).history(boat)))
-    :sheet(number) => return io.write_stdout(sheet.sheet_text(read_book(path).sheet(number)))
+    :history(boat) => return print(sheet.history_text(read_book(path).history(boat)))
+    :sheet(number) => return print(sheet.sheet_text(read_book(path).sheet(number)))
   }
 
   enter(path, boat, action, given.dry_run)
@@ -89,6 +98,7 @@ fn main() -> u8 {
       FutureDate(future) => report(1, "{future.date} is still to come; today is {today()}")
       Damaged(damage) => report(3, messages.damaged(damage))
       io.Error(cause) => report(3, "{cause}")
+      SaveFailed(save) => report(3, "{save.cause}; look at the history before entering it again")
       SheetLost(lost) => report(4, "sheet {lost.number} was saved, but not printed: {lost.cause}")
     }
   }

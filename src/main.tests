@@ -402,3 +402,12 @@ test "a sheet that can't be printed is reported as saved" with scenarios {
     expect output_of("history") == "Sheet 1: Jamm, agreement from 2020-03-01\n"
   })
 }
+
+test "a reader that goes away ends a listing quietly" with scenarios {
+  with_tool(() => {
+    _ = output_of(agree_jamm)
+    process = scenarios.start_command("history")
+    process.close_output()
+    expect process.wait_for_exit(1m) == 141
+  })
+}

@@ -26,3 +26,17 @@ expect_text err 'must be a portion'
 
 expect_exit 0 "$PROGRAM" agree Jamm --net 1/3 --engine 1part --canoe 1part --recovery 25%
 expect_text out "Sheet 1: Jamm, agreement from"
+
+expect_exit 0 "$PROGRAM" trip Jamm --crew Moussa,Ibou --fuel 0 --food 0 --credit Awa=6000
+expect_exit 1 "$PROGRAM" pay Jamm Awa 6001
+expect_text err "Awa can't pay 6 001 F"
+
+# Eight bookkeepers take the same 1 000 F at once, and only the six that were owed get in.
+for n in 1 2 3 4 5 6 7 8; do "$PROGRAM" pay Jamm Awa 1000 > "paid$n" 2>&1 & done
+wait
+expect_exit 0 "$PROGRAM" history
+[ "$(grep -c payment out)" = 6 ]
+
+mkdir folder
+expect_exit 3 "$PROGRAM" pay Jamm Awa 1 --book folder
+expect_text err 'look at the history before entering it again'
