@@ -18,3 +18,16 @@ SPEC.md is a brief, so each of these was decided without asking.
 4. No expense is paid twice, and no buyer pays more than was owed.
 5. Nobody's share is taken back, and rounding costs nobody a whole coin on a trip, however many payments it takes.
 6. A sheet that was read aloud stays in the book, and says the same whenever it's printed again.
+
+## Other rules that a user would notice
+- Today is the date in UTC, which is Senegal's. A trip, a payment or a write-off can't be dated after it, but an agreement can.
+- A trip goes by the agreement that began most recently on or before its day. Of two from one day, the later entry counts. A trip from before the first agreement is refused.
+- Trips are earlier by date, and within a day by the order of entry. A trip or an agreement that's entered late changes no sheet that was already printed.
+- A payment is for one boat, and only for trips on or before its own date. A payment of nothing, or of more than is due, is refused whole.
+- A write-off covers all that one buyer still owes for one trip. For a discount, enter the payment and write off the rest.
+- Names match whatever their case and spacing, but accents count. They can't have a comma, a colon or an equals sign. A crew member's name can't be a number, and nobody is in a crew twice.
+- The gear's portions have to leave something over, and somebody has to have a part.
+- Amounts are whole francs, and may have spaces between thousands. A boat's costs and sales together have to fit in 63 bits.
+- A percentage has at most one decimal, and a fraction's denominator is at most 1000. Parts run from 0 to 1000, with at most two decimals. These keep the arithmetic exact.
+- Sheets are numbered across all boats. A canceled sheet keeps its number, and is marked when it's printed again.
+- A book with a line that can't be read, or is out of order, is refused and left as it is.
