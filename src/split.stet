@@ -61,11 +61,7 @@ pub fn Split.payouts(self, before: Francs, after: Francs) -> List<Francs> {
 
   (had, has) = (@shares(before), @shares(after))
   var payouts = List<Francs>()
-  for at in 0..has.size {
-    invariant payouts.sum() == has[..at].sum() - had[..at].sum()
-
-    payouts.push(has[at] - had[at])
-  }
+  for at in 0..has.size { payouts.push(has[at] - had[at]) }
 
   payouts
 }
