@@ -170,6 +170,10 @@ pub fn Trip.profit_from(self, amount: Francs) -> Francs {
 
 // The most that old losses may take from this new cash.
 pub fn Trip.recovery_limit(self, amount: Francs) -> Francs {
+  claim result
+    == (max(@received + amount - @costs, 0) - max(@received - @costs, 0))
+      * @terms.agreement.recovery.numerator / @terms.agreement.recovery.denominator
+
   @terms.agreement.recovery.of_francs(@profit_from(amount))
 }
 
