@@ -129,6 +129,49 @@ test "a sheet shows the catch's part of the food, and leaves out gear with no sh
   })
 }
 
+// No two terms are alike here, so that an option that reached the wrong one would show.
+test "each term of an agreement is read back, and paid, under its own name" with scenarios {
+  with_tool(() => {
+    agreed = output_of(
+      "agree Jamm --net 10% --engine 3parts --canoe 20% --recovery 30% --fuel 80% --food 50%"
+        + " --coin 5 --date 2020-03-01"
+    )
+    expect agreed == """
+      Sheet 1: Jamm, agreement from 2020-03-01
+
+      First the catch pays
+        Of the fuel ...................................... 80%
+        Of the food ...................................... 50%
+        Of other costs .................................. 100%
+
+      Of what's left
+        Old losses take at most .......................... 30%
+
+      The rest is shared
+        The net, off the top ............................. 10%
+        The canoe, off the top ........................... 20%
+        The engine, beside the crew .................. 3 parts
+        The crew .............................. by their parts
+        Shares are paid in steps of ...................... 5 F
+
+      """
+    landed = output_of("trip Jamm --crew Ibou:4 --fuel 1000 --food 400 --cash Fatou=11001")
+    expect landed.contains("""
+      Costs for the catch to pay
+        Fuel, 80% of 1 000 F ........................... 800 F
+        Food, 50% of 400 F ............................. 200 F
+      """)
+    expect landed.contains("""
+      Shared out .................................... 10 001 F
+        The net, 10% ................................. 1 000 F
+        The engine, 3 parts .......................... 3 000 F
+        The canoe, 20% ............................... 2 000 F
+        Ibou, 4 parts ................................ 4 000 F
+        Remainder, kept in the box ....................... 1 F
+      """)
+  })
+}
+
 test "a long crew list is wrapped" with scenarios {
   with_tool(() => {
     _ = output_of(agree_jamm)
