@@ -11,6 +11,22 @@ import ./messages
 import ./sheet
 import ./units { Name }
 
+// No trip, payment or write-off is entered with a date that's still to come.
+claim before enter(_, _, action, _) {
+  if day_it_happened(action) is some(date) {
+    any today() returned now { date <= now }
+  }
+}
+
+spec fn day_it_happened(action: Action) -> time.Date? {
+  match action {
+    :trip(landing) => landing.date
+    :payment(payment) => payment.date
+    :write_off(asked) => asked.date
+    :agreement(_) | :cancel(_) => none
+  }
+}
+
 // The entry was saved, so it mustn't be entered again.
 data SheetLost { number: Int, cause: io.Error }
 

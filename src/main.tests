@@ -310,6 +310,39 @@ test "a payment that wasn't owed is refused" with scenarios {
   })
 }
 
+// The simulated clock starts just after 09:00 UTC on 2027-03-01.
+test "a trip, a payment or a write-off can be dated today, and no later" with scenarios {
+  (command, title) = each(
+    ("trip Jamm --crew Ibou --fuel 0 --food 0", "trip"),
+    ("pay Jamm Awa 5", "payment"),
+    ("write-off Jamm Awa --trip 5", "write-off"),
+  )
+  with_tool(() => {
+    enter_first_week()
+    scenarios.wait(14h + 55m)
+    for options in ["--date 2027-03-02", "--date 2027-03-02 --dry-run"] {
+      expect_refused("{command} {options}", "2027-03-02 is still to come; today is 2027-03-01")
+    }
+
+    expect output_of("{command} --dry-run").contains("Sheet 6: Jamm, {title} of 2027-03-01\n")
+    scenarios.wait(10m)
+    expect output_of("{command} --date 2027-03-02")
+      .starts_with("Sheet 6: Jamm, {title} of 2027-03-02\n")
+  })
+}
+
+test "an agreement can be dated ahead, and waits for its day" with scenarios {
+  with_tool(() => {
+    agree = "agree Jamm --engine 0% --canoe 0% --recovery 0%"
+    trip = "trip Jamm --crew Ibou --fuel 0 --food 0 --cash Fatou=100"
+    expect output_of("{agree} --net 10%").starts_with("Sheet 1: Jamm, agreement from 2027-03-01\n")
+    _ = output_of("{agree} --net 20% --date 2027-03-02")
+    expect output_of(trip).contains("The net, 10%")
+    scenarios.wait(24h)
+    expect output_of(trip).contains("The net, 20%")
+  })
+}
+
 test "status lists each boat's open losses and debts" with scenarios {
   with_tool(() => {
     enter_first_week()
