@@ -41,6 +41,8 @@ pub type Mistake = no_such_boat(Name) | no_such_sheet(Int) | not_the_latest(late
 pub data Damaged { line: Int, why: Text }
 
 pub type Book { pub readonly entries: List<Entry> = [] }
+  claim every at, entry in @entries { entry.sheet == at + 1 }
+  claim cancels_only_the_latest(@entries)
 
 pub fn Book.read(saved: [u8]) -> Book {
   var entries = List<Entry>(), rest = saved
@@ -53,6 +55,8 @@ pub fn Book.read(saved: [u8]) -> Book {
     entries.push(entry)
   }
 
+  // This refuses a cancellation that doesn't fit, which would mark a good sheet as canceled.
+  _ = sheets_by_boat(entries)
   Book { entries }
 }
 
@@ -60,6 +64,11 @@ pub fn Book.read(saved: [u8]) -> Book {
 pub fn add_entry(saved: [u8], boat: Name, action: Action) -> (List<u8>, Sheet) {
   // What's already in the book is never changed.
   claim if succeeds { result.0.starts_with(saved) }
+
+  // Only a boat's latest sheet is ever canceled.
+  claim if succeeds and action is :cancel(number) {
+    standing(Book.read(saved).entries, boat.key()).last() == number
+  }
 
   book = Book.read(saved)
   entry = Entry { sheet: book.entries.size + 1, boat, action }
@@ -132,8 +141,16 @@ fn Book.sheet_for(self, entry: Entry) -> Sheet {
 // The numbers of the sheets that still stand, by the key of their boat's name. Cancellations are
 // left out, with what they canceled.
 fn sheets_by_boat(entries: [Entry]) -> Map<Text, List<Int>> {
+  claim succeeds == cancels_only_the_latest(entries)
+  claim if succeeds {
+    every key: Text { (result.get(key) else []) == standing(entries, key) }
+  }
+
   var boats = Map<Text, List<Int>>()
-  for entry in entries {
+  for at, entry in entries {
+    invariant cancels_only_the_latest(entries[..at])
+    invariant every key: Text { (boats.get(key) else []) == standing(entries[..at], key) }
+
     edit sheets = boats.get_or_insert(entry.boat.key(), [])
     if entry.action is :cancel(number) {
       if sheets.pop() != number { fail breaks_the_rules(entry.sheet) }
@@ -143,6 +160,26 @@ fn sheets_by_boat(entries: [Entry]) -> Map<Text, List<Int>> {
   }
 
   boats
+}
+
+// One boat's sheets that still stand. Other boats' entries make no difference.
+spec fn standing(entries: [Entry], boat_key: Str) -> [Int] {
+  entry = entries.last() else return []
+  earlier = standing(entries[..entries.size - 1], boat_key)
+  if entry.boat.key() != boat_key { return earlier }
+  if entry.action is :cancel(_) {
+    earlier[..max(earlier.size - 1, 0)]
+  } else {
+    earlier + [entry.sheet]
+  }
+}
+
+spec fn cancels_only_the_latest(entries: [Entry]) -> Bool {
+  every at, entry in entries {
+    if entry.action is :cancel(number) {
+      standing(entries[..at], entry.boat.key()).last() == number
+    }
+  }
 }
 
 // The boat that these sheets leave, if there are any. Its name is spelled as on the first of them.

@@ -441,6 +441,27 @@ test "sheets are canceled latest first, and only once" with scenarios {
   })
 }
 
+test "a saved cancellation of anything but its boat's latest sheet is damage" with scenarios {
+  // Jamm's latest is 5. The others are an older sheet, another boat's, itself and none at all.
+  (boat, canceled) = each(("Jamm", 3), ("Jamm", 6), ("Jamm", 7), ("Jamm", 99), ("Teranga", 5))
+  with_tool(() => {
+    enter_first_week()
+    _ = output_of(Sample.agree.arguments)
+    saved = read_file("catch.book") else panic("the week was saved")
+    line = `{"sheet":7,"boat":"` + boat + `","action":{"cancel":` + "{canceled}}}\n"
+    scenarios.write_file("catch.book", saved + line)
+
+    commands: List<Text> = ["status", "history", "sheet 3", "sheet 7", "pay Jamm Awa 5"]
+    for command in commands {
+      expect_refused(
+        command,
+        "line 7 of the book is damaged: it doesn't fit the lines before it",
+        exit_code: 3,
+      )
+    }
+  })
+}
+
 // Every kind of command that writes, and one that reads. Each can follow the first week.
 table Sample | arguments: Str {
   agree      | "agree Ndar --net 0% --engine 1part --canoe 1part --recovery 10% --date 2020-03-01"
