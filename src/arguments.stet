@@ -156,12 +156,16 @@ pub CrewList is FromText {
   fn read(text: Str) -> CrewList? {
     var hands = List<Hand>()
     for listed in text.split(',') {
-      (name, number) = listed.cut(':')
+      (spelling, number) = listed.cut(':')
+      name = try Name.read(spelling)
 
-      // "Pape:0,5" means half a part, and not a fisher named 5.
-      if name.trim().to_u64() is not none { return none }
+      // "Pape:0,5" and "Pape,0.5" mean half a part, and not a fisher named 5 or 0.5.
+      if name.spelling.chars.all(c => c.is_digit() or c is '.' | '/' | '+' | '-' | ' ') {
+        return none
+      }
+
       parts = if number is some(given) { try Parts.read(given.trim()) } else { units.one_part }
-      hands.push(Hand { name: try Name.read(name), parts })
+      hands.push(Hand { name, parts })
     }
 
     CrewList { hands }

@@ -213,6 +213,15 @@ test "a command line that could be misread is refused" with scenarios {
   })
 }
 
+test "a number in the crew list isn't taken for a fisher" with scenarios {
+  number = each("0.5", "2", ".5", "1/2", "-1", "1 000", "\u{a0}5", "99999999999999999999", "0.5:2")
+  with_tool(() => {
+    _ = output_of(agree_jamm)
+    expect run_command("{bad_trip} --crew 'Pape,{number}'").exit_code == 2
+    expect output_of("{bad_trip} --crew 'Pape 2,Nan'").contains("Cheikh, Pape 2, Nan\n")
+  })
+}
+
 // Five sheets. Awa owes 90 000 F for sheet 3, and 50 000 F for sheet 5, whose crew and agreement
 // are new.
 fn enter_first_week() {
