@@ -94,7 +94,28 @@ fn add_amounts(start: Francs, landing: Landing) -> Francs? {
 // Takes a buyer's late money. There's a receipt for each trip that it pays for.
 pub fn Boat.collect(edit self, payment: Payment) -> List<Receipt> {
   claim if fails { identical(self, old self) }
+  spec buyer = payment.buyer.key()
+  claim succeeds == (0 < payment.amount <= payable(old @trips, payment, buyer))
   claim if succeeds { result.sum(receipt => receipt.amount) == payment.amount }
+
+  // The buyer's debts fall by exactly the payment, and nobody else's change.
+  claim @trips.size == (old @trips).size
+  claim if succeeds {
+    owed(@trips, buyer) == owed(old @trips, buyer) - payment.amount
+  }
+
+  claim every at, trip in @trips { trip.has_debts_of((old @trips)[at], but_for: buyer) }
+
+  // Each trip receives what comes off its debt, and the oldest debts are paid first.
+  claim if succeeds {
+    every at, trip in @trips {
+      before = (old @trips)[at]
+      part = part_for(old @trips, at, payment, buyer)
+      trip.owed_by(buyer) == before.owed_by(buyer) - part
+        and trip.received == before.received + part
+    }
+  }
+
   claim if succeeds { received(@trips) == received(old @trips) + payment.amount }
 
   // Each receipt is shared on the terms of a trip whose fish the buyer hadn't paid for.
@@ -112,7 +133,19 @@ pub fn Boat.collect(edit self, payment: Payment) -> List<Receipt> {
 
   buyer_key = payment.buyer.key()
   var receipts = List<Receipt>()
-  for step in plan {
+  for done, step in plan {
+    invariant @trips.size == (old @trips).size
+    invariant every at, trip in @trips { trip.has_debts_of((old @trips)[at], but_for: buyer) }
+    invariant every at, trip in @trips {
+      trip.owed_by(buyer) == (old @trips)[at].owed_by(buyer) - planned(plan[..done], at)
+    }
+
+    invariant every at, trip in @trips {
+      trip.received == (old @trips)[at].received + planned(plan[..done], at)
+    }
+
+    invariant owed(@trips, buyer) == owed(old @trips, buyer) - plan[..done].sum(paid => paid.amount)
+
     @trips[step.at].reduce_debt(buyer_key, step.amount)
     receipts.push(divide(edit @trips, step.at, step.amount))
   }
@@ -120,11 +153,44 @@ pub fn Boat.collect(edit self, payment: Payment) -> List<Receipt> {
   receipts
 }
 
+spec fn owed(trips: [Trip], buyer_key: Str) -> Int { trips.sum(trip => trip.owed_by(buyer_key)) }
+
+// The debts that a payment may go to.
+spec fn payable(trips: [Trip], payment: Payment, buyer_key: Str) -> Int {
+  trips.sum(trip => payable_on(trip, payment, buyer_key))
+}
+
+spec fn payable_on(trip: Trip, payment: Payment, buyer_key: Str) -> Int {
+  claim result >= 0
+
+  debt = trip.debts.get(buyer_key) else return 0
+  is_meant = payment.trip == trip.terms.sheet or (payment.trip is none and not debt.is_written_off)
+  if is_meant and trip.terms.date <= payment.date { debt.amount } else { 0 }
+}
+
+// What's left of a payment after the older trips have had theirs, up to this trip's debt.
+spec fn part_for(trips: [Trip], at: Int, payment: Payment, buyer_key: Str) -> Int {
+  require 0 <= at < trips.size
+
+  left = max(payment.amount - payable(trips[..at], payment, buyer_key), 0)
+  min(left, payable_on(trips[at], payment, buyer_key))
+}
+
 // The part of a payment that's for `trips[at]`.
 data Instalment { at: Size, amount: Francs }
 
+spec fn planned(plan: [Instalment], at: Int) -> Int {
+  plan.sum(step => if step.at == at { step.amount } else { 0 })
+}
+
 fn plan_payment(trips: [Trip], payment: Payment) -> List<Instalment> {
+  spec buyer = payment.buyer.key()
+  claim succeeds == (payment.amount <= payable(trips, payment, buyer))
   claim if succeeds { result.sum(step => step.amount) == payment.amount }
+  claim if succeeds {
+    every at in 0..trips.size { planned(result, at) == part_for(trips, at, payment, buyer) }
+  }
+
   claim if succeeds {
     every step in result {
       step.at < trips.size and 0 < step.amount <= trips[step.at].owed_by(payment.buyer.key())
@@ -140,6 +206,11 @@ fn plan_payment(trips: [Trip], payment: Payment) -> List<Instalment> {
   buyer_key = payment.buyer.key()
   var plan = List<Instalment>(), left = payment.amount
   for at, trip in trips {
+    invariant left == max(payment.amount - payable(trips[..at], payment, buyer), 0)
+    invariant every step in plan { step.at < at }
+    invariant every done in 0..at { planned(plan, done) == part_for(trips, done, payment, buyer) }
+    invariant every later in at..trips.size { planned(plan, later) == 0 }
+
     debt = trip.debts.get(buyer_key) else continue
     amount = min(debt.amount, left)
     if amount == 0 or not payment.is_for(trip.terms, debt) { continue }
@@ -181,8 +252,14 @@ fn divide(edit trips: List<Trip>, at: Size, amount: Francs) -> Receipt {
   claim trips.sum(trip => trip.to_old_losses) - trips.sum(trip => trip.recovered)
     == (old trips).sum(trip => trip.to_old_losses) - (old trips).sum(trip => trip.recovered)
 
+  claim trips[at].received == (old trips)[at].received + amount
+  claim every other, trip in trips {
+    identical(trip.terms, (old trips)[other].terms)
+      and identical(trip.debts, (old trips)[other].debts)
+  }
+
   // No other trip's crew gets any of it, and no later trip is touched.
-  claim every other in 0..at { trips[other].pot == (old trips)[other].pot }
+  claim every other in 0..at { trips[other].differs_only_in_recovered((old trips)[other]) }
   claim every other in at + 1..trips.size { identical(trips[other], (old trips)[other]) }
 
   limit = trips[at].recovery_limit(amount)

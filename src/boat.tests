@@ -103,6 +103,19 @@ test "late money pays earlier losses by its own trip's portion, and never later 
   expect boat.losses() == 700
 }
 
+test "a payment for many trips comes off each debt, and off nobody else's" {
+  var boat = jamm()
+  for on in 1..=5 {
+    credit: List<trip.Item> = [item("Awa", 100), item("Fatou", 7)]
+    _ = boat.land(on + 1, Landing { ..landing(on, fuel: 0), credit })
+  }
+
+  expect boat.collect(awa_pays(350)).map(receipt => receipt.amount) == [100, 100, 100, 50]
+  expect boat.trips.map(each_trip => each_trip.owed_by("awa")) == [0, 0, 0, 50, 100]
+  expect boat.trips.all(each_trip => each_trip.owed_by("fatou") == 7)
+  expect boat.collect(awa_pays(151)) fails Refusal.more_than_owed(_, 150)
+}
+
 test "a payment can name its trip" {
   var boat = jamm()
   _ = boat.land(2, landing(1, fuel: 0, credit: 400))
@@ -118,6 +131,7 @@ test "a buyer can't pay more than is owed, or before the trip" {
   expect boat.collect(awa_pays(401)) fails Refusal.more_than_owed(_, 400)
   expect boat.collect(awa_pays(400, on: 4)) fails Refusal.more_than_owed(_, 0)
   expect boat.collect(awa_pays(0)) fails Refusal.empty_payment
+  expect boat.collect(awa_pays(400, on: 5))[0].amount == 400
 }
 
 test "a debt that's written off is carried forward, and only paid by naming its trip" {

@@ -141,11 +141,23 @@ pub fn Trip.recover(edit self, amount: Francs) {
 
 pub fn Trip.owed_by(self, buyer_key: Str) -> Francs { @debts.get(buyer_key)?.amount else 0 }
 
+// Every buyer but one owes just what they did before.
+pub spec fn Trip.has_debts_of(self, before: Trip, but_for: Str) -> Bool {
+  every buyer_key: Text {
+    buyer_key == but_for or @debts.get(buyer_key) == before.debts.get(buyer_key)
+  }
+}
+
 // Takes a payment off a buyer's debt. The cash is still to be received.
 pub fn Trip.reduce_debt(edit self, buyer_key: Str, amount: Francs) {
   proved require 0 < amount <= @owed_by(buyer_key)
 
   claim @owed_by(buyer_key) == (old self).owed_by(buyer_key) - amount
+  claim @has_debts_of(old self, but_for: buyer_key)
+  claim if @debts.get(buyer_key) is some(debt) {
+    debt.is_written_off == (old @debts).get(buyer_key)?.is_written_off
+  }
+
   claim identical(self, Trip { ..old self, debts: @debts })
 
   edit debt = @debts.get(buyer_key) else panic("the buyer owes something")
@@ -184,7 +196,7 @@ pub fn Trip.receive(edit self, amount: Francs, take recoveries: List<Recovery>) 
   claim @received == old @received + amount and @recovered == old @recovered
   claim @to_costs == old @to_costs + min(amount, (old self).uncovered())
   claim @to_old_losses == old @to_old_losses + (old recoveries).sum(paid => paid.amount)
-  claim @pot >= old @pot
+  claim @pot >= old @pot and identical(@debts, old @debts)
 
   // The receipt says what happened.
   claim identical(result.terms, @terms) and result.amount == amount
