@@ -31,6 +31,15 @@ pub type Boat {
   // Every franc that's taken for old losses pays an earlier trip's costs.
   claim @trips.sum(trip => trip.to_old_losses) == @trips.sum(trip => trip.recovered)
 
+  // No method drops a trip, changes its crew or agreement, or takes back what it has shared.
+  claim every method {
+    every before in old @trips {
+      any trip in @trips {
+        identical(trip.terms, before.terms) and trip.pot >= before.pot
+      }
+    }
+  }
+
 pub fn Boat.new(name: Name) -> Boat { Boat { name } }
 
 // A new agreement leaves the trips that were already entered as they are.
@@ -118,6 +127,20 @@ pub fn Boat.collect(edit self, payment: Payment) -> List<Receipt> {
 
   claim if succeeds { received(@trips) == received(old @trips) + payment.amount }
 
+  // A trip that isn't paid for has nothing more to share.
+  claim every at, trip in @trips {
+    before = (old @trips)[at]
+    identical(trip.terms, before.terms)
+      and 0 <= trip.pot - before.pot <= trip.received - before.received
+  }
+
+  // Each receipt tells of what happened to one trip's account.
+  claim if succeeds {
+    every receipt in result {
+      any at in 0..@trips.size { receipt.tells_of((old @trips)[at], @trips[at]) }
+    }
+  }
+
   // Each receipt is shared on the terms of a trip whose fish the buyer hadn't paid for.
   claim if succeeds {
     every receipt in result {
@@ -134,7 +157,18 @@ pub fn Boat.collect(edit self, payment: Payment) -> List<Receipt> {
   buyer_key = payment.buyer.key()
   var receipts = List<Receipt>()
   for done, step in plan {
-    invariant @trips.size == (old @trips).size
+    invariant @trips.size == (old @trips).size and receipts.size == done
+    invariant every at, trip in @trips {
+      before = (old @trips)[at]
+      identical(trip.terms, before.terms)
+        and 0 <= trip.pot - before.pot <= trip.received - before.received
+    }
+
+    invariant every i in done..plan.size { identical(@trips[plan[i].at], (old @trips)[plan[i].at]) }
+    invariant every i, receipt in receipts {
+      receipt.tells_of((old @trips)[plan[i].at], @trips[plan[i].at])
+    }
+
     invariant every at, trip in @trips { trip.has_debts_of((old @trips)[at], but_for: buyer) }
     invariant every at, trip in @trips {
       trip.owed_by(buyer) == (old @trips)[at].owed_by(buyer) - planned(plan[..done], at)
@@ -252,7 +286,7 @@ fn divide(edit trips: List<Trip>, at: Size, amount: Francs) -> Receipt {
   claim trips.sum(trip => trip.to_old_losses) - trips.sum(trip => trip.recovered)
     == (old trips).sum(trip => trip.to_old_losses) - (old trips).sum(trip => trip.recovered)
 
-  claim trips[at].received == (old trips)[at].received + amount
+  claim result.tells_of((old trips)[at], trips[at])
   claim every other, trip in trips {
     identical(trip.terms, (old trips)[other].terms)
       and identical(trip.debts, (old trips)[other].debts)

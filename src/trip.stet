@@ -48,6 +48,21 @@ pub type Receipt {
   claim @amount + @old_remainder
     == @to_costs + @recoveries.sum(paid => paid.amount) + @payouts.sum() + @remainder
 
+// The receipt is for the cash that took a trip's account from `before` to `after`, and hands each
+// holder what their share has grown by, on that trip's own terms.
+pub spec fn Receipt.tells_of(self, before: Trip, after: Trip) -> Bool {
+  split = before.terms.split
+  identical(@terms, before.terms)
+    and @amount == after.received - before.received
+    and @to_costs == after.to_costs - before.to_costs
+    and @recoveries.sum(paid => paid.amount) == after.to_old_losses - before.to_old_losses
+    and before.pot <= after.pot
+    and @payouts.size == split.weights.size
+    and every at, weight in split.weights {
+      @payouts[at] == split.due(weight, after.pot) - split.due(weight, before.pot)
+    }
+}
+
 pub type Trip {
   pub readonly terms: Frozen<Terms>,
   pub readonly costs: Francs,
@@ -199,6 +214,7 @@ pub fn Trip.receive(edit self, amount: Francs, take recoveries: List<Recovery>) 
   claim @pot >= old @pot and identical(@debts, old @debts)
 
   // The receipt says what happened.
+  claim result.tells_of(old self, self)
   claim identical(result.terms, @terms) and result.amount == amount
   claim result.to_costs == @to_costs - old @to_costs and result.recoveries == old recoveries
   claim result.old_remainder == (old self).remainder() and result.remainder == @remainder()
