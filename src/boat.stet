@@ -31,6 +31,11 @@ pub type Boat {
   // Every franc that's taken for old losses pays an earlier trip's costs.
   claim @trips.sum(trip => trip.to_old_losses) == @trips.sum(trip => trip.recovered)
 
+  // A trip's place in the list is what makes another's loss an old one.
+  claim every at, trip in @trips {
+    every earlier in 0..at { @trips[earlier].terms.date <= trip.terms.date }
+  }
+
   // No method drops a trip, changes its crew or agreement, or takes back what it has shared.
   claim every method {
     every before in old @trips {
@@ -45,6 +50,7 @@ pub fn Boat.new(name: Name) -> Boat { Boat { name } }
 // A new agreement leaves the trips that were already entered as they are.
 pub fn Boat.agree(edit self, dated: Dated) {
   claim identical(@trips, old @trips)
+  claim @agreements == if succeeds { old @agreements + [dated] } else { old @agreements }
 
   if not dated.agreement.leaves_something_for_the_crew() {
     fail agreement.Unshareable.nothing_for_the_crew
@@ -55,12 +61,35 @@ pub fn Boat.agree(edit self, dated: Dated) {
 
 // The agreement that began most recently. Of two from the same day, the later entry counts.
 pub fn Boat.agreement_on(self, date: time.Date) -> Dated? {
-  @agreements.filter(dated => dated.date <= date).sorted_by(dated => dated.date).last()
+  claim (result is none) == every dated in @agreements { dated.date > date }
+  claim if result is some(found) {
+    found.date <= date and any at, dated in @agreements {
+      dated == found and every other_at, other in @agreements {
+        other.date > date
+          or other.date < found.date
+          or (other.date == found.date and other_at <= at)
+      }
+    }
+  }
+
+  var latest: Size? = none
+  for at, dated in @agreements {
+    if dated.date > date { continue }
+    if latest is some(other) and @agreements[other].date > dated.date { continue }
+    latest = at
+  }
+
+  @agreements[try latest]
 }
 
 // Enters a trip, and divides the cash that it brought in.
 pub fn Boat.land(edit self, sheet: Int, landing: Landing) -> Receipt {
   claim if fails { identical(self, old self) }
+  claim succeeds
+    == ((old self).agreement_on(landing.date) is some(dated)
+      and is_a_crew(landing.crew)
+      and dated.agreement.split(landing.crew) succeeds
+      and old @turnover + all_amounts(landing) <= Int.max_value())
   claim if succeeds {
     result.amount == landing.cash.sum(sale => sale.amount)
       and result.terms.crew == landing.crew
@@ -68,6 +97,24 @@ pub fn Boat.land(edit self, sheet: Int, landing: Landing) -> Receipt {
   }
 
   claim if succeeds { received(@trips) == received(old @trips) + result.amount }
+
+  // The trip gets a new account, after those of its day or before, and only they are paid by it.
+  claim if succeeds {
+    opened = Trip(sheet, result.terms.agreement, landing)
+    @trips.size == (old @trips).size + 1 and any at, trip in @trips {
+      result.tells_of(opened, trip)
+        and identical(trip.terms, opened.terms)
+        and identical(trip.debts, opened.debts)
+        and trip.costs == opened.costs
+        and every i, before in old @trips {
+          if before.terms.date <= landing.date {
+            i < at and @trips[i].differs_only_in_recovered(before)
+          } else {
+            i >= at and identical(@trips[i + 1], before)
+          }
+        }
+    }
+  }
 
   dated = @agreement_on(landing.date) else fail Refusal.no_agreement_yet(landing.date)
   check_crew(landing.crew)
@@ -83,7 +130,20 @@ pub fn Boat.land(edit self, sheet: Int, landing: Landing) -> Receipt {
 spec fn received(trips: [Trip]) -> Int { trips.sum(trip => trip.received) }
 spec fn shortfall(trips: [Trip]) -> Int { trips.sum(trip => trip.shortfall()) }
 
+spec fn is_a_crew(crew: [agreement.Hand]) -> Bool {
+  crew.size > 0 and every at, hand in crew {
+    every other in 0..at { crew[other].name.key() != hand.name.key() }
+  }
+}
+
+spec fn all_amounts(landing: Landing) -> Int {
+  items = landing.other_costs + landing.cash + landing.credit
+  landing.fuel + landing.food + items.sum(item => item.amount)
+}
+
 fn check_crew(crew: [agreement.Hand]) {
+  claim succeeds == is_a_crew(crew)
+
   if crew.is_empty() { fail Refusal.no_crew }
   var seen = Set<Text>()
   for hand in crew {
@@ -92,6 +152,9 @@ fn check_crew(crew: [agreement.Hand]) {
 }
 
 fn add_amounts(start: Francs, landing: Landing) -> Francs? {
+  claim (result is none) == (start + all_amounts(landing) > Int.max_value())
+  claim if result is some(sum) { sum == start + all_amounts(landing) }
+
   var total = try (try start.checked_add(landing.fuel)).checked_add(landing.food)
   for item in landing.other_costs + landing.cash + landing.credit {
     total = try total.checked_add(item.amount)
@@ -286,7 +349,7 @@ fn divide(edit trips: List<Trip>, at: Size, amount: Francs) -> Receipt {
   claim trips.sum(trip => trip.to_old_losses) - trips.sum(trip => trip.recovered)
     == (old trips).sum(trip => trip.to_old_losses) - (old trips).sum(trip => trip.recovered)
 
-  claim result.tells_of((old trips)[at], trips[at])
+  claim result.tells_of((old trips)[at], trips[at]) and trips[at].costs == (old trips)[at].costs
   claim every other, trip in trips {
     identical(trip.terms, (old trips)[other].terms)
       and identical(trip.debts, (old trips)[other].debts)

@@ -95,7 +95,30 @@ pub fn Trip.new(sheet: Int, agreement: Agreement, landing: Landing) -> Trip {
       and result.terms.split == agreement.split(landing.crew)
   }
 
+  claim if succeeds {
+    result.terms.sheet == sheet and result.terms.date == landing.date
+  }
+
   claim if succeeds { result.received == 0 and result.recovered == 0 }
+
+  // The catch pays the agreed portions of the fuel and the food, and all of the other costs.
+  claim if succeeds {
+    result.costs
+      == landing.fuel * agreement.fuel.numerator / agreement.fuel.denominator
+        + landing.food * agreement.food.numerator / agreement.food.denominator
+        + landing.other_costs.sum(cost => cost.amount)
+  }
+
+  // Each buyer owes just what they took on credit, and all of it is expected.
+  claim if succeeds {
+    every buyer_key: Text {
+      result.owed_by(buyer_key) == bought_by(landing.credit, buyer_key)
+    }
+  }
+
+  claim if succeeds {
+    every _, debt in result.debts { not debt.is_written_off }
+  }
 
   split = agreement.split(landing.crew)
   terms = Terms { sheet, date: landing.date, agreement, crew: landing.crew, split }
@@ -104,13 +127,22 @@ pub fn Trip.new(sheet: Int, agreement: Agreement, landing: Landing) -> Trip {
     + landing.other_costs.sum(cost => cost.amount)
 
   var debts = Map<Text, Debt>()
-  for sale in landing.credit {
+  for at, sale in landing.credit {
+    invariant every _, debt in debts { not debt.is_written_off }
+    invariant every buyer_key: Text {
+      (debts.get(buyer_key)?.amount else 0) == bought_by(landing.credit[..at], buyer_key)
+    }
+
     if sale.amount == 0 { continue }
     edit debt = debts.get_or_insert(sale.name.key(), Debt { buyer: sale.name, amount: 0 })
     debt.amount += sale.amount
   }
 
   Trip { terms: Frozen.of(terms), costs, debts }
+}
+
+spec fn bought_by(sales: [Item], buyer_key: Str) -> Int {
+  sales.sum(sale => if sale.name.key() == buyer_key { sale.amount } else { 0 })
 }
 
 pub fn Trip.uncovered(self) -> Francs { @costs - @to_costs - @recovered }
