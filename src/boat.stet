@@ -328,6 +328,18 @@ fn Payment.is_for(self, terms: Terms, debt: Debt) -> Bool {
 
 // Stops expecting what a buyer owes for one trip, and returns that debt.
 pub fn Boat.write_off(edit self, sheet: Int, buyer: Name) -> Debt {
+  claim if fails { identical(self, old self) }
+
+  // It marks that one debt, and moves no money.
+  claim if succeeds {
+    @trips.size == (old @trips).size and any at, trip in @trips {
+      before = (old @trips)[at]
+      trip.terms.sheet == sheet
+        and trip.has_written_off(before, buyer.key(), result)
+        and every other, same in @trips { other == at or identical(same, (old @trips)[other]) }
+    }
+  }
+
   at = @position_of(sheet)
   @trips[at].write_off(buyer.key()) else fail Refusal.nothing_to_write_off(buyer, sheet)
 }
@@ -374,6 +386,22 @@ fn recover_losses(edit trips: List<Trip>, count: Size, limit: Francs) -> List<Re
     == (old trips).sum(trip => trip.recovered) + result.sum(paid => paid.amount)
   claim every at, trip in trips { trip.differs_only_in_recovered((old trips)[at]) }
   claim every at in count..trips.size { identical(trips[at], (old trips)[at]) }
+
+  // A loss is only paid once all the older ones are cleared, and never by more than it is.
+  claim every at in 0..count {
+    before = (old trips)[at]
+    trips[at].recovered - before.recovered
+      == min(before.shortfall(), max(limit - shortfall((old trips)[..at]), 0))
+  }
+
+  // Each recovery names the trip that it was credited to.
+  claim every paid in result {
+    any at in 0..count {
+      paid.sheet == trips[at].terms.sheet
+        and paid.date == trips[at].terms.date
+        and paid.amount == trips[at].recovered - (old trips)[at].recovered
+    }
+  }
 
   var recoveries = List<Recovery>(), left = limit
   for at in 0..count {

@@ -212,9 +212,24 @@ pub fn Trip.reduce_debt(edit self, buyer_key: Str, amount: Francs) {
   if debt.amount == 0 { _ = @debts.swap_remove(buyer_key) }
 }
 
+// All that has changed is that this buyer's debt, which is still owed in full, is written off.
+pub spec fn Trip.has_written_off(self, before: Trip, buyer_key: Str, debt: Debt) -> Bool {
+  identical(self, Trip { ..before, debts: @debts })
+    and @has_debts_of(before, but_for: buyer_key)
+    and @debts.get(buyer_key) == debt
+    and debt.is_written_off
+    and debt.amount == before.owed_by(buyer_key)
+}
+
 // Stops expecting a buyer's money. Returns the debt, or none if nothing was expected of them.
 pub fn Trip.write_off(edit self, buyer_key: Str) -> Debt? {
   claim identical(self, Trip { ..old self, debts: @debts })
+  claim (result is not none) == ((old @debts).get(buyer_key)?.is_written_off == false)
+  claim if result is some(debt) {
+    @has_written_off(old self, buyer_key, debt)
+  } else {
+    identical(self, old self)
+  }
 
   edit debt = try @debts.get(buyer_key)
   if debt.is_written_off { return none }
