@@ -11,6 +11,9 @@ import ./messages
 import ./sheet
 import ./units { Name }
 
+// There's one way to change the book, so the rules on `enter` cover every command.
+claim never uses files except [files.read, enter]
+
 // No trip, payment or write-off is entered with a date that's still to come.
 claim before enter(_, _, action, _) {
   if day_it_happened(action) is some(date) {
@@ -49,7 +52,10 @@ fn saved_or_new(saved: [u8]?, path: Path, action: Action) -> [u8] {
 // Adds an entry to the book and prints its sheet. The sheet comes last, so that nobody hands out
 // money that the book doesn't know about.
 fn enter(path: Path, boat: Name, action: Action, is_dry_run: Bool) {
+  claim never uses files except [files.read, io.update]
   claim if is_dry_run { io.update never called }
+  claim io.update.calls.size <= 1
+  claim before io.write_stdout(_) { io.update returned _ }
 
   if is_dry_run {
     saved: List<u8>? = io.read(path) catch io.Error { reason: :missing, .. } { none }
@@ -59,6 +65,8 @@ fn enter(path: Path, boat: Name, action: Action, is_dry_run: Bool) {
 
   var number = 0, text = ""
   io.update(path, saved => {
+    claim if succeeds and saved is some(before) { result.starts_with(before) }
+
     (longer, entered) = book.add_entry(saved_or_new(saved, path, action), boat, action)
     (number, text) = (entered.number, sheet.sheet_text(entered))
     longer

@@ -481,6 +481,17 @@ table Sample | arguments: Str {
   status     | "status"
 }
 
+test "a dry run of any command prints its real sheet, and leaves the book alone" with scenarios {
+  sample = each(Sample.all.filter(command => command != :status))
+  with_tool(() => {
+    enter_first_week()
+    before = read_file("catch.book")
+    trial = output_of("{sample.arguments} --dry-run")
+    expect read_file("catch.book") == before
+    expect trial == "TRIAL ONLY: nothing was saved.\n\n{output_of(sample.arguments)}"
+  })
+}
+
 test "two commands at once act as if one ran after the other" with scenarios {
   (first, second) = (each(Sample.all), each(Sample.pay, Sample.cancel))
   with_tool(() => {
@@ -498,6 +509,16 @@ test "whatever fails, a payment is wholly in the book or not at all" with scenar
 
 test "whatever fails, a new book is whole or missing" with scenarios {
   with_tool(() => scenarios.check_all_or_nothing(agree_jamm, reads: ["history"]))
+}
+
+test "no sheet is printed for an entry that couldn't be saved" with scenarios {
+  with_tool(() => {
+    enter_first_week()
+    before = read_file("catch.book")
+    scenarios.main_host().edit_disk(disk => { disk.free_bytes = 0 })
+    result = run_command(Sample.pay.arguments)
+    expect result.exit_code == 3 and result.stdout == "" and read_file("catch.book") == before
+  })
 }
 
 test "a sheet that can't be printed is reported as saved" with scenarios {
