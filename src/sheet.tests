@@ -1,5 +1,6 @@
 // Compares the printed sheets with a plain model of the rules, over generated seasons. The model
 // uses none of the program's arithmetic.
+import random { Rng }
 import ./boat { Payment }
 import ./book { Book, WriteOff }
 import ./samples { day, hand, item, name, portion, stake }
@@ -7,6 +8,7 @@ import ./samples { day, hand, item, name, portion, stake }
 type Small = Int where 0 <= it <= 9
 type Day = Int where 1 <= it <= 4
 type Buyer = awa | fatou
+type Hull = jamm | ndar
 
 // Gear takes sixths off the top, or halves of a part.
 table Gear      | text: Str  | sixths: Int | halves: Int {
@@ -25,13 +27,20 @@ table Fisher | parts: Str | halves: Int {
 data Deal { net: Gear, engine: Gear, canoe: Gear, ninths: Small, half_fuel: Bool, coin: Small }
 data Outing { on: Day, ashore: Fisher?, fuel: Small, cash: Small, awa: Small, fatou: Small }
 
-// A trip is chosen by its place among those entered.
+// A payment is of a fixed sum, or is measured against all that's due on its day.
+type Sum = fixed(Small) | all_but_a_franc | all | a_franc_too_much
+
+// A trip is chosen by its place among the boat's, and a sheet by how far back it is in the book.
+type Target = trip(Small) | sheets_back(Small)
+
+// A payment with no day comes after every trip.
 type Step =
   | agree(Day, Deal)
   | sail(Outing)
-  | pay(Buyer, amount: Small, trip: Small?)
-  | write_off(Buyer, trip: Small)
-  | cancel
+  | pay(Buyer, Sum, on: Day?, Target?)
+  | write_off(Buyer, Target)
+  | cancel_latest
+  | cancel(Target)
 
 data ModelTrip {
   sheet: Int,
@@ -158,27 +167,38 @@ fn Model.sail(edit self, sheet: Int, outing: Outing) -> (Action, List<Row>?) {
   (:trip(landing), some(rows))
 }
 
-fn Model.sheet_of(self, place: Int) -> Int {
-  if @trips.is_empty() { 1 } else { @trips[place % @trips.size].sheet }
+// `next` is the number that the book's next sheet will have.
+fn Model.sheet_of(self, target: Target, next: Int) -> Int {
+  match target {
+    :trip(place) => if @trips.is_empty() { 1 } else { @trips[place % @trips.size].sheet }
+    :sheets_back(count) => next - count
+  }
 }
 
-fn Model.pay(edit self, buyer: Buyer, amount: Francs, trip: Int?) -> (Action, List<Row>?) {
-  var rows = List<Row>(), left: Int = amount
-  for at in @oldest_first() {
-    is_meant = if trip is none {
-      not @trips[at].written_off.has(buyer)
-    } else {
-      trip == @trips[at].sheet
-    }
+fn ModelTrip.due(self, buyer: Buyer, on: Int, trip: Int?) -> Int {
+  is_meant = if trip is none { not @written_off.has(buyer) } else { trip == @sheet }
+  if is_meant and on >= @on { @owes(buyer) } else { 0 }
+}
 
-    paid = if is_meant { min(@trips[at].owes(buyer), left) } else { 0 }
+fn Model.pay(edit self, buyer: Buyer, sum: Sum, on: Int, trip: Int?) -> (Action, List<Row>?) {
+  due = @trips.sum(each_trip => each_trip.due(buyer, on, trip))
+  amount = match sum {
+    :fixed(units) => units * 41
+    :all_but_a_franc => max(due - 1, 0)
+    :all => due
+    :a_franc_too_much => due + 1
+  }
+
+  var rows = List<Row>(), left = amount
+  for at in @oldest_first() {
+    paid = min(@trips[at].due(buyer, on, trip), left)
     if paid == 0 { continue }
     @trips[at].owed[buyer] = @trips[at].owes(buyer) - paid
     left -= paid
     @receive(at, paid, edit rows)
   }
 
-  payment = Payment { date: day(9), buyer: name(buyer.name), amount, trip }
+  payment = Payment { date: day(on), buyer: name(buyer.name), amount, trip }
   (:payment(payment), if amount > 0 and left == 0 { some(rows) } else { none })
 }
 
@@ -202,7 +222,9 @@ fn rows_of(printed: Str) -> List<Row> {
   var rows = List<Row>(), is_wanted = false
   for line in printed.lines() {
     if not line.starts_with(" ") {
-      is_wanted = ["Cash received", "Shared out", "Jamm, all"].any(start => line.starts_with(start))
+      is_wanted = ["Cash received", "Shared out", "jamm, all", "ndar, all"].any(
+        start => line.starts_with(start)
+      )
     }
 
     (words, some(after_dots)) = line.cut_text(" ..") else continue
@@ -219,47 +241,144 @@ fn total_of(rows: [Row], starts: [Str]) -> Int {
   rows.sum(row => if starts.any(start => row.0.starts_with(start)) { row.1 } else { 0 })
 }
 
-test "the sheets match a plain model, and account for every franc" (
-  first: Deal,
-  steps: List<Step>,
-) {
-  var saved = List<u8>(), model = Model {}, printed = List<Text>()
+// A sheet that hasn't been canceled, with its boat's model from just before it.
+data Standing { number: Int, hull: Hull, rows: List<Row>, before: Model }
 
-  // For each sheet that stands: its number, its rows, and the model from before it.
-  var standing = List<(Int, List<Row>, Model)>()
-  opening: List<Step> = [:agree(2, first)]
-  for step in opening + steps {
-    number = printed.size + 1
-    var next = copy model
-    (action, expected) = match step {
-      :agree(on, deal) => next.agree(on, deal)
-      :sail(outing) => next.sail(number, outing)
-      :pay(buyer, amount, trip) => next.pay(buyer, amount * 41, trip.map(at => model.sheet_of(at)))
-      :write_off(buyer, trip) => next.write_off(buyer, model.sheet_of(trip))
-      :cancel => {
-        if standing.size < 2 { continue }
-        (latest, _, before) = standing.pop() else panic("there are two")
-        next = before
-        (Action.cancel(latest), some(List<Row>()))
-      }
-    }
+// Each boat has a model to itself, so that nothing of one can reach the other.
+data Cooperative {
+  boats: List<Model> = [Model {}, Model {}],
+  standing: List<Standing> = [],
+  sheets: Int = 0,
+}
 
-    (longer, sheet) = book.add_entry(saved, name("Jamm"), action) catch _ {
+// Takes a step, unless it's refused. Its rows end with the boat's totals, if the sheet has those.
+fn Cooperative.take_step(edit self, hull: Hull, step: Step) -> (Action, List<Row>?) {
+  (number, before) = (@sheets + 1, copy @boats[Int(hull)])
+  latest = @standing.last_where(stands => stands.hull == hull)?.number
+  var next = copy before
+  (action, expected) = match step {
+    :agree(on, deal) => next.agree(on, deal)
+    :sail(outing) => next.sail(number, outing)
+    :pay(buyer, sum, on, target) => next.pay(
+      buyer,
+      sum,
+      on.map(given => Int(given)) else 9,
+      target.map(given => before.sheet_of(given, number)),
+    )
+    :write_off(buyer, target) => next.write_off(buyer, before.sheet_of(target, number))
+    :cancel_latest => (Action.cancel(latest else 0), some(List<Row>()))
+    :cancel(target) => (Action.cancel(before.sheet_of(target, number)), some(List<Row>()))
+  }
+
+  rows = expected else return (action, none)
+  if action is :cancel(canceled) {
+    if canceled != latest { return (action, none) }
+    at = @standing.find_where(stands => stands.number == canceled) else panic("the latest stands")
+    next = @standing.remove(at).before
+  } else {
+    @standing.push(Standing { number, hull, rows, before })
+  }
+
+  @sheets = number
+  @boats[Int(hull)] = next
+  (action, some(if step is :agree(_, _) { rows } else { rows + next.totals() }))
+}
+
+fn Cooperative.accounts_for_every_franc(self, hull: Hull) -> Bool {
+  rows = @standing.filter(stands => stands.hull == hull).flat_map(stands => stands.rows)
+  spent = total_of(rows, ["To this", "To the loss", "The ", "moussa", "ibou", "pape"])
+  total_of(rows, ["Cash received"]) == spent + @boats[Int(hull)].totals()[2].1
+}
+
+// Enters the steps in a book, and returns the sheets that it printed.
+fn check_season(steps: [(Hull, Step)]) -> List<Text> {
+  var saved = List<u8>(), cooperative = Cooperative {}, printed = List<Text>()
+  for (hull, step) in steps {
+    (action, expected) = cooperative.take_step(hull, step)
+    (longer, sheet) = book.add_entry(saved, name(hull.name), action) catch _ {
       expect expected is none
       continue
     }
 
-    rows = expected else panic("the model refuses this")
+    saved = longer
     printed.push(sheet_text(sheet))
-    if step is not :agree(_, _) { expect rows_of(printed[number - 1]) == rows + next.totals() }
-    if step is not :cancel { standing.push((number, rows, model)) }
-    (saved, model) = (longer, next)
-
-    all_rows = standing.flat_map(stands => stands.1)
-    spent = total_of(all_rows, ["To this", "To the loss", "The ", "moussa", "ibou", "pape"])
-    expect total_of(all_rows, ["Cash received"]) == spent + model.totals()[2].1
+    expect expected == rows_of(printed[printed.size - 1])
+    expect cooperative.accounts_for_every_franc(hull)
   }
 
   final_book = Book.read(saved)
   for at, text in printed { expect sheet_text(final_book.sheet(at + 1)).ends_with(text) }
+  printed
+}
+
+test "the sheets match a plain model, and account for every franc" (
+  jamm: Deal,
+  ndar: Deal,
+  steps: List<(Hull, Step)>,
+) {
+  opening: List<(Hull, Step)> = [(:jamm, :agree(2, jamm)), (:ndar, :agree(1, ndar))]
+  _ = check_season(opening + steps)
+}
+
+fn pick<T: Copy>(edit rng: Rng, choices: [T]) -> T {
+  rng.choice(choices) else panic("there are some")
+}
+
+// Generated lists are mostly short, and seldom build up the debts and losses that a payment has to
+// find its way through. This season is long, and has more trips than anything else.
+fn long_season(seed: u64) -> List<(Hull, Step)> {
+  var rng = random.new(seed), steps = List<(Hull, Step)>()
+  for at in 0..60 {
+    hull = if at < 2 { Hull.all[at] } else if rng.chance(0.75) { Hull.jamm } else { Hull.ndar }
+    steps.push((hull, if at < 2 { :agree(1 + at, any_deal(edit rng)) } else { any_step(edit rng) }))
+  }
+
+  steps
+}
+
+fn any_deal(edit rng: Rng) -> Deal {
+  Deal {
+    net: pick(edit rng, Gear.all),
+    engine: pick(edit rng, Gear.all),
+    canoe: pick(edit rng, Gear.all),
+    ninths: rng.below(10),
+    half_fuel: rng.chance(0.5),
+    coin: rng.below(10),
+  }
+}
+
+fn any_step(edit rng: Rng) -> Step {
+  (on, buyer) = (rng.between(1, 4), pick(edit rng, Buyer.all))
+  target = if rng.chance(0.8) { Target.trip(rng.below(10)) } else { :sheets_back(rng.below(10)) }
+  match rng.below(20) {
+    0 => :agree(on, any_deal(edit rng))
+    1 => :cancel_latest
+    2 => :cancel(target)
+    3..=4 => :write_off(buyer, target)
+    5..=10 => {
+      sums: List<Sum> = [:fixed(rng.below(10)), :all_but_a_franc, :all, :a_franc_too_much]
+      :pay(buyer, pick(edit rng, sums), some(on), if rng.chance(0.3) { some(target) } else { none })
+    }
+    else => :sail(Outing {
+      on,
+      ashore: if rng.chance(0.7) { rng.choice(Fisher.all) } else { none },
+      fuel: rng.below(10),
+      cash: rng.below(10) * rng.below(2),
+      awa: rng.below(10),
+      fatou: rng.below(4),
+    })
+  }
+}
+
+test "long seasons match the model too" (seed: u64) { _ = check_season(long_season(seed)) }
+
+test "long seasons reach the cases that short ones miss" {
+  printed = List.filled_by(5, seed => u64(seed)).flat_map(seed => check_season(long_season(seed)))
+  expect printed.any(text => text.count("For the trip of") >= 4)
+  expect printed.any(text => text.count("To the loss of") >= 2 and text.contains("payment of"))
+  expect printed.any(
+    text => text.contains("payment of 2026-03-02") and text.contains("trip of 2026-03-02")
+  )
+  expect printed.any(text => text.contains("ndar, payment of"))
+  expect printed.any(text => text.contains("That was the payment"))
 }
