@@ -11,11 +11,11 @@ type Buyer = awa | fatou
 type Hull = jamm | ndar
 
 // Gear takes sixths off the top, or halves of a part.
-table Gear      | text: Str  | sixths: Int | halves: Int {
-  nothing       | "0%"       | 0           | 0
-  sixth         | "1/6"      | 1           | 0
-  part          | "1part"    | 0           | 2
-  part_and_half | "1.5parts" | 0           | 3
+table Gear      | text: Str   | sixths: Int | halves: Int {
+  nothing       | "0%"        | 0           | 0
+  sixth         | "1/6"       | 1           | 0
+  part          | "1 part"    | 0           | 2
+  part_and_half | "1.5 parts" | 0           | 3
 }
 
 table Fisher | parts: Str | halves: Int {
@@ -65,18 +65,42 @@ fn ModelTrip.expected(self) -> Int {
 fn ModelTrip.loss(self) -> Int { max(@uncovered - @expected(), 0) }
 fn ModelTrip.remainder(self) -> Int { @pot - @handed.values().sum() }
 
-// A line of a sheet, as the words before any comma and the amount.
+// A line of a sheet, as its words and its amount, which is 0 if it has none.
 type Row = (Text, Int)
+
+fn ModelTrip.aboard(self) -> Row {
+  ("Aboard: {@crew.map(fisher => "{fisher.name}").join(", ")}", 0)
+}
+
+fn ModelTrip.heading(self, start: Str) -> Row { ("{start} of {day(@on)}, sheet {@sheet}", 0) }
+
+fn ModelTrip.open_items(self) -> List<Row> {
+  var rows: List<Row> = [
+    ("Loss carried forward", @loss()),
+    ("Costs waiting for buyers", @uncovered - @loss()),
+  ]
+  for buyer in Buyer.all {
+    mark = if @written_off.has(buyer) { ", written off" } else { "" }
+    rows.push(("{buyer.name} owes{mark}", @owes(buyer)))
+  }
+
+  rows.filter(row => row.1 > 0)
+}
 
 // Hands over what each holder is due from the whole pot, less what they've had.
 fn ModelTrip.share_out(edit self, edit rows: List<Row>) {
   var holders: List<(Text, Int, Int)> = []
   gear: List<(Text, Gear)> = [("net", @deal.net), ("engine", @deal.engine), ("canoe", @deal.canoe)]
   for (what, has) in gear {
-    if has != :nothing { holders.push(("The {what}", has.sixths, has.halves)) }
+    if has != :nothing {
+      holders.push(("The {what}, {has.text}", has.sixths, has.halves))
+    }
   }
 
-  for fisher in @crew { holders.push((fisher.name, 0, fisher.halves)) }
+  for fisher in @crew {
+    noun = if fisher.halves == 2 { "part" } else { "parts" }
+    holders.push(("{fisher.name}, {fisher.parts} {noun}", 0, fisher.halves))
+  }
 
   (left, all_halves, coin) = (6 - holders.sum(h => h.1), holders.sum(h => h.2), @deal.coin * 3 + 1)
   for (who, sixths, halves) in holders {
@@ -86,7 +110,7 @@ fn ModelTrip.share_out(edit self, edit rows: List<Row>) {
     @handed[who] = due
   }
 
-  rows.push(("Remainder", @remainder()))
+  rows.push(("Remainder, kept in the box", @remainder()))
 }
 
 data Model { deals: List<(Int, Deal)> = [], trips: List<ModelTrip> = [] }
@@ -105,19 +129,22 @@ fn Model.receive(edit self, at: Int, amount: Int, edit rows: List<Row>) {
   for earlier in @oldest_first() {
     if earlier == at { break }
     paid = min(@trips[earlier].loss(), allowed)
-    if paid > 0 {
-      rows.push(("To the loss of {day(@trips[earlier].on)}", paid))
-    }
+    if paid > 0 { rows.push((@trips[earlier].heading("To the loss").0, paid)) }
 
     @trips[earlier].uncovered -= paid
     (allowed, left) = (allowed - paid, left - paid)
   }
 
   rows.push(("To shares", left))
+  if left < amount - to_costs {
+    rows.push(("Old losses could take up to {trip.deal.ninths}/9", profit))
+  }
+
   @trips[at].uncovered -= to_costs
   @trips[at].received += amount
   @trips[at].pot += left
   if left > 0 {
+    if trip.remainder() > 0 { rows.push(("Remainder from before", trip.remainder())) }
     rows.push(("Shared out", left + trip.remainder()))
     @trips[at].share_out(edit rows)
   }
@@ -136,7 +163,10 @@ fn Model.agree(edit self, on: Int, deal: Deal) -> (Action, List<Row>?) {
     coin: deal.coin * 3 + 1,
   }
 
-  (:agreement(Dated { date: day(on), agreement }), some([]))
+  (
+    :agreement(Dated { date: day(on), agreement }),
+    some([("Shares are paid in steps of", Int(agreement.coin))]),
+  )
 }
 
 fn Model.sail(edit self, sheet: Int, outing: Outing) -> (Action, List<Row>?) {
@@ -158,13 +188,23 @@ fn Model.sail(edit self, sheet: Int, outing: Outing) -> (Action, List<Row>?) {
   }
 
   (_, deal) = in_force else return (:trip(landing), none)
-  costs = (if deal.half_fuel { fuel / 2 } else { fuel }) + 70 + 9
+  fuel_row: Row = if deal.half_fuel { ("Fuel, 50% of {fuel} F", fuel / 2) } else { ("Fuel", fuel) }
+  costs = fuel_row.1 + 70 + 9
   owed = Map.of_pairs([(Buyer.awa, outing.awa * 67), (Buyer.fatou, outing.fatou * 67)])
   @trips.push(ModelTrip { sheet, on: outing.on, deal, crew, costs, uncovered: costs, owed })
 
-  var rows = List<Row>()
-  @receive(@trips.size - 1, cash, edit rows)
-  (:trip(landing), some(rows))
+  at = @trips.size - 1
+  var rows: List<Row> = [
+    @trips[at].aboard(),
+    ("fatou paid", cash),
+    ("awa will pay later", outing.awa * 67),
+    ("fatou will pay later", outing.fatou * 67),
+    fuel_row,
+    ("Food", 70),
+    ("ice", 9),
+  ]
+  @receive(at, cash, edit rows)
+  (:trip(landing), some(rows + @trips[at].open_items()))
 }
 
 // `next` is the number that the book's next sheet will have.
@@ -189,14 +229,20 @@ fn Model.pay(edit self, buyer: Buyer, sum: Sum, on: Int, trip: Int?) -> (Action,
     :a_franc_too_much => due + 1
   }
 
-  var rows = List<Row>(), left = amount
+  var receipts = List<(Int, List<Row>)>(), left = amount
   for at in @oldest_first() {
     paid = min(@trips[at].due(buyer, on, trip), left)
     if paid == 0 { continue }
     @trips[at].owed[buyer] = @trips[at].owes(buyer) - paid
     left -= paid
-    @receive(at, paid, edit rows)
+    var receipt: List<Row> = [@trips[at].heading("For the trip"), @trips[at].aboard()]
+    @receive(at, paid, edit receipt)
+    receipts.push((at, receipt))
   }
+
+  // What's still open is told as the whole payment leaves it, since it may pay that trip's loss.
+  var rows: List<Row> = [("{buyer.name} paid", amount)]
+  for (at, receipt) in receipts { rows.append(receipt + @trips[at].open_items()) }
 
   payment = Payment { date: day(on), buyer: name(buyer.name), amount, trip }
   (:payment(payment), if amount > 0 and left == 0 { some(rows) } else { none })
@@ -206,7 +252,11 @@ fn Model.write_off(edit self, buyer: Buyer, sheet: Int) -> (Action, List<Row>?) 
   action = Action.write_off(WriteOff { date: day(9), buyer: name(buyer.name), trip: sheet })
   at = @trips.find_where(trip => trip.sheet == sheet) else return (action, none)
   is_allowed = @trips[at].owes(buyer) > 0 and @trips[at].written_off.add(buyer)
-  (action, if is_allowed { some([]) } else { none })
+  rows: List<Row> = [
+    ("No longer expected from {buyer.name}", @trips[at].owes(buyer)),
+    @trips[at].heading("For the trip"),
+  ]
+  (action, if is_allowed { some(rows + @trips[at].open_items()) } else { none })
 }
 
 fn Model.totals(self) -> List<Row> {
@@ -217,20 +267,30 @@ fn Model.totals(self) -> List<Row> {
   ]
 }
 
-// Reads back the parts of a sheet that say where cash went, and the boat's totals.
+fn Model.status(self) -> List<Row> {
+  var rows = List<Row>()
+  for at in @oldest_first() {
+    open = @trips[at].open_items()
+    if not open.is_empty() { rows.append([@trips[at].heading("Trip")] + open) }
+  }
+
+  rows + @totals()
+}
+
+// Reads back every amount on a sheet, and the lines that say which trip and crew it's for.
 fn rows_of(printed: Str) -> List<Row> {
-  var rows = List<Row>(), is_wanted = false
+  var rows = List<Row>()
   for line in printed.lines() {
-    if not line.starts_with(" ") {
-      is_wanted = ["Cash received", "Shared out", "jamm, all", "ndar, all"].any(
-        start => line.starts_with(start)
-      )
+    if ["Aboard:", "For the trip", "Trip of"].any(start => line.starts_with(start)) {
+      rows.push((line, 0))
     }
 
-    (words, some(after_dots)) = line.cut_text(" ..") else continue
-    if not is_wanted { continue }
-    amount = after_dots.replace(".", "").replace(" ", "").trim_suffix("F").to_int()
-    rows.push((words.trim().cut(',').0, amount else panic("that's an amount")))
+    (words, some(value)) =
+      line.cut_text(if line.starts_with("Old losses could") { " of " } else { " .." }) else continue
+    digits = value.replace(".", "").replace(" ", "")
+    if digits.strip_suffix("F") is some(amount) {
+      rows.push((words.trim(), amount.to_int() else panic("that's an amount")))
+    }
   }
 
   rows
@@ -308,6 +368,13 @@ fn check_season(steps: [(Hull, Step)]) -> List<Text> {
 
   final_book = Book.read(saved)
   for at, text in printed { expect sheet_text(final_book.sheet(at + 1)).ends_with(text) }
+  for hull in Hull.all {
+    if not cooperative.standing.any(stands => stands.hull == hull) { continue }
+    final_book.each_boat(name(hull.name), found => {
+      expect rows_of(status_text(found)) == cooperative.boats[Int(hull)].status()
+    })
+  }
+
   printed
 }
 
