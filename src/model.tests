@@ -1,0 +1,410 @@
+// A plain model of the rules, which says what each sheet of a generated season should print. It
+// uses none of the program's arithmetic.
+import random { Rng }
+import ./agreement { Agreement }
+import ./boat { Dated, Payment }
+import ./book { Action, WriteOff }
+import ./samples { day, hand, item, name, portion, stake }
+import ./trip { Landing }
+
+pub type Small = Int where 0 <= it <= 9
+pub type Day = Int where 1 <= it <= 4
+pub type Buyer = awa | fatou
+pub type Hull = jamm | ndar
+
+// Gear takes sixths off the top, or halves of a part.
+pub table Gear  | text: Str   | sixths: Int | halves: Int {
+  nothing       | "0%"        | 0           | 0
+  sixth         | "1/6"       | 1           | 0
+  part          | "1 part"    | 0           | 2
+  part_and_half | "1.5 parts" | 0           | 3
+}
+
+pub table Fisher | parts: Str | halves: Int {
+  moussa         | "2"        | 4
+  ibou           | "1"        | 2
+  pape           | "0.5"      | 1
+}
+
+pub data Deal { net: Gear, engine: Gear, canoe: Gear, ninths: Small, half_fuel: Bool, coin: Small }
+pub data Outing { on: Day, ashore: Fisher?, fuel: Small, cash: Small, awa: Small, fatou: Small }
+
+// A payment is of a fixed sum, or is measured against all that's due on its day.
+pub type Sum = fixed(Small) | all_but_a_franc | all | a_franc_too_much
+
+// A trip is chosen by its place among the boat's, and a sheet by how far back it is in the book.
+pub type Target = trip(Small) | sheets_back(Small)
+
+// A payment with no day comes after every trip.
+pub type Step =
+  | agree(Day, Deal)
+  | sail(Outing)
+  | pay(Buyer, Sum, on: Day?, Target?)
+  | write_off(Buyer, Target)
+  | cancel_latest
+  | cancel(Target)
+
+data ModelTrip {
+  sheet: Int,
+  on: Int,
+  deal: Deal,
+  crew: List<Fisher>,
+  costs: Int,
+  uncovered: Int,
+  owed: Map<Buyer, Int>,
+  written_off: Set<Buyer> = Set(),
+  received: Int = 0,
+  pot: Int = 0,
+  handed: Map<Text, Int> = Map(),
+}
+
+fn ModelTrip.owes(self, buyer: Buyer) -> Int { @owed.get(buyer) else panic("both are listed") }
+
+fn ModelTrip.expected(self) -> Int {
+  Buyer.all.sum(buyer => if @written_off.has(buyer) { 0 } else { @owes(buyer) })
+}
+
+fn ModelTrip.loss(self) -> Int { max(@uncovered - @expected(), 0) }
+fn ModelTrip.remainder(self) -> Int { @pot - @handed.values().sum() }
+
+// A line of a sheet, as its words and its amount, which is 0 if it has none.
+pub type Row = (Text, Int)
+
+fn ModelTrip.aboard(self) -> Row {
+  ("Aboard: {@crew.map(fisher => "{fisher.name}").join(", ")}", 0)
+}
+
+fn ModelTrip.heading(self, start: Str) -> Row { ("{start} of {day(@on)}, sheet {@sheet}", 0) }
+
+fn ModelTrip.open_items(self) -> List<Row> {
+  var rows: List<Row> = [
+    ("Loss carried forward", @loss()),
+    ("Costs waiting for buyers", @uncovered - @loss()),
+  ]
+  for buyer in Buyer.all {
+    mark = if @written_off.has(buyer) { ", written off" } else { "" }
+    rows.push(("{buyer.name} owes{mark}", @owes(buyer)))
+  }
+
+  rows.filter(row => row.1 > 0)
+}
+
+// Hands over what each holder is due from the whole pot, less what they've had.
+fn ModelTrip.share_out(edit self, edit rows: List<Row>) {
+  var holders: List<(Text, Int, Int)> = []
+  gear: List<(Text, Gear)> = [("net", @deal.net), ("engine", @deal.engine), ("canoe", @deal.canoe)]
+  for (what, has) in gear {
+    if has != :nothing {
+      holders.push(("The {what}, {has.text}", has.sixths, has.halves))
+    }
+  }
+
+  for fisher in @crew {
+    noun = if fisher.halves == 2 { "part" } else { "parts" }
+    holders.push(("{fisher.name}, {fisher.parts} {noun}", 0, fisher.halves))
+  }
+
+  (left, all_halves, coin) = (6 - holders.sum(h => h.1), holders.sum(h => h.2), @deal.coin * 3 + 1)
+  for (who, sixths, halves) in holders {
+    exact = if sixths > 0 { @pot * sixths / 6 } else { @pot * left * halves / (6 * all_halves) }
+    due = exact - exact % coin
+    rows.push((who, due - (@handed.get(who) else 0)))
+    @handed[who] = due
+  }
+
+  rows.push(("Remainder, kept in the box", @remainder()))
+}
+
+data Model { deals: List<(Int, Deal)> = [], trips: List<ModelTrip> = [] }
+
+fn Model.oldest_first(self) -> List<Int> {
+  List.filled_by(@trips.size, at => Int(at)).sorted_by(at => (@trips[at].on, at))
+}
+
+fn Model.receive(edit self, at: Int, amount: Int, edit rows: List<Row>) {
+  trip = copy @trips[at]
+  to_costs = min(amount, trip.uncovered)
+  rows.append([("Cash received", amount), ("To this trip's costs", to_costs)])
+
+  profit = max(trip.received + amount - trip.costs, 0) - max(trip.received - trip.costs, 0)
+  var allowed = profit * trip.deal.ninths / 9, left = amount - to_costs
+  for earlier in @oldest_first() {
+    if earlier == at { break }
+    paid = min(@trips[earlier].loss(), allowed)
+    if paid > 0 { rows.push((@trips[earlier].heading("To the loss").0, paid)) }
+
+    @trips[earlier].uncovered -= paid
+    (allowed, left) = (allowed - paid, left - paid)
+  }
+
+  rows.push(("To shares", left))
+  if left < amount - to_costs {
+    rows.push(("Old losses could take up to {trip.deal.ninths}/9", profit))
+  }
+
+  @trips[at].uncovered -= to_costs
+  @trips[at].received += amount
+  @trips[at].pot += left
+  if left > 0 {
+    if trip.remainder() > 0 { rows.push(("Remainder from before", trip.remainder())) }
+    rows.push(("Shared out", left + trip.remainder()))
+    @trips[at].share_out(edit rows)
+  }
+}
+
+// These return the action to enter, and the rows that it should print, or none if it's refused.
+fn Model.agree(edit self, on: Int, deal: Deal) -> (Action, List<Row>?) {
+  @deals.push((on, deal))
+  agreement = Agreement {
+    fuel: portion(if deal.half_fuel { "50%" } else { "100%" }),
+    food: portion("100%"),
+    recovery: portion("{deal.ninths}/9"),
+    net: stake(deal.net.text),
+    engine: stake(deal.engine.text),
+    canoe: stake(deal.canoe.text),
+    coin: deal.coin * 3 + 1,
+  }
+
+  (
+    :agreement(Dated { date: day(on), agreement }),
+    some([("Shares are paid in steps of", Int(agreement.coin))]),
+  )
+}
+
+fn Model.sail(edit self, sheet: Int, outing: Outing) -> (Action, List<Row>?) {
+  crew = Fisher.all.filter(fisher => outing.ashore != fisher)
+  (fuel, cash) = (outing.fuel * 101, outing.cash * 173)
+  landing = Landing {
+    date: day(outing.on),
+    crew: crew.map(fisher => hand(fisher.name, fisher.parts)),
+    fuel,
+    food: 70,
+    other_costs: [item("ice", 9)],
+    cash: [item("fatou", cash)],
+    credit: [item("awa", outing.awa * 67), item("fatou", outing.fatou * 67)],
+  }
+
+  var in_force: (Int, Deal)? = none
+  for (from, deal) in @deals {
+    if (in_force?.0 else 0) <= from <= outing.on { in_force = (from, deal) }
+  }
+
+  (_, deal) = in_force else return (:trip(landing), none)
+  fuel_row: Row = if deal.half_fuel { ("Fuel, 50% of {fuel} F", fuel / 2) } else { ("Fuel", fuel) }
+  costs = fuel_row.1 + 70 + 9
+  owed = Map.of_pairs([(Buyer.awa, outing.awa * 67), (Buyer.fatou, outing.fatou * 67)])
+  @trips.push(ModelTrip { sheet, on: outing.on, deal, crew, costs, uncovered: costs, owed })
+
+  at = @trips.size - 1
+  var rows: List<Row> = [
+    @trips[at].aboard(),
+    ("fatou paid", cash),
+    ("awa will pay later", outing.awa * 67),
+    ("fatou will pay later", outing.fatou * 67),
+    fuel_row,
+    ("Food", 70),
+    ("ice", 9),
+  ]
+  @receive(at, cash, edit rows)
+  (:trip(landing), some(rows + @trips[at].open_items()))
+}
+
+// `next` is the number that the book's next sheet will have.
+fn Model.sheet_of(self, target: Target, next: Int) -> Int {
+  match target {
+    :trip(place) => if @trips.is_empty() { 1 } else { @trips[place % @trips.size].sheet }
+    :sheets_back(count) => next - count
+  }
+}
+
+fn ModelTrip.due(self, buyer: Buyer, on: Int, trip: Int?) -> Int {
+  is_meant = if trip is none { not @written_off.has(buyer) } else { trip == @sheet }
+  if is_meant and on >= @on { @owes(buyer) } else { 0 }
+}
+
+fn Model.pay(edit self, buyer: Buyer, sum: Sum, on: Int, trip: Int?) -> (Action, List<Row>?) {
+  due = @trips.sum(each_trip => each_trip.due(buyer, on, trip))
+  amount = match sum {
+    :fixed(units) => units * 41
+    :all_but_a_franc => max(due - 1, 0)
+    :all => due
+    :a_franc_too_much => due + 1
+  }
+
+  var receipts = List<(Int, List<Row>)>(), left = amount
+  for at in @oldest_first() {
+    paid = min(@trips[at].due(buyer, on, trip), left)
+    if paid == 0 { continue }
+    @trips[at].owed[buyer] = @trips[at].owes(buyer) - paid
+    left -= paid
+    var receipt: List<Row> = [@trips[at].heading("For the trip"), @trips[at].aboard()]
+    @receive(at, paid, edit receipt)
+    receipts.push((at, receipt))
+  }
+
+  // What's still open is told as the whole payment leaves it, since it may pay that trip's loss.
+  var rows: List<Row> = [("{buyer.name} paid", amount)]
+  for (at, receipt) in receipts { rows.append(receipt + @trips[at].open_items()) }
+
+  payment = Payment { date: day(on), buyer: name(buyer.name), amount, trip }
+  (:payment(payment), if amount > 0 and left == 0 { some(rows) } else { none })
+}
+
+fn Model.write_off(edit self, buyer: Buyer, sheet: Int) -> (Action, List<Row>?) {
+  action = Action.write_off(WriteOff { date: day(9), buyer: name(buyer.name), trip: sheet })
+  at = @trips.find_where(trip => trip.sheet == sheet) else return (action, none)
+  is_allowed = @trips[at].owes(buyer) > 0 and @trips[at].written_off.add(buyer)
+  rows: List<Row> = [
+    ("No longer expected from {buyer.name}", @trips[at].owes(buyer)),
+    @trips[at].heading("For the trip"),
+  ]
+  (action, if is_allowed { some(rows + @trips[at].open_items()) } else { none })
+}
+
+fn Model.totals(self) -> List<Row> {
+  [
+    ("Losses carried forward", @trips.sum(trip => trip.loss())),
+    ("Expected from buyers", @trips.sum(trip => trip.expected())),
+    ("Remainders in the box", @trips.sum(trip => trip.remainder())),
+  ]
+}
+
+fn Model.status(self) -> List<Row> {
+  var rows = List<Row>()
+  for at in @oldest_first() {
+    open = @trips[at].open_items()
+    if not open.is_empty() { rows.append([@trips[at].heading("Trip")] + open) }
+  }
+
+  rows + @totals()
+}
+
+// Reads back every amount on a sheet, and the lines that say which trip and crew it's for.
+pub fn rows_of(printed: Str) -> List<Row> {
+  var rows = List<Row>()
+  for line in printed.lines() {
+    if ["Aboard:", "For the trip", "Trip of"].any(start => line.starts_with(start)) {
+      rows.push((line, 0))
+    }
+
+    (words, some(value)) =
+      line.cut_text(if line.starts_with("Old losses could") { " of " } else { " .." }) else continue
+    digits = value.replace(".", "").replace(" ", "")
+    if digits.strip_suffix("F") is some(amount) {
+      rows.push((words.trim(), amount.to_int() else panic("that's an amount")))
+    }
+  }
+
+  rows
+}
+
+// What the sheets have said so far, added up.
+fn total_of(rows: [Row], starts: [Str]) -> Int {
+  rows.sum(row => if starts.any(start => row.0.starts_with(start)) { row.1 } else { 0 })
+}
+
+// A sheet that hasn't been canceled, with its boat's model from just before it.
+data Standing { number: Int, hull: Hull, rows: List<Row>, before: Model }
+
+// Each boat has a model to itself, so that nothing of one can reach the other.
+pub type Cooperative {
+  boats: List<Model> = [Model {}, Model {}],
+  standing: List<Standing> = [],
+  sheets: Int = 0,
+}
+
+// Takes a step, unless it's refused. Its rows end with the boat's totals, if the sheet has those.
+pub fn Cooperative.take_step(edit self, hull: Hull, step: Step) -> (Action, List<Row>?) {
+  (number, before) = (@sheets + 1, copy @boats[Int(hull)])
+  latest = @standing.last_where(stands => stands.hull == hull)?.number
+  var next = copy before
+  (action, expected) = match step {
+    :agree(on, deal) => next.agree(on, deal)
+    :sail(outing) => next.sail(number, outing)
+    :pay(buyer, sum, on, target) => next.pay(
+      buyer,
+      sum,
+      on.map(given => Int(given)) else 9,
+      target.map(given => before.sheet_of(given, number)),
+    )
+    :write_off(buyer, target) => next.write_off(buyer, before.sheet_of(target, number))
+    :cancel_latest => (Action.cancel(latest else 0), some(List<Row>()))
+    :cancel(target) => (Action.cancel(before.sheet_of(target, number)), some(List<Row>()))
+  }
+
+  rows = expected else return (action, none)
+  if action is :cancel(canceled) {
+    if canceled != latest { return (action, none) }
+    at = @standing.find_where(stands => stands.number == canceled) else panic("the latest stands")
+    next = @standing.remove(at).before
+  } else {
+    @standing.push(Standing { number, hull, rows, before })
+  }
+
+  @sheets = number
+  @boats[Int(hull)] = next
+  (action, some(if step is :agree(_, _) { rows } else { rows + next.totals() }))
+}
+
+pub fn Cooperative.new() -> Cooperative { Cooperative {} }
+
+// What status should print, or none if the boat has no sheet that stands.
+pub fn Cooperative.status(self, hull: Hull) -> List<Row>? {
+  if @standing.any(stands => stands.hull == hull) { @boats[Int(hull)].status() } else { none }
+}
+
+pub fn Cooperative.accounts_for_every_franc(self, hull: Hull) -> Bool {
+  rows = @standing.filter(stands => stands.hull == hull).flat_map(stands => stands.rows)
+  spent = total_of(rows, ["To this", "To the loss", "The ", "moussa", "ibou", "pape"])
+  total_of(rows, ["Cash received"]) == spent + @boats[Int(hull)].totals()[2].1
+}
+
+fn pick<T: Copy>(edit rng: Rng, choices: [T]) -> T {
+  rng.choice(choices) else panic("there are some")
+}
+
+// Generated lists are mostly short, and seldom build up the debts and losses that a payment has to
+// find its way through. This season is long, and has more trips than anything else.
+pub fn long_season(seed: u64) -> List<(Hull, Step)> {
+  var rng = random.new(seed), steps = List<(Hull, Step)>()
+  for at in 0..60 {
+    hull = if at < 2 { Hull.all[at] } else if rng.chance(0.75) { Hull.jamm } else { Hull.ndar }
+    steps.push((hull, if at < 2 { :agree(1 + at, any_deal(edit rng)) } else { any_step(edit rng) }))
+  }
+
+  steps
+}
+
+fn any_deal(edit rng: Rng) -> Deal {
+  Deal {
+    net: pick(edit rng, Gear.all),
+    engine: pick(edit rng, Gear.all),
+    canoe: pick(edit rng, Gear.all),
+    ninths: rng.below(10),
+    half_fuel: rng.chance(0.5),
+    coin: rng.below(10),
+  }
+}
+
+fn any_step(edit rng: Rng) -> Step {
+  (on, buyer) = (rng.between(1, 4), pick(edit rng, Buyer.all))
+  target = if rng.chance(0.8) { Target.trip(rng.below(10)) } else { :sheets_back(rng.below(10)) }
+  match rng.below(20) {
+    0 => :agree(on, any_deal(edit rng))
+    1 => :cancel_latest
+    2 => :cancel(target)
+    3..=4 => :write_off(buyer, target)
+    5..=10 => {
+      sums: List<Sum> = [:fixed(rng.below(10)), :all_but_a_franc, :all, :a_franc_too_much]
+      :pay(buyer, pick(edit rng, sums), some(on), if rng.chance(0.3) { some(target) } else { none })
+    }
+    else => :sail(Outing {
+      on,
+      ashore: if rng.chance(0.7) { rng.choice(Fisher.all) } else { none },
+      fuel: rng.below(10),
+      cash: rng.below(10) * rng.below(2),
+      awa: rng.below(10),
+      fatou: rng.below(4),
+    })
+  }
+}
