@@ -1,5 +1,6 @@
 // These tests run the real main on a simulated machine.
 import server/scenarios { CommandResult, read_file, run_command }
+import ./model { Cooperative, Hull, long_season, rows_of }
 
 const agree_jamm =
   "agree Jamm --net 1/3 --engine 1part --canoe 1part --recovery 25% --coin 25 --date 2020-03-01"
@@ -468,6 +469,51 @@ test "a saved cancellation of anything but its boat's latest sheet is damage" wi
         exit_code: 3,
       )
     }
+  })
+}
+
+// What the bookkeeper would type to enter an action.
+fn command_for(boat: Str, action: Action) -> Text {
+  match action {
+    :agreement(dated) => {
+      terms = dated.agreement
+      "agree {boat} --date {dated.date} --net '{terms.net}' --engine '{terms.engine}'"
+        + " --canoe '{terms.canoe}' --recovery {terms.recovery} --fuel {terms.fuel}"
+        + " --food {terms.food} --coin {terms.coin}"
+    }
+    :trip(landing) => {
+      var command = "trip {boat} --date {landing.date} --fuel {landing.fuel} --food {landing.food}"
+      for hand in landing.crew { command.add(" --crew {hand.name}:{hand.parts}") }
+      for cost in landing.other_costs { command.add(" --cost {cost.name}={cost.amount}") }
+      for sale in landing.cash { command.add(" --cash {sale.name}={sale.amount}") }
+      for sale in landing.credit { command.add(" --credit {sale.name}={sale.amount}") }
+      command
+    }
+    :payment(payment) => {
+      which = if payment.trip is some(number) { " --trip={number}" } else { "" }
+      "pay {boat} {payment.buyer} {payment.amount} --date {payment.date}{which}"
+    }
+    :write_off(asked) => "write-off {boat} {asked.buyer} --trip={asked.trip} --date {asked.date}"
+    :cancel(number) => "cancel {boat} {number}"
+  }
+}
+
+test "a season that's typed as commands matches the model" (seed: u64) with scenarios {
+  with_tool(() => {
+    var cooperative = Cooperative()
+    for (hull, step) in long_season(seed) {
+      (action, expected) = cooperative.take_step(hull, step)
+      before = read_file("catch.book")
+      result = run_command(command_for(hull.name, action))
+      if expected is some(rows) {
+        expect result.exit_code == 0 and rows_of(result.stdout) == rows
+      } else {
+        expect result.exit_code == 1 and result.stdout == "" and read_file("catch.book") == before
+      }
+    }
+
+    expected = Hull.all.flat_map(hull => cooperative.status(hull) else [])
+    expect rows_of(output_of("status")) == expected
   })
 }
 
