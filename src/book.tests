@@ -41,6 +41,18 @@ test "an old sheet shows the boat as it stood then" {
   expect book.sheet(each(Int.min_value(), 0, 5)) fails Mistake.no_such_sheet(_)
 }
 
+test "any name and any terms that can be typed are read back from the book" (
+  typed: Text,
+  agreed: agreement.Agreement,
+  date: time.Date,
+) {
+  boat = Name.read("{typed}a") else return
+  if not agreed.leaves_something_for_the_crew() { return }
+  action = Action.agreement(Dated { date, agreement: agreed })
+  (saved, _) = add_entry([], boat, action)
+  expect Book.read(saved).entries == [Entry { sheet: 1, boat, action }]
+}
+
 test "only an agreement starts a boat" {
   expect add_entry(sample_book(), name("Jam"), payment_action(1)) fails Mistake.no_such_boat(_)
 }

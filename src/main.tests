@@ -409,6 +409,24 @@ test "a sheet says the same when it's printed again" with scenarios {
   })
 }
 
+// The first version of the program saved this book, and printed these sheets from it. Figures are
+// replayed, so a change to a rule would rewrite what was read aloud. If this test fails, mend the
+// code and leave both files alone.
+const old_book: [u8] = embed "golden/catch.book"
+const old_sheets: [u8] = embed "golden/sheets.txt"
+
+test "a book from an earlier version prints the sheets that it always did" with scenarios {
+  with_tool(() => {
+    scenarios.write_file("catch.book", old_book)
+    var printed = ""
+    for number in 1..=old_book.count(byte => byte == '\n') {
+      printed.add(output_of("sheet {number}"))
+    }
+
+    expect old_sheets.utf8() == printed
+  })
+}
+
 test "canceling a sheet puts the boat back as it was, and keeps the sheet" with scenarios {
   with_tool(() => {
     for command in [agree_jamm, bad_trip] { _ = output_of(command) }
