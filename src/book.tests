@@ -64,10 +64,11 @@ test "a book whose last line has lost its newline can be added to" {
   expect Book.read(saved).entries.size == 4
 }
 
-test "a line that's missing, cut short or impossible is noticed" {
+test "a line that's missing, repeated, cut short or impossible is noticed" {
   text = sample_book().into_text() else panic("the book is text")
   lines = text.lines()
   expect Book.read("{lines[0]}\n{lines[2]}\n") fails Damaged { line: 2, .. }
+  expect Book.read("{text}{lines[2]}\n") fails Damaged { line: 4, .. }
   expect Book.read(text.bytes[..text.size - 5]) fails Damaged { line: 3, .. }
 
   overpaid = text.replace(`"amount":100`, `"amount":900`)

@@ -173,6 +173,32 @@ test "each term of an agreement is read back, and paid, under its own name" with
   })
 }
 
+test "shares are paid to the franc unless agreed, and a hand with no part is listed"
+    with scenarios {
+  with_tool(() => {
+    _ = output_of("agree Jamm --net 0% --engine 0% --canoe 0% --recovery 0%")
+    printed = output_of("trip Jamm --crew Ibou,Pape:0 --fuel 0 --food 0 --cash Fatou=101")
+    expect printed.contains("""
+        Ibou, 1 part ................................... 101 F
+        Pape, 0 parts .................................... 0 F
+      """)
+  })
+}
+
+test "a trip whose money can't be shared or added up is refused" with scenarios {
+  with_tool(() => {
+    _ = output_of("agree Jamm --net 1/3 --engine 0% --canoe 0% --recovery 0%")
+    trip = "trip Jamm --fuel 1 --food 0 --crew Ibou"
+    expect_refused("{trip}:0", "nobody has a part, so the money can't be shared")
+    for option in ["--cost", "--cash", "--credit"] {
+      expect_refused(
+        "{trip} {option} Awa={Int.max_value()}",
+        "the boat's amounts are too large to add up",
+      )
+    }
+  })
+}
+
 test "a long crew list is wrapped" with scenarios {
   with_tool(() => {
     _ = output_of(agree_jamm)
@@ -395,6 +421,7 @@ test "history lists the sheets" with scenarios {
       Sheet 5: Jamm, write-off of 2020-04-01, Awa's debt for sheet 2
 
       """
+    expect output_of("history JAMM") == output_of("history Jamm")
     expect output_of("history").lines().size == 5
     expect_refused("history Jam", "the book has no boat named Jam; a boat starts with agree")
   })
@@ -553,6 +580,22 @@ test "a dry run of any command prints its real sheet, and leaves the book alone"
     trial = output_of("{sample.arguments} --dry-run")
     expect read_file("catch.book") == before
     expect trial == "TRIAL ONLY: nothing was saved.\n\n{output_of(sample.arguments)}"
+  })
+}
+
+test "every command uses the book that --book names, and only agree starts one" with scenarios {
+  others: List<Text> = ["history", "sheet 3"]
+  command =
+    each(Sample.all.filter(sample => sample != :agree).map(sample => "{sample.arguments}") + others)
+  with_tool(() => {
+    enter_first_week()
+    elsewhere = "{command} --book other.book"
+    expect_refused(elsewhere, "\"other.book\": no such file or folder", exit_code: 3)
+    expect read_file("other.book") is none
+
+    scenarios.write_file("other.book", read_file("catch.book") else panic("the week was saved"))
+    expect output_of(elsewhere) == output_of(command)
+    expect read_file("other.book") == read_file("catch.book")
   })
 }
 
