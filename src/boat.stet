@@ -97,6 +97,7 @@ pub fn Boat.land(edit self, sheet: Int, landing: Landing) -> Receipt {
   }
 
   claim if succeeds { received(@trips) == received(old @trips) + result.amount }
+  claim if succeeds { @turnover == old @turnover + all_amounts(landing) }
 
   // The trip gets a new account, after those of its day or before, and only they are paid by it.
   claim if succeeds {
@@ -304,6 +305,9 @@ fn plan_payment(trips: [Trip], payment: Payment) -> List<Instalment> {
   var plan = List<Instalment>(), left = payment.amount
   for at, trip in trips {
     invariant left == max(payment.amount - payable(trips[..at], payment, buyer), 0)
+
+    // The prover can find this one, but only by a search that doesn't always succeed.
+    invariant plan.sum(step => step.amount) + left == payment.amount
     invariant every step in plan { step.at < at }
     invariant every done in 0..at { planned(plan, done) == part_for(trips, done, payment, buyer) }
     invariant every later in at..trips.size { planned(plan, later) == 0 }

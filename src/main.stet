@@ -9,10 +9,15 @@ import ./boat { Refusal }
 import ./book { Action, Book, Damaged, Mistake }
 import ./messages
 import ./sheet
+import ./trip
 import ./units { Name }
 
 // There's one way to change the book, so the rules on `enter` cover every command.
 claim never uses files except [files.read, enter]
+
+// And there's one way to divide cash, so the rules on `divide` cover every franc.
+claim never uses trip.Trip.receive except [boat.divide]
+claim never uses trip.Trip.recover except [boat.divide]
 
 // No trip, payment or write-off is entered with a date that's still to come.
 claim before enter(_, _, action, _) {
