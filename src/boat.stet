@@ -244,6 +244,9 @@ pub fn Boat.collect(edit self, payment: Payment) -> List<Receipt> {
 
     invariant owed(@trips, buyer) == owed(old @trips, buyer) - plan[..done].sum(paid => paid.amount)
 
+    // The prover can find this one, but only by its longer search.
+    invariant received(@trips) == received(old @trips) + plan[..done].sum(paid => paid.amount)
+
     @trips[step.at].reduce_debt(buyer_key, step.amount)
     receipts.push(divide(edit @trips, step.at, step.amount))
   }
@@ -369,6 +372,13 @@ fn divide(edit trips: List<Trip>, at: Size, amount: Francs) -> Receipt {
   claim every other, trip in trips {
     identical(trip.terms, (old trips)[other].terms)
       and identical(trip.debts, (old trips)[other].debts)
+  }
+
+  // The oldest losses are paid first.
+  claim every other in 0..at {
+    left = (old trips)[at].recovery_limit(amount) - shortfall((old trips)[..other])
+    trips[other].recovered - (old trips)[other].recovered
+      == min((old trips)[other].shortfall(), max(left, 0))
   }
 
   // No other trip's crew gets any of it, and no later trip is touched.
