@@ -249,6 +249,14 @@ test "a number in the crew list isn't taken for a fisher" with scenarios {
   })
 }
 
+test "a crew list that would share among the wrong people is refused" with scenarios {
+  crew = each("Pape,½", "Pape,٢", "Pape,50%", "Pape:1,5parts", "Pape;Samba", "Pape\nSamba")
+  with_tool(() => {
+    _ = output_of(agree_jamm)
+    expect run_command("{bad_trip} --crew '{crew}'").exit_code == 2
+  })
+}
+
 // Five sheets. Awa owes 90 000 F for sheet 3, and 50 000 F for sheet 5, whose crew and agreement
 // are new.
 fn enter_first_week() {
