@@ -1,0 +1,53 @@
+import ./samples { hand }
+
+table Fisher | spelling: Str {
+  plain      | "Pape"
+  two_words  | "Ndèye Fall"
+  loose_mark | "Nde\u{300}ye"
+  apostrophe | "N'Diaye"
+  curly      | "M’Baye"
+  hyphen     | "Jean-Pierre"
+  initial    | "M. Ŋom"
+  numbered   | "Ibou 2"
+  nickname   | "Ibou (le petit)"
+  arabic     | "مُحَمَّد"
+}
+
+// A number of parts, and the ways that someone might write it.
+table Written   | meant: Str | typed: Str {
+  whole         | "2"        | "2"
+  point         | "1.5"      | "1.5"
+  comma         | "1.5"      | "1,5"
+  bare_point    | "0.5"      | ".5"
+  fraction      | "0.5"      | "1/2"
+  one_character | "0.5"      | "½"
+  percent       | "0.5"      | "50%"
+  arabic        | "2"        | "٢"
+  wide          | "2"        | "２"
+  as_for_gear   | "2"        | "2parts"
+  with_a_word   | "1.5"      | "1,5 part"
+}
+
+const separators: List<Text> = [
+  ",", ", ", ",\n", ";", "\n", "\r\n", "\t", "/", "+", " & ", "|", "،", "，",
+]
+
+const marks_before_parts: List<Text> = [":", ": ", ",", ";", "=", "*", "/", "\t", "："]
+
+test "a crew list is read as the people and parts that were meant, or not at all" (
+  first: Fisher,
+  second: Fisher,
+  parts: Written?,
+) {
+  (separator, mark) = (each(separators), each(marks_before_parts))
+  ending = if parts is some(written) { "{mark}{written.typed}" } else { "" }
+  if CrewList.read("{first.spelling}{separator}{second.spelling}{ending}") is some(crew) {
+    expect crew.hands == [hand(first.spelling), hand(second.spelling, parts?.meant else "1")]
+  }
+}
+
+test "a crew list with commas and colons is always read" (first: Fisher, second: Fisher) {
+  separator = each(",", " , ", ",\n", ",\u{a0}")
+  expect CrewList.read("{first.spelling}:1.5{separator}{second.spelling}\n")?.hands
+    == [hand(first.spelling, "1.5"), hand(second.spelling)]
+}
