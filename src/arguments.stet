@@ -1,6 +1,7 @@
 // The command line. The comments beside its fields and cases are what --help prints.
 import cli
 import time
+import unicode
 import ./agreement { Agreement, Hand, Stake }
 import ./boat { Dated, Payment }
 import ./book { Action, WriteOff }
@@ -151,23 +152,31 @@ pub CrewList is Shown {
 }
 
 pub CrewList is FromText {
-  misfit = "must be names with commas between them, each with any parts, such as Moussa:1.5,Ibou"
+  misfit = "must be plain names with commas between them and any parts, such as Moussa:1.5,Ibou"
 
   fn read(text: Str) -> CrewList? {
     var hands = List<Hand>()
     for listed in text.split(',') {
       (spelling, number) = listed.cut(':')
+      if not is_one_person(unicode.trim(spelling)) { return none }
       name = try Name.read(spelling)
-
-      // "Pape:0,5" and "Pape,0.5" mean half a part, and not a fisher named 5 or 0.5.
-      if name.spelling.chars.all(c => c.is_digit() or c is '.' | '/' | '+' | '-' | ' ') {
-        return none
-      }
-
       parts = if number is some(given) { try Parts.read(given.trim()) } else { units.one_part }
       hands.push(Hand { name, parts })
     }
 
     CrewList { hands }
   }
+}
+
+// Whatever passes for a name gets a share. So this says what a name is made of, and anything else
+// is a slip: stray parts as in "Pape:0,5", or two people as in "Pape;Ibou".
+fn is_one_person(spelling: Str) -> Bool {
+  first = spelling.chars.first() else return false
+  unicode.is_letter(first) and spelling.chars.all(c => belongs_in_a_name(c))
+}
+
+fn belongs_in_a_name(c: Char) -> Bool {
+  unicode.is_letter(c)
+    or unicode.category(c) is :nonspacing_mark | :spacing_mark | :decimal_number | :space_separator
+    or c is '\'' | '’' | '-' | '.' | '(' | ')'
 }
