@@ -257,6 +257,17 @@ test "a crew list that would share among the wrong people is refused" with scena
   })
 }
 
+// Text that's pasted from a spreadsheet or a message can bring such a character along.
+test "a buyer's name with an invisible character is refused" with scenarios {
+  with_tool(() => {
+    _ = output_of(agree_jamm)
+    expect_refused(
+      good_trip.replace("Awa", "\u{feff}Awa"),
+      "the name Awa has an invisible character in it; type it again",
+    )
+  })
+}
+
 // Five sheets. Awa owes 90 000 F for sheet 3, and 50 000 F for sheet 5, whose crew and agreement
 // are new.
 fn enter_first_week() {
