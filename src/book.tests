@@ -1,4 +1,5 @@
 import tasks
+import unicode
 import ./samples { day, landing, name, terms }
 
 fn agreement_action() -> Action {
@@ -83,4 +84,40 @@ test "a damaged book never makes the program panic or hang" (position: u16, new_
   tasks.isolated(limits: tasks.Limits { cpu: :total(1s), memory: 1 << 28 }, () => {
     _ = add_entry(saved, name("Jamm"), payment_action(1)) catch _ {}
   })
+}
+
+type Role = boat | fisher | cash_buyer | credit_buyer | cost
+
+// An entry for the sample book, which brings a name into it.
+fn entry_naming(role: Role, who: Name) -> Entry {
+  (plain, items) = (landing(3, fuel: 0), List.filled(1, trip.Item { name: who, amount: 5 }))
+  landed = match role {
+    :boat => return Entry { sheet: 4, boat: who, action: agreement_action() }
+    :fisher => Landing { ..plain, crew: [agreement.Hand { name: who, parts: units.one_part }] }
+    :cash_buyer => Landing { ..plain, cash: items }
+    :credit_buyer => Landing { ..plain, credit: items }
+    :cost => Landing { ..plain, other_costs: items }
+  }
+
+  Entry { sheet: 4, boat: name("Jamm"), action: :trip(landed) }
+}
+
+// The first and the last of each run of characters that Unicode says are invisible.
+fn invisible_chars() -> List<Char> {
+  codes = unicode.property_ranges("Default_Ignorable_Code_Point") else panic("that's a property")
+  codes.map(code => Char.of(u32(code)) else panic("that's a character"))
+}
+
+test "no name gets into the book that only looks like another" (role: Role, place: u8) {
+  var typed = "Jamm"
+  typed.insert(Int(place) % 5, "{each(invisible_chars())}")
+  twin = Name.read(typed) else return
+  entry = entry_naming(role, twin)
+  _ = add_entry(sample_book(), entry.boat, entry.action) catch _ { return }
+  expect twin.key() == name("Jamm").key()
+}
+
+test "names that can be seen get in, in any script" {
+  entry = entry_naming(each(Role.all), name(each("Nde\u{300}ye Fall", "N’Diaye", "Ŋom", "مُحَمَّد")))
+  expect add_entry(sample_book(), entry.boat, entry.action).1.number == 4
 }
