@@ -35,7 +35,11 @@ pub type Outcome =
 // All that a sheet says. `boat` is as it stood just afterward.
 pub data Sheet { number: Int, boat: Boat, outcome: Outcome, canceled_by: Int? = none }
 
-pub type Mistake = no_such_boat(Name) | no_such_sheet(Int) | not_the_latest(latest: Int)
+pub type Mistake =
+  | no_such_boat(Name)
+  | no_such_sheet(Int)
+  | not_the_latest(latest: Int)
+  | invisible_character(Name)
 
 // The saved book has a line that this program wouldn't have written.
 pub data Damaged { line: Int, why: Text }
@@ -73,11 +77,29 @@ pub fn add_entry(saved: [u8], boat: Name, action: Action) -> (List<u8>, Sheet) {
   book = Book.read(saved)
   entry = Entry { sheet: book.entries.size + 1, boat, action }
   sheet = book.sheet_for(entry)
+  check_new(sheet)
 
   var longer = copy saved
   if not saved.is_empty() and not saved.ends_with("\n") { longer.push('\n') }
   longer.extend("{json.encode(entry)}\n")
   (longer, sheet)
+}
+
+// The rules that only a new entry has to meet. An older book may break them, and is still read.
+fn check_new(sheet: Sheet) {
+  match sheet.outcome {
+    :agreed(_) if sheet.boat.agreements.size == 1 => check_visible(sheet.boat.name)
+    :landed(landing, _) => {
+      for hand in landing.crew { check_visible(hand.name) }
+      for item in landing.other_costs + landing.cash + landing.credit { check_visible(item.name) }
+    }
+    else => {}
+  }
+}
+
+// Otherwise the name wouldn't match the one that it looks like.
+fn check_visible(name: Name) {
+  if name.as_it_looks() != name.spelling { fail Mistake.invisible_character(name) }
 }
 
 // A saved sheet, as it was when it was entered.

@@ -50,8 +50,14 @@ test "any name and any terms that can be typed are read back from the book" (
   boat = Name.read("{typed}a") else return
   if not agreed.leaves_something_for_the_crew() { return }
   action = Action.agreement(Dated { date, agreement: agreed })
-  (saved, _) = add_entry([], boat, action)
-  expect Book.read(saved).entries == [Entry { sheet: 1, boat, action }]
+  entry = Entry { sheet: 1, boat, action }
+  if typed.chars.any(c => unicode.is_default_ignorable(c)) {
+    // Only an older book has such a name.
+    expect add_entry([], boat, action) fails Mistake.invisible_character(_)
+    expect Book.read(json.encode(entry)).entries == [entry]
+  } else {
+    expect Book.read(add_entry([], boat, action).0).entries == [entry]
+  }
 }
 
 test "only an agreement starts a boat" {
@@ -113,11 +119,19 @@ test "no name gets into the book that only looks like another" (role: Role, plac
   typed.insert(Int(place) % 5, "{each(invisible_chars())}")
   twin = Name.read(typed) else return
   entry = entry_naming(role, twin)
-  _ = add_entry(sample_book(), entry.boat, entry.action) catch _ { return }
-  expect twin.key() == name("Jamm").key()
+  expect add_entry(sample_book(), entry.boat, entry.action) fails Mistake.invisible_character(twin)
 }
 
 test "names that can be seen get in, in any script" {
   entry = entry_naming(each(Role.all), name(each("Nde\u{300}ye Fall", "N’Diaye", "Ŋom", "مُحَمَّد")))
   expect add_entry(sample_book(), entry.boat, entry.action).1.number == 4
+}
+
+test "an older book's invisible names can still be read, paid and agreed with" {
+  (boat, buyer) = ("Jamm\u{200b}", "\u{feff}Awa")
+  text = sample_book().into_text() else panic("the book is text")
+  var saved = text.replace("Jamm", boat).replace("JAMM", boat).replace("Awa", buyer).into_bytes()
+  payment = Payment { date: day(9), buyer: name(buyer), amount: 100, trip: none }
+  expect enter(edit saved, boat, :payment(payment)).boat.trips[0].debts.is_empty()
+  expect enter(edit saved, boat, agreement_action()).boat.agreements.size == 2
 }

@@ -32,6 +32,8 @@ pub fn mistake(reason: Mistake) -> Text {
     :no_such_boat(name) => "the book has no boat named {name}; a boat starts with agree"
     :no_such_sheet(number) => "the book has no sheet {number}"
     :not_the_latest(latest) => "only the boat's latest sheet can be canceled, which is {latest}"
+    :invisible_character(name) =>
+      "the name {name.as_it_looks()} has an invisible character in it; type it again"
   }
 }
 

@@ -110,5 +110,15 @@ pub Name is FromText {
   }
 }
 
+// The name without any characters that show as nothing, such as a zero-width space.
+pub fn Name.as_it_looks(self) -> Text {
+  var visible = ""
+  for c in @spelling.chars {
+    if not unicode.is_default_ignorable(c) { visible.push_char(c) }
+  }
+
+  visible
+}
+
 // Two names with the same key are the same name, so "AWA" can pay what "Awa" owes.
 pub fn Name.key(self) -> Text { unicode.name_key(@spelling) }
