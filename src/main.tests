@@ -347,6 +347,18 @@ test "a write-off turns waiting costs into a loss" with scenarios {
   })
 }
 
+test "a write-off can be dated on its trip's day, and no earlier" with scenarios {
+  with_tool(() => {
+    enter_first_week()
+    expect_refused(
+      "write-off Jamm Awa --trip 5 --date 2020-03-03",
+      "a write-off can't be dated before its trip, which was on 2020-03-04",
+    )
+
+    expect output_of("write-off Jamm Awa --trip 5 --date 2020-03-04").starts_with("Sheet 6")
+  })
+}
+
 test "a payment that wasn't owed is refused" with scenarios {
   with_tool(() => {
     enter_first_week()
