@@ -74,6 +74,13 @@ pub fn add_entry(saved: [u8], boat: Name, action: Action) -> (List<u8>, Sheet) {
     standing(Book.read(saved).entries, boat.key()).last() == number
   }
 
+  // No debt is given up before the day of the trip that made it.
+  claim if succeeds and result.1.outcome is :written_off(asked, _) {
+    any trip in result.1.boat.trips {
+      trip.terms.sheet == asked.trip and trip.terms.date <= asked.date
+    }
+  }
+
   book = Book.read(saved)
   entry = Entry { sheet: book.entries.size + 1, boat, action }
   sheet = book.sheet_for(entry)

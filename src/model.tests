@@ -35,12 +35,12 @@ pub type Sum = fixed(Small) | all_but_a_franc | all | a_franc_too_much
 // A trip is chosen by its place among the boat's, and a sheet by how far back it is in the book.
 pub type Target = trip(Small) | sheets_back(Small)
 
-// A payment with no day comes after every trip.
+// A payment or a write-off with no day comes after every trip.
 pub type Step =
   | agree(Day, Deal)
   | sail(Outing)
   | pay(Buyer, Sum, on: Day?, Target?)
-  | write_off(Buyer, Target)
+  | write_off(Buyer, on: Day?, Target)
   | cancel_latest
   | cancel(Target)
 
@@ -250,10 +250,11 @@ fn Model.pay(edit self, buyer: Buyer, sum: Sum, on: Int, trip: Int?) -> (Action,
   (:payment(payment), if amount > 0 and left == 0 { some(rows) } else { none })
 }
 
-fn Model.write_off(edit self, buyer: Buyer, sheet: Int) -> (Action, List<Row>?) {
-  action = Action.write_off(WriteOff { date: day(9), buyer: name(buyer.name), trip: sheet })
+fn Model.write_off(edit self, buyer: Buyer, on: Int, sheet: Int) -> (Action, List<Row>?) {
+  action = Action.write_off(WriteOff { date: day(on), buyer: name(buyer.name), trip: sheet })
   at = @trips.find_where(trip => trip.sheet == sheet) else return (action, none)
-  is_allowed = @trips[at].owes(buyer) > 0 and @trips[at].written_off.add(buyer)
+  is_allowed =
+    on >= @trips[at].on and @trips[at].owes(buyer) > 0 and @trips[at].written_off.add(buyer)
   rows: List<Row> = [
     ("No longer expected from {buyer.name}", @trips[at].owes(buyer)),
     @trips[at].heading("For the trip"),
@@ -327,7 +328,8 @@ pub fn Cooperative.take_step(edit self, hull: Hull, step: Step) -> (Action, List
       on.map(given => Int(given)) else 9,
       target.map(given => before.sheet_of(given, number)),
     )
-    :write_off(buyer, target) => next.write_off(buyer, before.sheet_of(target, number))
+    :write_off(buyer, on, target) =>
+      next.write_off(buyer, on.map(given => Int(given)) else 9, before.sheet_of(target, number))
     :cancel_latest => (Action.cancel(latest else 0), some(List<Row>()))
     :cancel(target) => (Action.cancel(before.sheet_of(target, number)), some(List<Row>()))
   }
@@ -393,7 +395,8 @@ fn any_step(edit rng: Rng) -> Step {
     0 => :agree(on, any_deal(edit rng))
     1 => :cancel_latest
     2 => :cancel(target)
-    3..=4 => :write_off(buyer, target)
+    3 => :write_off(buyer, some(on), target)
+    4 => :write_off(buyer, none, target)
     5..=10 => {
       sums: List<Sum> = [:fixed(rng.below(10)), :all_but_a_franc, :all, :a_franc_too_much]
       :pay(buyer, pick(edit rng, sums), some(on), if rng.chance(0.3) { some(target) } else { none })
