@@ -352,8 +352,13 @@ pub fn Boat.write_off(edit self, sheet: Int, buyer: Name) -> Debt {
 }
 
 // Where the trip with this sheet number is in `trips`.
-pub fn Boat.position_of(self, sheet: Int) -> Size {
+fn Boat.position_of(self, sheet: Int) -> Size {
   @trips.find_last_where(trip => trip.terms.sheet == sheet) else fail Refusal.no_such_trip(sheet)
+}
+
+// The trip that one of this boat's own sheets speaks of.
+pub fn Boat.trip_of(self, sheet: Int) -> read Trip {
+  @trips[@position_of(sheet) catch _ { panic("a sheet's trips are its boat's") }]
 }
 
 // Divides cash that `trips[at]` earned. All cash goes through here, whether it's on time or late.

@@ -40,6 +40,7 @@ pub type Mistake =
   | no_such_sheet(Int)
   | not_the_latest(latest: Int)
   | invisible_character(Name)
+  | before_its_trip(landed: time.Date)
 
 // The saved book has a line that this program wouldn't have written.
 pub data Damaged { line: Int, why: Text }
@@ -99,6 +100,10 @@ fn check_new(sheet: Sheet) {
     :landed(landing, _) => {
       for hand in landing.crew { check_visible(hand.name) }
       for item in landing.other_costs + landing.cash + landing.credit { check_visible(item.name) }
+    }
+    :written_off(asked, _) => {
+      landed = sheet.boat.trip_of(asked.trip).terms.date
+      if asked.date < landed { fail Mistake.before_its_trip(landed) }
     }
     else => {}
   }

@@ -42,6 +42,14 @@ test "an old sheet shows the boat as it stood then" {
   expect book.sheet(each(Int.min_value(), 0, 5)) fails Mistake.no_such_sheet(_)
 }
 
+test "an older book's write-off from before its trip still stands" {
+  var saved = sample_book()
+  early = Action.write_off(WriteOff { date: day(1), buyer: name("Awa"), trip: 2 })
+  saved.extend(json.encode(Entry { sheet: 4, boat: name("Jamm"), action: early }))
+  expect Book.read(saved).sheet(4).boat.losses() == 400
+  expect enter(edit saved, "Jamm", agreement_action()).boat.losses() == 400
+}
+
 test "any name and any terms that can be typed are read back from the book" (
   typed: Text,
   agreed: agreement.Agreement,

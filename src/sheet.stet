@@ -64,7 +64,7 @@ pub fn sheet_text(sheet: Sheet) -> Text {
     :written_off(asked, debt) => {
       page.line("{title}, write-off of {asked.date}")
       page.money("No longer expected from {debt.buyer}", debt.amount)
-      page.line("For the trip of {trip_of(sheet.boat, asked.trip).terms.date}, sheet {asked.trip}")
+      page.line("For the trip of {sheet.boat.trip_of(asked.trip).terms.date}, sheet {asked.trip}")
       page.still_open(sheet.boat, asked.trip)
       page.totals(sheet.boat)
     }
@@ -218,12 +218,8 @@ fn Page.shares(edit self, receipt: Receipt, new_money: Int) {
 
 fn is_open(trip: Trip) -> Bool { trip.uncovered() > 0 or not trip.debts.is_empty() }
 
-fn trip_of(boat: Boat, trip_sheet: Int) -> read Trip {
-  boat.trips[boat.position_of(trip_sheet) catch _ { panic("a sheet's trips are its boat's") }]
-}
-
 fn Page.still_open(edit self, boat: Boat, trip_sheet: Int) {
-  trip = trip_of(boat, trip_sheet)
+  trip = boat.trip_of(trip_sheet)
   if not is_open(trip) { return }
   @heading("Still open on this trip")
   @open_items(trip)
