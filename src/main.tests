@@ -185,6 +185,13 @@ test "shares are paid to the franc unless agreed, and a hand with no part is lis
   })
 }
 
+test "the coin can be typed as a sheet prints it" with scenarios {
+  with_tool(() => {
+    printed = output_of(agree_jamm.replace("--coin 25", "--coin '1 000'"))
+    expect printed.contains("  Shares are paid in steps of .................. 1 000 F")
+  })
+}
+
 test "a trip whose money can't be shared or added up is refused" with scenarios {
   with_tool(() => {
     _ = output_of("agree Jamm --net 1/3 --engine 0% --canoe 0% --recovery 0%")
