@@ -192,6 +192,34 @@ test "the coin can be typed as a sheet prints it" with scenarios {
   })
 }
 
+// Every place on the command line that takes francs. FRANCS stands for the amount.
+const commands_with_francs: List<Text> = [
+  "agree Jamm --net 0% --engine 0% --canoe 0% --recovery 0% --coin=FRANCS",
+  "trip Jamm --crew Ibou --food 0 --fuel=FRANCS",
+  "trip Jamm --crew Ibou --fuel 0 --food=FRANCS",
+  "trip Jamm --crew Ibou --fuel 0 --food 0 --cost Ice=FRANCS",
+  "trip Jamm --crew Ibou --fuel 0 --food 0 --cash Awa=FRANCS",
+  "trip Jamm --crew Ibou --fuel 0 --food 0 --credit Awa=FRANCS",
+  "pay Jamm Awa FRANCS",
+]
+
+test "francs are read the same way wherever they're typed" (drawn: u32) with scenarios {
+  amount = Int(drawn) + 1
+  spaced = amount.with_commas().replace(",", " ")
+  with_tool(() => {
+    _ = output_of(agree_jamm)
+    _ = output_of("{bad_trip} --credit Awa={amount}")
+    for command in commands_with_francs {
+      printed = output_of("{command.replace("FRANCS", "'{spaced}'")} --dry-run")
+      expect printed.contains(". {spaced} F\n")
+      expect printed == output_of("{command.replace("FRANCS", "{amount}")} --dry-run")
+      for slip in ["+{amount}", "{amount}.000", "{amount},000"] {
+        expect run_command(command.replace("FRANCS", slip)).exit_code == 2
+      }
+    }
+  })
+}
+
 test "a trip whose money can't be shared or added up is refused" with scenarios {
   with_tool(() => {
     _ = output_of("agree Jamm --net 1/3 --engine 0% --canoe 0% --recovery 0%")
