@@ -35,7 +35,7 @@ pub data Agree {
   recovery: Portion,  // the most that old losses take of a trip's cash above its costs
   fuel: Portion = units.everything,  // how much of the fuel the catch pays for
   food: Portion = units.everything,  // how much of the food the catch pays for
-  coin: Coin = 1,  // shares are rounded down to a multiple of this
+  coin: CoinSize = CoinSize { francs: 1 },  // shares are rounded down to a multiple of this
   date: time.Date?,  // the first day that it applies (today unless given)
 }
 
@@ -57,7 +57,7 @@ pub fn Agree.action(self, date: time.Date) -> Action {
     net: @net,
     engine: @engine,
     canoe: @canoe,
-    coin: @coin,
+    coin: @coin.francs,
   }
 
   :agreement(Dated { date, agreement })
@@ -126,6 +126,20 @@ pub Amount is FromText {
   misfit = "must be whole francs, such as 40000"
 
   fn read(text: Str) -> Amount? { Amount { francs: try units.read_francs(text) } }
+}
+
+pub data CoinSize { francs: Coin }
+
+pub CoinSize is Shown {
+  fn text(self) -> Text { "{@francs}" }
+}
+
+pub CoinSize is FromText {
+  misfit = "must be whole francs, and at least 1"
+
+  fn read(text: Str) -> CoinSize? {
+    CoinSize { francs: try Coin.of(try units.read_francs(text)) }
+  }
 }
 
 pub data NamedAmount { item: Item }

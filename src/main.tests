@@ -189,6 +189,7 @@ test "the coin can be typed as a sheet prints it" with scenarios {
   with_tool(() => {
     printed = output_of(agree_jamm.replace("--coin 25", "--coin '1 000'"))
     expect printed.contains("  Shares are paid in steps of .................. 1 000 F")
+    expect run_command(agree_jamm.replace("--coin 25", "--coin 0")).exit_code == 2
   })
 }
 
