@@ -413,6 +413,17 @@ test "a payment that wasn't owed is refused" with scenarios {
   })
 }
 
+test "a refusal doesn't say that a debt which was paid later was never due" with scenarios {
+  with_tool(() => {
+    enter_first_week()
+    _ = output_of("pay Jamm Awa 140000 --date 2020-03-20")
+    expect_refused(
+      "pay Jamm Awa 500 --date 2020-03-09",
+      "Awa can't pay 500 F: 0 F is still owed for fish sold by 2020-03-09, on trips not written off",
+    )
+  })
+}
+
 // The simulated clock starts just after 09:00 UTC on 2027-03-01.
 test "a trip, a payment or a write-off can be dated today, and no later" with scenarios {
   (command, title) = each(
