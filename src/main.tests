@@ -424,6 +424,36 @@ test "a refusal doesn't say that a debt which was paid later was never due" with
   })
 }
 
+// Awa's 90 000 F is from the 3rd, and her 50 000 F, on sheet 5, from the 4th.
+test "a refusal says what's still owed, whatever came after the payment's day" (
+  on: model.Day,
+  paid_later: u16,
+  is_written_off: Bool,
+  names_the_trip: Bool,
+) with scenarios {
+  with_tool(() => {
+    enter_first_week()
+    if paid_later > 0 { _ = output_of("pay Jamm Awa {paid_later} --date 2020-03-20") }
+    if is_written_off {
+      _ = output_of("write-off Jamm Awa --trip 5 --date 2020-03-20")
+    }
+
+    older = if on >= 3 and not names_the_trip { 90_000 - Int(paid_later) } else { 0 }
+    newer = if on >= 4 and (names_the_trip or not is_written_off) { 50_000 } else { 0 }
+    (option, trips) = if names_the_trip {
+      ("--trip 5", "sheet 5")
+    } else {
+      ("", "trips not written off")
+    }
+
+    expect_refused(
+      "pay Jamm Awa 200000 --date 2020-03-0{on} {option}",
+      "Awa can't pay 200 000 F: {sheet.francs(older + newer)} is still owed"
+        + " for fish sold by 2020-03-0{on}, on {trips}",
+    )
+  })
+}
+
 // The simulated clock starts just after 09:00 UTC on 2027-03-01.
 test "a trip, a payment or a write-off can be dated today, and no later" with scenarios {
   (command, title) = each(
