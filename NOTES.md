@@ -23,7 +23,7 @@ SPEC.md is a brief, so each of these was decided without asking.
 - Today is the date in UTC, which is Senegal's. A trip, a payment or a write-off can't be dated after it, but an agreement can.
 - A trip goes by the agreement that began most recently on or before its day. Of two from one day, the later entry counts. A trip from before the first agreement is refused.
 - Trips are earlier by date, and within a day by the order of entry. A trip or an agreement that's entered late changes no sheet that was already printed.
-- A payment is for one boat, and only for trips on or before its own date. A payment of nothing, or of more than is due, is refused whole.
+- A payment is for one boat, and only for trips on or before its own date. A payment of nothing, or of more than is still owed when it's entered, is refused whole.
 - A write-off covers all that one buyer still owes for one trip. For a discount, enter the payment and write off the rest. It can't be dated before its trip, and its date changes no figure.
 - Names match whatever their case and spacing, but accents count. They can't have a comma, a colon or an equals sign. A new boat, and the names on a new trip, can't have an invisible character, such as a zero-width space.
 - A crew member's name begins with a letter, is on one line, and has only letters, digits, spaces, apostrophes, hyphens, points and parentheses. Nobody is in a crew twice.

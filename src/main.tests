@@ -400,12 +400,13 @@ test "a payment that wasn't owed is refused" with scenarios {
     enter_first_week()
     expect_refused(
       "pay Jamm Awa 140001 --date 2020-03-09",
-      "Awa can't pay 140 001 F: on 2020-03-09, 140 000 F was due for trips not written off",
+      "Awa can't pay 140 001 F: 140 000 F is still owed"
+        + " for fish sold by 2020-03-09, on trips not written off",
     )
 
     expect_refused(
       "pay Jamm Fatou 5 --trip 3 --date 2020-03-09",
-      "Fatou can't pay 5 F: on 2020-03-09, 0 F was due for sheet 3",
+      "Fatou can't pay 5 F: 0 F is still owed for fish sold by 2020-03-09, on sheet 3",
     )
 
     expect_refused("pay Jamm Awa 5 --trip 4", "sheet 4 isn't one of this boat's trips")

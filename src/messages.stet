@@ -14,8 +14,8 @@ pub fn refusal(reason: Refusal) -> Text {
     :empty_payment => "a payment can't be 0 F"
     :more_than_owed(payment, owed) => {
       which = if payment.trip is some(number) { "sheet {number}" } else { "trips not written off" }
-      "{payment.buyer} can't pay {francs(payment.amount)}: "
-        + "on {payment.date}, {francs(owed)} was due for {which}"
+      "{payment.buyer} can't pay {francs(payment.amount)}: {francs(owed)} is still owed"
+        + " for fish sold by {payment.date}, on {which}"
     }
     :nothing_to_write_off(buyer, number) => "nothing is expected from {buyer} for sheet {number}"
   }
