@@ -70,6 +70,11 @@ pub fn add_entry(saved: [u8], boat: Name, action: Action) -> (List<u8>, Sheet) {
   // What's already in the book is never changed.
   claim if succeeds { result.0.starts_with(saved) }
 
+  // It ends with this entry's line, under the number that's on the sheet.
+  claim if succeeds {
+    result.0.ends_with("{json.encode(Entry { sheet: result.1.number, boat, action })}\n")
+  }
+
   // Only a boat's latest sheet is ever canceled.
   claim if succeeds and action is :cancel(number) {
     standing(Book.read(saved).entries, boat.key()).last() == number
@@ -153,6 +158,8 @@ pub fn Book.history(self, only: Name?) -> List<Entry> {
 
 // Works out an entry's sheet from the entries before it.
 fn Book.sheet_for(self, entry: Entry) -> Sheet {
+  claim if succeeds { result.number == entry.sheet }
+
   boats = sheets_by_boat(@entries[..entry.sheet - 1])
   earlier: [Int] = boats.get(entry.boat.key()) else []
   if earlier.is_empty() and entry.action is not :agreement(_) {

@@ -60,6 +60,11 @@ fn enter(path: Path, boat: Name, action: Action, is_dry_run: Bool) {
   claim never uses files except [files.read, io.update]
   claim if is_dry_run { io.update never called }
   claim io.update.calls.size <= 1
+
+  // A real entry only succeeds if it was saved, and nothing is printed until then.
+  claim if succeeds and not is_dry_run { io.update returned _ }
+  claim never uses Stdout except [print, io.write_stdout]
+  claim before print(_) { is_dry_run }
   claim before io.write_stdout(_) { io.update returned _ }
 
   if is_dry_run {
