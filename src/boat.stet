@@ -178,6 +178,7 @@ pub fn Boat.collect(edit self, payment: Payment) -> List<Receipt> {
   }
 
   claim every at, trip in @trips { trip.has_debts_of((old @trips)[at], but_for: buyer) }
+  claim never uses Trip.write_off
 
   // Each trip receives what comes off its debt, and the oldest debts are paid first.
   claim if succeeds {
@@ -336,6 +337,11 @@ fn Payment.is_for(self, terms: Terms, debt: Debt) -> Bool {
 // Stops expecting what a buyer owes for one trip, and returns that debt.
 pub fn Boat.write_off(edit self, sheet: Int, buyer: Name) -> Debt {
   claim if fails { identical(self, old self) }
+
+  // It's accepted whenever the trip is this boat's, and something is still expected of the buyer.
+  claim succeeds
+    == ((old @trips).last_where(trip => trip.terms.sheet == sheet) is some(named)
+      and named.debts.get(buyer.key())?.is_written_off == false)
 
   // It marks that one debt, and moves no money.
   claim if succeeds {

@@ -199,6 +199,7 @@ pub spec fn Trip.has_debts_of(self, before: Trip, but_for: Str) -> Bool {
 pub fn Trip.reduce_debt(edit self, buyer_key: Str, amount: Francs) {
   proved require 0 < amount <= @owed_by(buyer_key)
 
+  claim never panics
   claim @owed_by(buyer_key) == (old self).owed_by(buyer_key) - amount
   claim @has_debts_of(old self, but_for: buyer_key)
   claim if @debts.get(buyer_key) is some(debt) {
@@ -263,6 +264,7 @@ pub fn Trip.receive(edit self, amount: Francs, take recoveries: List<Recovery>) 
   // The receipt says what happened.
   claim result.tells_of(old self, self)
   claim identical(result.terms, @terms) and result.amount == amount
+  claim result.profit == max(@received - @costs, 0) - max(old @received - @costs, 0)
   claim result.to_costs == @to_costs - old @to_costs and result.recoveries == old recoveries
   claim result.old_remainder == (old self).remainder() and result.remainder == @remainder()
 
