@@ -6,10 +6,11 @@ import datetime, json, os, subprocess, time
 BOATS, DAYS = 30, 3000
 
 
-def run(*arguments):
+def run(*arguments, refusal=None):
     start = time.monotonic()
     done = subprocess.run([os.environ["PROGRAM"], *arguments], capture_output=True, text=True)
-    assert done.returncode == 0, (arguments[:2], done.stderr)
+    expected = (1, f"catchshare: {refusal}\n") if refusal else (0, "")
+    assert (done.returncode, done.stderr) == expected, (arguments[:2], done.stderr)
     print(f"{' '.join(arguments[:2])}: {time.monotonic() - start:.2f} s")
     return done.stdout
 
@@ -61,3 +62,11 @@ landed = run("trip", "Boat 7", *crowd, "--fuel", "0", "--food", "0",
              "--cash", f"Fatou={9 * 10**18}", "--credit", "Awa=5")
 assert amount(landed, "Hand 19999, 1 part") == 9 * 10**18 // 20000
 assert amount(run("write-off", "Boat 7", "Awa", "--trip", str(sheets + 4)), "No longer") == 5
+
+# With the finest portions, 92,234 people with 1000 parts each are one too many to add up.
+run("agree", "Ark", "--net", "0.1%", "--engine", "0.1%", "--canoe", "0.1%", "--recovery", "0%")
+hands = [f"h{n}:1000" for n in range(92234)]
+lists = [word for n in range(1, len(hands), 5000) for word in ("--crew", ",".join(hands[n:n + 5000]))]
+trip = ["trip", "Ark", "--fuel", "0", "--food", "0", "--cash", f"Fatou={10**18}", *lists]
+run(*trip, "--crew", hands[0], refusal="there are too many parts to add up")
+assert amount(run(*trip), "h1, 1000 parts") == 997 * 10**15 // 92233

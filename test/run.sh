@@ -40,3 +40,11 @@ expect_exit 0 "$PROGRAM" history
 mkdir folder
 expect_exit 3 "$PROGRAM" pay Jamm Awa 1 --book folder
 expect_text err 'look at the history before entering it again'
+
+# Where nothing was saved, lost output isn't reported with 4, which says not to enter it again.
+if [ -e /dev/full ]; then
+  for command in status "agree Jamm --net 0% --engine 0% --canoe 0% --recovery 0% --dry-run"; do
+    expect_exit 3 sh -c "\"\$0\" $command > /dev/full" "$PROGRAM"
+    expect_text err 'standard output'
+  done
+fi
