@@ -20,6 +20,10 @@ test "the gear can't take everything" {
   expect terms("60%", "60%", "1part").split([hand("Ibou")]) fails :nothing_for_the_crew
 }
 
+test "the gear can take all but the least that can be left" {
+  expect terms("999/1000", "0parts", "0parts").split([hand("Ibou")]).shares(1000) == [999, 0, 0, 1]
+}
+
 test "somebody has to have a part" {
   expect terms("1/3", "10%", "10%").split([hand("Ibou", "0")]) fails :no_parts
 }

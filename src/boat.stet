@@ -364,6 +364,8 @@ fn Boat.position_of(self, sheet: Int) -> Size {
 
 // The trip that one of this boat's own sheets speaks of.
 pub fn Boat.trip_of(self, sheet: Int) -> read Trip {
+  claim result.terms.sheet == sheet and any trip in @trips { identical(trip, result) }
+
   @trips[@position_of(sheet) catch _ { panic("a sheet's trips are its boat's") }]
 }
 

@@ -76,6 +76,9 @@ fn enter(path: Path, boat: Name, action: Action, is_dry_run: Bool) {
   var number = 0, text = ""
   io.update(path, saved => {
     claim if succeeds and saved is some(before) { result.starts_with(before) }
+    claim if succeeds {
+      result == book.add_entry(saved_or_new(saved, path, action), boat, action).0
+    }
 
     (longer, entered) = book.add_entry(saved_or_new(saved, path, action), boat, action)
     (number, text) = (entered.number, sheet.sheet_text(entered))
