@@ -39,10 +39,13 @@ test "a crew list is read as the people and parts that were meant, or not at all
   second: Fisher,
   parts: Written?,
 ) {
-  (separator, mark) = (each(separators), each(marks_before_parts))
-  ending = if parts is some(written) { "{mark}{written.typed}" } else { "" }
-  if CrewList.read("{first.spelling}{separator}{second.spelling}{ending}") is some(crew) {
-    expect crew.hands == [hand(first.spelling), hand(second.spelling, parts?.meant else "1")]
+  meant: List<Hand> = [hand(first.spelling), hand(second.spelling, parts?.meant else "1")]
+  for separator in separators {
+    for mark in marks_before_parts {
+      ending = if parts is some(written) { "{mark}{written.typed}" } else { "" }
+      crew = CrewList.read("{first.spelling}{separator}{second.spelling}{ending}") else continue
+      expect crew.hands == meant
+    }
   }
 }
 
