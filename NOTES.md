@@ -1,19 +1,8 @@
 # Notes
 
 ## Open questions for the owner
-SPEC.md is a brief, so each of these was decided without asking.
-
-1. **Are costs a loss while a buyer still owes enough to cover them?** We say no. They wait for that buyer, and only what the trip's own sales can't cover is carried forward. Otherwise the next crew would pay the costs, and the first crew would then share the buyer's whole payment. If a buyer won't pay, the bookkeeper writes the debt off, and the costs become a loss.
-2. **What is "the agreed portion of a good trip" a portion of?** We take it of the cash that the trip has received above its own costs, and not of its sales. That is the smaller of the two.
-3. **Does late money pay old losses too?** We say yes, by the portion of the trip that earned it, and only for trips before that one.
-4. **Does a loss belong to the boat or to the crew?** To the boat. A new hand helps to pay for a bad trip that he wasn't on, and no boat pays for another.
-5. **If a buyer pays after a write-off, is a later crew that covered the loss paid back?** We say no. The money goes to those who were aboard the trip that earned it, even if that trip lost money. Say that it cost 10 000 F, Awa's 6 000 F was written off, and later crews paid all 10 000 F. If she pays after all, its crew and gear share the 6 000 F, though they'd have had nothing if she had paid on time. The alternative is to pay the later crews back first.
-6. **What finally happens to remainders?** They stay recorded under their trip, and no command spends them.
-7. **Which language is read on the beach?** The sheets are in English, like the brief. All of their words are in src/sheet.stet.
-8. **Does a payment from before a write-off, but entered after it, pay that debt?** We say no, unless `--trip` names it. It goes to the buyer's next debt, and so to another crew. The alternative is to go by the two dates.
-9. **Should a name that may be a slip be questioned?** We take it as typed. `agree Jam` starts a new boat and leaves Jamm on its old terms, N'Diaye and N’Diaye are two people, and `Pape 0.5`, with no colon, is a fisher with a whole part. The alternative is a list of boats and people that each has to be added to first.
-10. **Should the same trip or payment be refused if it's entered twice?** We say no, since a boat can land twice in a day. The bookkeeper has to notice, and cancel the second.
-11. **Should the book notice that it was edited?** It only notices a line that breaks a rule. An amount that was changed by hand, or last lines that were cut off, change the figures with no warning. The alternative is a check number on each line and each printed sheet.
+- **Does a payment from before a write-off, but entered after it, pay that debt?** We say no, unless `--trip` names it. It goes to the buyer's next debt, and so to another crew. The alternative is to go by the two dates.
+- **Should a name that may be a slip be questioned?** We take it as typed. `agree Jam` starts a new boat and leaves Jamm on its old terms, N'Diaye and N’Diaye are two people, and `Pape 0.5`, with no colon, is a fisher with a whole part. The alternative is a list of boats and people that each has to be added to first.
 
 ## Rules that must always hold
 1. Every franc received goes to an expense, a share or a recorded remainder.
@@ -22,8 +11,18 @@ SPEC.md is a brief, so each of these was decided without asking.
 4. No expense is paid twice, and no buyer pays more than was owed.
 5. Nobody's share is taken back, and rounding costs nobody a whole coin on a trip, however many payments it takes.
 6. A sheet that was read aloud stays in the book, and says the same whenever it's printed again.
+7. A book that an earlier version could open still opens, prints the same sheets, and can have its debts paid. So a rule that's added later only judges new entries.
 
 ## Other rules that a user would notice
+- Costs aren't a loss while a buyer still owes enough to cover them. Only what the trip's own sales can't cover is carried forward. If the debt is written off, those costs become a loss.
+- "The agreed portion of a good trip" is a portion of the cash that the trip has received above its own costs, and not of its sales.
+- Late money pays old losses too, by the portion of the trip that earned it, and only for trips before that one.
+- A loss belongs to the boat. A new hand helps to pay for a bad trip that he wasn't on, and no boat pays for another.
+- A written-off debt that's paid after all goes to those who were aboard its trip, even if that trip lost money. Later crews who covered the loss aren't paid back.
+- Remainders stay recorded under their trip, and no command spends them.
+- The sheets are in English. All of their words are in src/sheet.stet.
+- A trip or a payment that's entered twice counts twice, since a boat can land twice in a day. The bookkeeper has to notice, and cancel the second.
+- An edit by hand is only noticed if it makes a line break a rule. A changed amount, or last lines that were cut off, change the figures with no warning.
 - Today is the date in UTC, which is Senegal's. A trip, a payment or a write-off can't be dated after it, but an agreement can.
 - A trip goes by the agreement that began most recently on or before its day. Of two from one day, the later entry counts. A trip from before the first agreement is refused.
 - A new agreement takes nothing from the last one. Unless they're given again, the catch pays all of the fuel and food, and the coin is 1 F.
