@@ -1,6 +1,7 @@
 // These tests run the real main on a simulated machine.
 import server/scenarios { CommandResult, read_file, run_command }
 import ./model { Cooperative, Hull, long_season, rows_of }
+import ./samples
 
 const agree_jamm =
   "agree Jamm --net 1/3 --engine 1part --canoe 1part --recovery 25% --coin 25 --date 2020-03-01"
@@ -300,6 +301,29 @@ test "a buyer's name with an invisible character is refused" with scenarios {
     expect_refused(
       good_trip.replace("Awa", "\u{feff}Awa"),
       "the name Awa has an invisible character in it; type it again",
+    )
+  })
+}
+
+const agree_plainly = "agree Jamm --net 0% --engine 0% --canoe 0% --recovery 25% --date 2026-03-01"
+
+fn plain_trip(on: Int, options: Str) -> Text {
+  "trip Jamm --date {samples.day(on)} --fuel 0 --food 0 {options}"
+}
+
+test "a name that's spelled a second way is refused, even in a dry run" with scenarios {
+  (command, typed, other) = each(
+    (plain_trip(3, "--crew Pape --credit N’Diaye=9000"), "N’Diaye", "N'Diaye"),
+    (plain_trip(3, "--crew Moussa,Serigne --cash Awa=9000"), "Serigne", "Sérigne"),
+    (plain_trip(3, "--crew Pape --cash Ndèye=500 --credit Ndeye=500"), "Ndeye", "Ndèye"),
+    (agree_plainly.replace("Jamm", "Jàmm"), "Jàmm", "Jamm"),
+  )
+  with_tool(() => {
+    _ = output_of(agree_plainly)
+    _ = output_of(plain_trip(2, `--crew Moussa,Sérigne --credit "N'Diaye=9000"`))
+    expect_refused(
+      "{command} {each("", "--dry-run")}",
+      "{typed} looks like {other}; spell them the same, or tell them apart by another name",
     )
   })
 }
