@@ -1,5 +1,7 @@
+import random
 import tasks
 import unicode
+import ./messages
 import ./samples { day, landing, name, terms }
 
 fn agreement_action() -> Action {
@@ -142,4 +144,130 @@ test "an older book's invisible names can still be read, paid and agreed with" {
   payment = Payment { date: day(9), buyer: name(buyer), amount: 100, trip: none }
   expect enter(edit saved, boat, :payment(payment)).boat.trips[0].debts.is_empty()
   expect enter(edit saved, boat, agreement_action()).boat.agreements.size == 2
+}
+
+// Spellings with the same `person` are one name, and different names of one `family` are twins.
+table Spelling | text: Str            | person: Int | family: Int {
+  straight     | "N'Diaye"            | 1           | 1
+  capitals     | "N'DIAYE"            | 1           | 1
+  curly        | "N’Diaye"            | 2           | 1
+  bare         | "Ndiaye"             | 3           | 1
+  two_words    | "N' Diaye"           | 4           | 2
+  grave        | "Ndèye Fall"         | 5           | 3
+  loose_grave  | "nde\u{300}ye  fall" | 5           | 3
+  acute        | "NDÉYE FALL"         | 6           | 3
+  unaccented   | "Ndeye Fall"         | 7           | 3
+  stray_mark   | "Ndeye ' Fall’"      | 8           | 3
+  hyphen       | "Ndeye-Fall"         | 9           | 4
+  tilde        | "Ñing Françoise"     | 10          | 5
+  no_tilde     | "Ning Francoise"     | 11          | 5
+  eng          | "Ŋing Francoise"     | 12          | 6
+  vowel_marks  | "مُحَمَّد"               | 13          | 7
+  no_vowels    | "محمد"               | 14          | 7
+}
+
+fn Spelling.as_name(self) -> Name { name(@text) }
+
+fn Spelling.is_twin_of(self, other: Spelling) -> Bool {
+  @family == other.family and @person != other.person
+}
+
+// The names on a sheet. A sheet with no crew is an agreement.
+data Names {
+  boat: Spelling,
+  crew: List<Spelling> = [],
+  cash: List<Spelling> = [],
+  credit: List<Spelling> = [],
+  costs: List<Spelling> = [],
+}
+
+fn Names.buyers(self) -> List<Spelling> { @cash + @credit }
+
+fn Names.action(self) -> Action {
+  if @crew.is_empty() { return agreement_action() }
+  :trip(Landing {
+    ..landing(2, fuel: 0),
+    crew: @crew.map(who => samples.hand(who.text)),
+    cash: @cash.map(who => samples.item(who.text, 5)),
+    credit: @credit.map(who => samples.item(who.text, Int(who) % 2)),
+    other_costs: @costs.map(what => samples.item(what.text, 1)),
+  })
+}
+
+// Each name that's new, beside each of its twins.
+fn twins_among(known: List<Spelling>, typed: List<Spelling>) -> List<(Name, Name)> {
+  typed
+    .filter(one => not known.any(other => other.person == one.person))
+    .flat_map(
+      one => (known + typed)
+        .filter(other => one.is_twin_of(other))
+        .map(other => (one.as_name(), other.as_name()))
+    )
+}
+
+// The pairs for which a new sheet should be refused, given those that stand.
+fn Names.twins(self, sheets: List<Names>) -> List<(Name, Name)> {
+  own = sheets.filter(sheet => sheet.boat.person == @boat.person)
+  twins_among(sheets.map(sheet => sheet.boat), [@boat])
+    + twins_among(own.flat_map(sheet => sheet.crew), @crew)
+    + twins_among(own.flat_map(sheet => sheet.buyers()), @buyers())
+}
+
+fn some_of(edit rng: random.Rng, pool: [Spelling], chance: F64) -> List<Spelling> {
+  var chosen = pool.filter(_ => rng.chance(chance))
+  rng.shuffle(edit chosen)
+  chosen
+}
+
+// Adds a line as an earlier version would have, whatever twins it has.
+fn add_old_line(edit saved: List<u8>, boat: Name, action: Action) {
+  entry = Entry { sheet: saved.count(byte => byte == '\n') + 1, boat, action }
+  saved.extend("{json.encode(entry)}\n")
+}
+
+test "a sheet is refused just when it brings in a twin, whatever the book has" (seed: u64) {
+  var rng = random.new(seed), saved = List<u8>(), stand = List<(Int, Names)>()
+  start = rng.below(Spelling.all.size - 3)
+  pool = Spelling.all[start..start + 4]
+  for _ in 0..40 {
+    boat = rng.choice(pool) else panic("there are four")
+    latest = stand.find_last_where(((_, sheet)) => sheet.boat.person == boat.person)
+    if latest is some(at) and rng.chance(0.4) {
+      _ = enter(edit saved, boat.text, :cancel(stand.remove(at).0))
+      continue
+    }
+
+    var names = Names { boat }
+    if latest is not none {
+      for who in some_of(edit rng, pool, 0.3) {
+        if not names.crew.any(aboard => aboard.person == who.person) { names.crew.push(who) }
+      }
+    }
+
+    if not names.crew.is_empty() {
+      names.cash = some_of(edit rng, pool, 0.2)
+      names.credit = some_of(edit rng, pool, 0.2)
+      names.costs = some_of(edit rng, pool, 0.5)
+    }
+
+    pairs = names.twins(stand.map(((_, sheet)) => sheet))
+    (longer, _) = add_entry(saved, boat.as_name(), names.action()) catch refusal {
+      expect refusal is Mistake(reason) and names_one_of(messages.mistake(reason), pairs)
+      if rng.chance(0.8) { continue }
+      add_old_line(edit saved, boat.as_name(), names.action())
+      stand.push((Book.read(saved).entries.size, names))
+      continue
+    }
+
+    expect pairs.is_empty()
+    saved = longer
+    stand.push((Book.read(saved).entries.size, names))
+  }
+
+  book = Book.read(saved)
+  for entry in book.entries { expect book.sheet(entry.sheet).number == entry.sheet }
+}
+
+fn names_one_of(message: Str, pairs: [(Name, Name)]) -> Bool {
+  pairs.any(((typed, other)) => message.starts_with("{typed} looks like {other};"))
 }
