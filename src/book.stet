@@ -8,6 +8,7 @@ import time
 import ./agreement { Unshareable }
 import ./boat { Boat, Dated, Payment, Refusal }
 import ./trip { Debt, Landing, Receipt }
+import ./twins { Twins }
 import ./units { Name }
 
 pub data WriteOff { date: time.Date, buyer: Name, trip: Int }
@@ -40,6 +41,7 @@ pub type Mistake =
   | no_such_sheet(Int)
   | not_the_latest(latest: Int)
   | invisible_character(Name)
+  | twins(Twins)
   | before_its_trip(landed: time.Date)
 
 // The saved book has a line that this program wouldn't have written.
@@ -90,7 +92,7 @@ pub fn add_entry(saved: [u8], boat: Name, action: Action) -> (List<u8>, Sheet) {
   book = Book.read(saved)
   entry = Entry { sheet: book.entries.size + 1, boat, action }
   sheet = book.sheet_for(entry)
-  check_new(sheet)
+  book.check_new(sheet)
 
   var longer = copy saved
   if not saved.is_empty() and not saved.ends_with("\n") { longer.push('\n') }
@@ -99,12 +101,18 @@ pub fn add_entry(saved: [u8], boat: Name, action: Action) -> (List<u8>, Sheet) {
 }
 
 // The rules that only a new entry has to meet. An older book may break them, and is still read.
-fn check_new(sheet: Sheet) {
+fn Book.check_new(self, sheet: Sheet) {
   match sheet.outcome {
-    :agreed(_) if sheet.boat.agreements.size == 1 => check_visible(sheet.boat.name)
+    :agreed(_) if sheet.boat.agreements.size == 1 => {
+      check_visible(sheet.boat.name)
+      check_twins(@boat_names(), [sheet.boat.name])
+    }
     :landed(landing, _) => {
       for hand in landing.crew { check_visible(hand.name) }
       for item in landing.other_costs + landing.cash + landing.credit { check_visible(item.name) }
+      earlier = @landings(sheet.boat.name)
+      check_twins(earlier.flat_map(trip => trip.crew_names()), landing.crew_names())
+      check_twins(earlier.flat_map(trip => trip.buyers()), landing.buyers())
     }
     :written_off(asked, _) => {
       landed = sheet.boat.trip_of(asked.trip).terms.date
@@ -117,6 +125,26 @@ fn check_new(sheet: Sheet) {
 // Otherwise the name wouldn't match the one that it looks like.
 fn check_visible(name: Name) {
   if name.as_it_looks() != name.spelling { fail Mistake.invisible_character(name) }
+}
+
+fn check_twins(known: [Name], typed: [Name]) {
+  if twins.find(known, typed) is some(found) { fail Mistake.twins(found) }
+}
+
+// The boats that have a standing sheet. None is replayed, so one's damage doesn't stop another.
+fn Book.boat_names(self) -> List<Name> {
+  sheets_by_boat(@entries).filter_map((_, sheets) => @entries[(try sheets.first()) - 1].boat)
+}
+
+// What was entered for each of a boat's standing trips.
+fn Book.landings(self, boat: Name) -> List<Landing> {
+  boats = sheets_by_boat(@entries)
+  sheets: [Int] = boats.get(boat.key()) else []
+  sheets.filter_map(number => if @entries[number - 1].action is :trip(landing) {
+    some(landing)
+  } else {
+    none
+  })
 }
 
 // A saved sheet, as it was when it was entered.

@@ -18,6 +18,9 @@ pub data Landing {
   credit: List<Item>,  // Sales that are still to be paid.
 }
 
+pub fn Landing.crew_names(self) -> List<Name> { @crew.map(hand => hand.name) }
+pub fn Landing.buyers(self) -> List<Name> { (@cash + @credit).map(sale => sale.name) }
+
 // What is fixed on the day of a trip, and decides how all of its money is shared.
 pub data Terms {
   sheet: Int,  // The number of the trip's sheet, which identifies it.
