@@ -294,6 +294,17 @@ test "a crew list that would share among the wrong people is refused" with scena
   })
 }
 
+test "parts with no colon aren't taken for the end of a name" with scenarios {
+  with_tool(() => {
+    _ = output_of(agree_plainly)
+    before = read_file("catch.book")
+    command = plain_trip(3, "--crew 'Moussa,Pape 0.5' --cash Awa=9000")
+    result = run_command("{command} {each("", "--dry-run")}")
+    expect result.exit_code == 2 and result.stdout == "" and result.stderr.contains("--crew")
+    expect read_file("catch.book") == before
+  })
+}
+
 // Text that's pasted from a spreadsheet or a message can bring such a character along.
 test "a buyer's name with an invisible character is refused" with scenarios {
   with_tool(() => {
