@@ -8,7 +8,8 @@ table Fisher | spelling: Str {
   curly      | "M’Baye"
   hyphen     | "Jean-Pierre"
   initial    | "M. Ŋom"
-  numbered   | "Ibou 2"
+  numbered   | "Ibou (2)"
+  joined     | "Ibou2"
   nickname   | "Ibou (le petit)"
   arabic     | "مُحَمَّد"
 }
@@ -32,7 +33,19 @@ const separators: List<Text> = [
   ",", ", ", ",\n", ";", "\n", "\r\n", "\t", "/", "+", " & ", "|", "،", "，",
 ]
 
-const marks_before_parts: List<Text> = [":", ": ", ",", ";", "=", "*", "/", "\t", "："]
+const marks_before_parts: List<Text> = [
+  ":",
+  ": ",
+  ",",
+  ";",
+  "=",
+  "*",
+  "/",
+  "\t",
+  "：",
+  " ",
+  "\u{a0}",
+]
 
 test "a crew list is read as the people and parts that were meant, or not at all" (
   first: Fisher,
@@ -53,4 +66,13 @@ test "a crew list with commas and colons is always read" (first: Fisher, second:
   separator = each(",", " , ", ",\n", ",\u{a0}")
   expect CrewList.read("{first.spelling}:1.5{separator}{second.spelling}\n")?.hands
     == [hand(first.spelling, "1.5"), hand(second.spelling)]
+}
+
+test "a number is refused as any word of a name, even if parts follow it" (
+  who: Fisher,
+  number: Written,
+) {
+  space = each(" ", "  ", "\u{a0}", "\u{202f}")
+  ending = each("", " Fall", ":1")
+  expect CrewList.read("{who.spelling}{space}{number.typed}{ending}") is none
 }
