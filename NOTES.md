@@ -2,7 +2,6 @@
 
 ## Open questions for the owner
 - **Does a payment from before a write-off, but entered after it, pay that debt?** We say no, unless `--trip` names it. It goes to the buyer's next debt, and so to another crew. The alternative is to go by the two dates.
-- **Should a name that may be a slip be questioned?** We take it as typed. `Pape 0.5`, with no colon, is a fisher with a whole part. The alternative is a list of boats and people that each has to be added to first.
 
 ## Rules that must always hold
 1. Every franc received goes to an expense, a share or a recorded remainder.
@@ -33,7 +32,7 @@
 - Two different names are twins if they'd match with their accents and apostrophes (' and ’) left out, like N'Diaye, N’Diaye and Ndiaye. An accent is any visible mark that Unicode sets on a letter, which includes Arabic's vowel marks. Ŋ is a letter of its own.
 - A new trip is refused if a name that's new to the boat is the twin of one on the boat's standing trips, or on that trip. Crew is compared with crew, and buyers with buyers, whether cash or credit. Costs aren't compared. A name that the boat already has in that role is never refused as a twin.
 - A new boat is refused if it's the twin of a boat with a standing sheet.
-- A crew member's name begins with a letter, is on one line, and has only letters, digits, spaces, apostrophes, hyphens, points and parentheses. Nobody is in a crew twice.
+- A crew member's name begins with a letter, is on one line, and has only letters, digits, spaces, apostrophes, hyphens, points and parentheses. None of its words begins with a digit or a point. That goes for every new trip, so an older book's `Ibou 2` needs a name such as `Ibou (2)` to sail again, and still gets his late money. Nobody is in a crew twice.
 - The gear's portions have to leave something over, and somebody has to have a part.
 - Amounts are whole francs, and may have spaces between thousands. A boat's costs and sales together have to fit in 63 bits.
 - A percentage has at most one decimal, and a fraction's denominator is at most 1000. Parts run from 0 to 1000, with at most two decimals. These keep the arithmetic exact.

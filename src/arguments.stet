@@ -183,10 +183,16 @@ pub CrewList is FromText {
 }
 
 // Whatever passes for a name gets a share. So this says what a name is made of, and anything else
-// is a slip: stray parts as in "Pape:0,5", or two people as in "Pape;Ibou".
+// is a slip: stray parts as in "Pape:0,5" or "Pape 0.5", or two people as in "Pape;Ibou".
 fn is_one_person(spelling: Str) -> Bool {
   first = spelling.chars.first() else return false
-  unicode.is_letter(first) and spelling.chars.all(c => belongs_in_a_name(c))
+  unicode.is_letter(first)
+    and spelling.chars.all(c => belongs_in_a_name(c))
+    and not unicode.words(spelling).any(word => begins_like_a_number(word))
+}
+
+fn begins_like_a_number(word: Str) -> Bool {
+  word.chars.first() is some(c) and (unicode.is_digit(c) or c == '.')
 }
 
 fn belongs_in_a_name(c: Char) -> Bool {

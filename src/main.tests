@@ -282,7 +282,8 @@ test "a number in the crew list isn't taken for a fisher" with scenarios {
   with_tool(() => {
     _ = output_of(agree_jamm)
     expect run_command("{bad_trip} --crew 'Pape,{number}'").exit_code == 2
-    expect output_of("{bad_trip} --crew 'Pape 2,Nan'").contains("Cheikh, Pape 2, Nan\n")
+    expect run_command("{bad_trip} --crew 'Pape 2,Nan'").exit_code == 2
+    expect output_of("{bad_trip} --crew 'Pape (2),Pape2,Nan'").contains("Pape (2), Pape2, Nan\n")
   })
 }
 

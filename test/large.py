@@ -57,10 +57,10 @@ assert run("sheet", str(sheets + 1)) == paid
 assert amount(run("cancel", "Boat 7", str(sheets + 1)), "Expected from buyers") == owed
 
 run("agree", "Boat 7", "--net", "0%", "--engine", "0%", "--canoe", "0%", "--recovery", "0%")
-crowd = [word for n in range(20000) for word in ("--crew", f"Hand {n}")]
+crowd = [word for n in range(20000) for word in ("--crew", f"Hand ({n})")]
 landed = run("trip", "Boat 7", *crowd, "--fuel", "0", "--food", "0",
              "--cash", f"Fatou={9 * 10**18}", "--credit", "Awa=5")
-assert amount(landed, "Hand 19999, 1 part") == 9 * 10**18 // 20000
+assert amount(landed, "Hand (19999), 1 part") == 9 * 10**18 // 20000
 assert amount(run("write-off", "Boat 7", "Awa", "--trip", str(sheets + 4)), "No longer") == 5
 
 # With the finest portions, 92,234 people with 1000 parts each are one too many to add up.
