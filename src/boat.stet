@@ -266,7 +266,8 @@ spec fn payable_on(trip: Trip, payment: Payment, buyer_key: Str) -> Int {
   claim result >= 0
 
   debt = trip.debts.get(buyer_key) else return 0
-  is_meant = payment.trip == trip.terms.sheet or (payment.trip is none and not debt.is_written_off)
+  is_meant =
+    payment.trip == trip.terms.sheet or (payment.trip is none and not debt.is_written_off())
   if is_meant and trip.terms.date <= payment.date { debt.amount } else { 0 }
 }
 
@@ -331,19 +332,20 @@ fn plan_payment(trips: [Trip], payment: Payment) -> List<Instalment> {
 // buyer pays for newer fish.
 fn Payment.is_for(self, terms: Terms, debt: Debt) -> Bool {
   if terms.date > @date { return false }
-  if @trip is some(sheet) { sheet == terms.sheet } else { not debt.is_written_off }
+  if @trip is some(sheet) { sheet == terms.sheet } else { not debt.is_written_off() }
 }
 
 // Stops expecting what a buyer owes for one trip, and returns that debt.
-pub fn Boat.write_off(edit self, sheet: Int, buyer: Name) -> Debt {
+pub fn Boat.write_off(edit self, sheet: Int, buyer: Name, date: time.Date) -> Debt {
   claim if fails { identical(self, old self) }
 
   // It's accepted whenever the trip is this boat's, and something is still expected of the buyer.
   claim succeeds
     == ((old @trips).last_where(trip => trip.terms.sheet == sheet) is some(named)
-      and named.debts.get(buyer.key())?.is_written_off == false)
+      and named.debts.get(buyer.key())?.is_written_off() == false)
 
-  // It marks that one debt, and moves no money.
+  // It marks that one debt with its date, and moves no money.
+  claim if succeeds { result.written_off_on == date }
   claim if succeeds {
     @trips.size == (old @trips).size and any at, trip in @trips {
       before = (old @trips)[at]
@@ -354,7 +356,7 @@ pub fn Boat.write_off(edit self, sheet: Int, buyer: Name) -> Debt {
   }
 
   at = @position_of(sheet)
-  @trips[at].write_off(buyer.key()) else fail Refusal.nothing_to_write_off(buyer, sheet)
+  @trips[at].write_off(buyer.key(), date) else fail Refusal.nothing_to_write_off(buyer, sheet)
 }
 
 // Where the trip with this sheet number is in `trips`.

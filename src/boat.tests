@@ -137,8 +137,8 @@ test "a buyer can't pay more than is owed, or before the trip" {
 test "a debt that's written off is carried forward, and only paid by naming its trip" {
   var boat = jamm()
   _ = boat.land(2, landing(1, fuel: 1000, credit: 1400))
-  expect boat.write_off(2, name("Awa")).amount == 1400 and boat.losses() == 1000
-  expect boat.write_off(2, name("Awa")) fails Refusal.nothing_to_write_off(_, 2)
+  expect boat.write_off(2, name("Awa"), day(9)).amount == 1400 and boat.losses() == 1000
+  expect boat.write_off(2, name("Awa"), day(9)) fails Refusal.nothing_to_write_off(_, 2)
   expect boat.collect(awa_pays(600)) fails Refusal.more_than_owed(_, 0)
   expect boat.collect(awa_pays(600, trip: 2))[0].to_costs == 600 and boat.losses() == 400
 }

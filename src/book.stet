@@ -273,7 +273,7 @@ fn apply(edit boat: Boat, entry: Entry) -> Outcome fails Refusal | Unshareable {
     }
     :trip(landing) => :landed(landing, boat.land(entry.sheet, landing))
     :payment(payment) => :paid(payment, boat.collect(payment))
-    :write_off(asked) => :written_off(asked, boat.write_off(asked.trip, asked.buyer))
+    :write_off(asked) => :written_off(asked, boat.write_off(asked.trip, asked.buyer, asked.date))
     :cancel(_) => panic("a cancellation isn't replayed")
   }
 }

@@ -230,7 +230,7 @@ fn Page.open_items(edit self, trip: Trip) {
   @money_if_any("  Costs waiting for buyers", trip.uncovered() - trip.loss())
   for _, debt in trip.debts {
     @money(
-      "  {debt.buyer} owes{if debt.is_written_off { ", written off" } else { "" }}",
+      "  {debt.buyer} owes{if debt.is_written_off() { ", written off" } else { "" }}",
       debt.amount,
     )
   }

@@ -31,7 +31,9 @@ pub data Terms {
 }
 
 // What a buyer still owes for one trip's fish. If it's written off, nobody expects it any more.
-pub data Debt { buyer: Name, amount: Francs, is_written_off: Bool = false }
+pub data Debt { buyer: Name, amount: Francs, written_off_on: time.Date? = none }
+
+pub fn Debt.is_written_off(self) -> Bool { @written_off_on is not none }
 
 // An earlier trip's loss, and how much of it was just paid.
 pub data Recovery { sheet: Int, date: time.Date, amount: Francs }
@@ -120,7 +122,7 @@ pub fn Trip.new(sheet: Int, agreement: Agreement, landing: Landing) -> Trip {
   }
 
   claim if succeeds {
-    every _, debt in result.debts { not debt.is_written_off }
+    every _, debt in result.debts { not debt.is_written_off() }
   }
 
   split = agreement.split(landing.crew)
@@ -131,7 +133,7 @@ pub fn Trip.new(sheet: Int, agreement: Agreement, landing: Landing) -> Trip {
 
   var debts = Map<Text, Debt>()
   for at, sale in landing.credit {
-    invariant every _, debt in debts { not debt.is_written_off }
+    invariant every _, debt in debts { not debt.is_written_off() }
     invariant every buyer_key: Text {
       (debts.get(buyer_key)?.amount else 0) == bought_by(landing.credit[..at], buyer_key)
     }
@@ -153,11 +155,11 @@ pub fn Trip.remainder(self) -> Francs { @terms.split.remainder(@pot) }
 
 // What buyers owe, and are expected to pay.
 pub fn Trip.expected(self) -> Francs {
-  claim result == @debts.values().sum(debt => if debt.is_written_off { 0 } else { debt.amount })
+  claim result == @debts.values().sum(debt => if debt.is_written_off() { 0 } else { debt.amount })
 
   var total: Francs = 0
   for _, debt in @debts {
-    if not debt.is_written_off { total += debt.amount }
+    if not debt.is_written_off() { total += debt.amount }
   }
 
   total
@@ -166,7 +168,7 @@ pub fn Trip.expected(self) -> Francs {
 // The costs that the trip's own sales will never cover. Only these are carried forward, so that no
 // later crew pays a cost for which a buyer's money is on its way.
 pub spec fn Trip.shortfall(self) -> Int {
-  expected = @debts.values().sum(debt => if debt.is_written_off { 0 } else { debt.amount })
+  expected = @debts.values().sum(debt => if debt.is_written_off() { 0 } else { debt.amount })
   max(@costs - @to_costs - @recovered - expected, 0)
 }
 
@@ -206,7 +208,7 @@ pub fn Trip.reduce_debt(edit self, buyer_key: Str, amount: Francs) {
   claim @owed_by(buyer_key) == (old self).owed_by(buyer_key) - amount
   claim @has_debts_of(old self, but_for: buyer_key)
   claim if @debts.get(buyer_key) is some(debt) {
-    debt.is_written_off == (old @debts).get(buyer_key)?.is_written_off
+    (old @debts).get(buyer_key) is some(before) and debt.written_off_on == before.written_off_on
   }
 
   claim identical(self, Trip { ..old self, debts: @debts })
@@ -221,23 +223,23 @@ pub spec fn Trip.has_written_off(self, before: Trip, buyer_key: Str, debt: Debt)
   identical(self, Trip { ..before, debts: @debts })
     and @has_debts_of(before, but_for: buyer_key)
     and @debts.get(buyer_key) == debt
-    and debt.is_written_off
+    and debt.is_written_off()
     and debt.amount == before.owed_by(buyer_key)
 }
 
 // Stops expecting a buyer's money. Returns the debt, or none if nothing was expected of them.
-pub fn Trip.write_off(edit self, buyer_key: Str) -> Debt? {
+pub fn Trip.write_off(edit self, buyer_key: Str, date: time.Date) -> Debt? {
   claim identical(self, Trip { ..old self, debts: @debts })
-  claim (result is not none) == ((old @debts).get(buyer_key)?.is_written_off == false)
+  claim (result is not none) == ((old @debts).get(buyer_key)?.is_written_off() == false)
   claim if result is some(debt) {
-    @has_written_off(old self, buyer_key, debt)
+    @has_written_off(old self, buyer_key, debt) and debt.written_off_on == date
   } else {
     identical(self, old self)
   }
 
   edit debt = try @debts.get(buyer_key)
-  if debt.is_written_off { return none }
-  debt.is_written_off = true
+  if debt.is_written_off() { return none }
+  debt.written_off_on = date
   debt
 }
 

@@ -48,14 +48,14 @@ test "a buyer's sales on one trip are one debt" {
 
 test "writing off a debt turns the costs that waited for it into a loss" {
   var trip = trip_costing(1000, credit: 1500)
-  expect trip.write_off("fatou") is none
-  expect trip.write_off("awa")?.amount == 1500
-  expect trip.loss() == 1000 and trip.write_off("awa") is none
+  expect trip.write_off("fatou", day(9)) is none
+  expect trip.write_off("awa", day(9))?.amount == 1500
+  expect trip.loss() == 1000 and trip.write_off("awa", day(9)) is none
 }
 
 test "a buyer who pays after all doesn't pay the recovered costs again" {
   var trip = trip_costing(1000, credit: 1400)
-  _ = trip.write_off("awa")
+  _ = trip.write_off("awa", day(9))
   trip.recover(800)
   receipt = trip.receive(1400, [])
   expect receipt.to_costs == 200 and receipt.profit == 400
