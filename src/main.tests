@@ -431,6 +431,41 @@ test "a write-off can be dated on its trip's day, and no earlier" with scenarios
   })
 }
 
+// Awa owes 6 000 F for sheet 2, which is written off on the 10th, and 9 000 F for sheet 3.
+fn enter_a_write_off() {
+  _ = output_of(agree_plainly)
+  _ = output_of(plain_trip(2, "--crew Moussa,Ibou --credit Awa=6000"))
+  _ = output_of(plain_trip(3, "--crew Pape,Cheikh --credit Awa=9000"))
+  _ = output_of("write-off Jamm Awa --trip 2 --date 2026-03-10")
+}
+
+fn asks_for_the_trip(sheet: Int, paid_on: Str) -> Text {
+  "Awa's debt for sheet {sheet} was written off after {paid_on};"
+    + " give --trip to say which trip the payment is for"
+}
+
+test "a payment from before a write-off is refused, whatever its amount" with scenarios {
+  (amount, options) = (each(6000, 0, 1, 9001, 15001), each("", "--dry-run"))
+  with_tool(() => {
+    enter_a_write_off()
+    expect_refused(
+      "pay Jamm Awa {amount} --date 2026-03-05 {options}",
+      asks_for_the_trip(2, "2026-03-05"),
+    )
+  })
+}
+
+test "a payment is taken if it names its trip, or is from the write-off's day" with scenarios {
+  with_tool(() => {
+    enter_a_write_off()
+    named = output_of("pay Jamm Awa 2000 --date 2026-03-05 --trip 2")
+    expect named.contains("sheet 2\nAboard: Moussa, Ibou\n")
+    expect named.contains("  Awa owes, written off ........................ 4 000 F\n")
+    later = output_of("pay Jamm Awa 9000 --date 2026-03-10")
+    expect later.contains("sheet 3\nAboard: Pape, Cheikh\n") and not later.contains("sheet 2")
+  })
+}
+
 test "a payment that wasn't owed is refused" with scenarios {
   with_tool(() => {
     enter_first_week()
