@@ -89,6 +89,15 @@ pub fn add_entry(saved: [u8], boat: Name, action: Action) -> (List<u8>, Sheet) {
     }
   }
 
+  // A payment that names no trip never passes over a debt that was still expected on its day.
+  claim if succeeds and action is :payment(payment) and payment.trip is none {
+    every trip in result.1.boat.trips {
+      if trip.debts.get(payment.buyer.key())?.written_off_on is some(given_up) {
+        payment.date < trip.terms.date or given_up <= payment.date
+      }
+    }
+  }
+
   book = Book.read(saved)
   entry = Entry { sheet: book.entries.size + 1, boat, action }
   sheet = book.sheet_for(entry)

@@ -52,7 +52,7 @@ data ModelTrip {
   costs: Int,
   uncovered: Int,
   owed: Map<Buyer, Int>,
-  written_off: Set<Buyer> = Set(),
+  written_off: Map<Buyer, Int> = Map(),  // The day of each write-off.
   received: Int = 0,
   pot: Int = 0,
   handed: Map<Text, Int> = Map(),
@@ -231,6 +231,12 @@ fn Model.pay(edit self, buyer: Buyer, sum: Sum, on: Int, trip: Int?) -> (Action,
     :a_franc_too_much => due + 1
   }
 
+  is_unclear = trip is none
+    and @trips.any(
+      each_trip => each_trip.owes(buyer) > 0
+        and each_trip.on <= on < (each_trip.written_off.get(buyer) else 0)
+    )
+
   var receipts = List<(Int, List<Row>)>(), left = amount
   for at in @oldest_first() {
     paid = min(@trips[at].due(buyer, on, trip), left)
@@ -247,14 +253,15 @@ fn Model.pay(edit self, buyer: Buyer, sum: Sum, on: Int, trip: Int?) -> (Action,
   for (at, receipt) in receipts { rows.append(receipt + @trips[at].open_items()) }
 
   payment = Payment { date: day(on), buyer: name(buyer.name), amount, trip }
-  (:payment(payment), if amount > 0 and left == 0 { some(rows) } else { none })
+  (:payment(payment), if amount > 0 and left == 0 and not is_unclear { some(rows) } else { none })
 }
 
 fn Model.write_off(edit self, buyer: Buyer, on: Int, sheet: Int) -> (Action, List<Row>?) {
   action = Action.write_off(WriteOff { date: day(on), buyer: name(buyer.name), trip: sheet })
   at = @trips.find_where(trip => trip.sheet == sheet) else return (action, none)
   is_allowed =
-    on >= @trips[at].on and @trips[at].owes(buyer) > 0 and @trips[at].written_off.add(buyer)
+    on >= @trips[at].on and @trips[at].owes(buyer) > 0 and not @trips[at].written_off.has(buyer)
+  if is_allowed { @trips[at].written_off[buyer] = on }
   rows: List<Row> = [
     ("No longer expected from {buyer.name}", @trips[at].owes(buyer)),
     @trips[at].heading("For the trip"),
