@@ -1,7 +1,7 @@
 # Notes
 
 ## Open questions for the owner
-- **Does a payment from before a write-off, but entered after it, pay that debt?** We say no, unless `--trip` names it. It goes to the buyer's next debt, and so to another crew. The alternative is to go by the two dates.
+None.
 
 ## Rules that must always hold
 1. Every franc received goes to an expense, a share or a recorded remainder.
@@ -27,6 +27,7 @@
 - A new agreement takes nothing from the last one. Unless they're given again, the catch pays all of the fuel and food, and the coin is 1 F.
 - Trips are earlier by date, and within a day by the order of entry. A trip or an agreement that's entered late changes no sheet that was already printed.
 - A payment is for one boat, and only for trips on or before its own date. A payment of nothing, or of more than is still owed when it's entered, is refused whole.
+- A new payment with no `--trip` is refused, whatever its amount, if the buyer still owes a debt whose trip is on or before the payment's day, and whose standing write-off is dated after that day. The message names the oldest such trip's sheet.
 - A write-off covers all that one buyer still owes for one trip. For a discount, enter the payment and write off the rest. It can't be dated before its trip, and its date changes no figure.
 - Names match whatever their case and spacing, but accents count. They can't have a comma, a colon or an equals sign. A new boat, and the names on a new trip, can't have an invisible character, such as a zero-width space.
 - Two different names are twins if they'd match with their accents and apostrophes (' and ’) left out, like N'Diaye, N’Diaye and Ndiaye. An accent is any visible mark that Unicode sets on a letter, which includes Arabic's vowel marks. Ŋ is a letter of its own.

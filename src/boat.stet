@@ -18,6 +18,7 @@ pub type Refusal =
   | no_such_trip(Int)
   | empty_payment
   | more_than_owed(payment: Payment, owed: Francs)
+  | written_off_later(payment: Payment, trip: Int)
   | nothing_to_write_off(buyer: Name, trip: Int)
 
 pub type Boat {
@@ -179,6 +180,7 @@ pub fn Boat.collect(edit self, payment: Payment) -> List<Receipt> {
 
   claim every at, trip in @trips { trip.has_debts_of((old @trips)[at], but_for: buyer) }
   claim never uses Trip.write_off
+  claim every at, trip in @trips { trip.keeps_write_off_of((old @trips)[at], buyer) }
 
   // Each trip receives what comes off its debt, and the oldest debts are paid first.
   claim if succeeds {
@@ -235,6 +237,7 @@ pub fn Boat.collect(edit self, payment: Payment) -> List<Receipt> {
     }
 
     invariant every at, trip in @trips { trip.has_debts_of((old @trips)[at], but_for: buyer) }
+    invariant every at, trip in @trips { trip.keeps_write_off_of((old @trips)[at], buyer) }
     invariant every at, trip in @trips {
       trip.owed_by(buyer) == (old @trips)[at].owed_by(buyer) - planned(plan[..done], at)
     }
@@ -333,6 +336,36 @@ fn plan_payment(trips: [Trip], payment: Payment) -> List<Instalment> {
 fn Payment.is_for(self, terms: Terms, debt: Debt) -> Bool {
   if terms.date > @date { return false }
   if @trip is some(sheet) { sheet == terms.sheet } else { not debt.is_written_off() }
+}
+
+// A payment from before a write-off may have been for that debt, so it has to name its trip. An
+// older book may have one that doesn't, which is why `collect` takes it.
+pub fn Boat.check_new_payment(self, payment: Payment) {
+  claim fails == (payment.trip is none and any trip in @trips { was_expected(trip, payment) })
+
+  // The refusal names the oldest such trip.
+  claim if fails Refusal.written_off_later(_, sheet) {
+    any at, trip in @trips {
+      trip.terms.sheet == sheet
+        and was_expected(trip, payment)
+        and every older in 0..at { not was_expected(@trips[older], payment) }
+    }
+  }
+
+  if payment.trip is not none { return }
+  buyer_key = payment.buyer.key()
+  for trip in @trips {
+    written_off_on = trip.debts.get(buyer_key)?.written_off_on else continue
+    if trip.terms.date <= payment.date < written_off_on {
+      fail Refusal.written_off_later(payment, trip.terms.sheet)
+    }
+  }
+}
+
+// The buyer still has a debt for this trip, which is written off but wasn't on the payment's day.
+spec fn was_expected(trip: Trip, payment: Payment) -> Bool {
+  debt = trip.debts.get(payment.buyer.key()) else return false
+  debt.written_off_on is some(day) and day > payment.date and trip.terms.date <= payment.date
 }
 
 // Stops expecting what a buyer owes for one trip, and returns that debt.

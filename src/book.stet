@@ -100,7 +100,11 @@ pub fn add_entry(saved: [u8], boat: Name, action: Action) -> (List<u8>, Sheet) {
 
   book = Book.read(saved)
   entry = Entry { sheet: book.entries.size + 1, boat, action }
-  sheet = book.sheet_for(entry)
+  before = book.boat_before(entry)
+
+  // This comes before the payment is tried, so that the answer is the same whatever its amount.
+  if action is :payment(payment) { before.check_new_payment(payment) }
+  sheet = book.sheet_for(entry, before)
   book.check_new(sheet)
 
   var longer = copy saved
@@ -159,7 +163,8 @@ fn Book.landings(self, boat: Name) -> List<Landing> {
 // A saved sheet, as it was when it was entered.
 pub fn Book.sheet(self, number: Int) -> Sheet {
   if not (1 <= number <= @entries.size) { fail Mistake.no_such_sheet(number) }
-  sheet = @sheet_for(@entries[number - 1]) catch e {
+  saved = @entries[number - 1]
+  sheet = @sheet_for(saved, @boat_before(saved)) catch e {
     match e {
       Damaged(damage) => fail damage
       else => fail breaks_the_rules(number)
@@ -193,10 +198,8 @@ pub fn Book.history(self, only: Name?) -> List<Entry> {
   entries
 }
 
-// Works out an entry's sheet from the entries before it.
-fn Book.sheet_for(self, entry: Entry) -> Sheet {
-  claim if succeeds { result.number == entry.sheet }
-
+// The boat that an entry starts from. For a cancellation, it's without the sheet that's canceled.
+fn Book.boat_before(self, entry: Entry) -> Boat {
   boats = sheets_by_boat(@entries[..entry.sheet - 1])
   earlier: [Int] = boats.get(entry.boat.key()) else []
   if earlier.is_empty() and entry.action is not :agreement(_) {
@@ -207,12 +210,22 @@ fn Book.sheet_for(self, entry: Entry) -> Sheet {
   if entry.action is :cancel(number) {
     latest = earlier[earlier.size - 1]
     if number != latest { fail Mistake.not_the_latest(latest) }
-    restored = @replay(earlier[..earlier.size - 1]) else Boat(entry.boat)
-    return Sheet { number: entry.sheet, boat: restored, outcome: :canceled(@entries[latest - 1]) }
+    return @replay(earlier[..earlier.size - 1]) else Boat(entry.boat)
   }
 
-  var boat = @replay(earlier) else Boat(entry.boat)
-  outcome = apply(edit boat, entry)
+  @replay(earlier) else Boat(entry.boat)
+}
+
+// Works out an entry's sheet from `boat_before(entry)`.
+fn Book.sheet_for(self, entry: Entry, take boat: Boat) -> Sheet {
+  claim if succeeds { result.number == entry.sheet }
+
+  outcome: Outcome = if entry.action is :cancel(number) {
+    :canceled(@entries[number - 1])
+  } else {
+    apply(edit boat, entry)
+  }
+
   Sheet { number: entry.sheet, boat, outcome }
 }
 

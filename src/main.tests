@@ -466,6 +466,23 @@ test "a payment is taken if it names its trip, or is from the write-off's day" w
   })
 }
 
+test "a refused payment is told of the oldest debt that's still owed and written off"
+    with scenarios {
+  with_tool(() => {
+    enter_a_write_off()
+    _ = output_of(plain_trip(1, "--crew Samba --credit AWA=500"))
+    _ = output_of("write-off Jamm Awa --trip 5 --date 2026-03-09")
+    payment = "pay Jamm Awa 100 --date 2026-03-05"
+    expect_refused(payment, asks_for_the_trip(5, "2026-03-05"))
+
+    _ = output_of("cancel Jamm 6")
+    expect_refused(payment, asks_for_the_trip(2, "2026-03-05"))
+
+    _ = output_of("pay Jamm Awa 6000 --trip 2 --date 2026-03-20")
+    expect output_of(payment).contains("sheet 5\nAboard: Samba\n")
+  })
+}
+
 test "a payment that wasn't owed is refused" with scenarios {
   with_tool(() => {
     enter_first_week()
@@ -511,15 +528,20 @@ test "a refusal says what's still owed, whatever came after the payment's day" (
     }
 
     older = if on >= 3 and not names_the_trip { 90_000 - Int(paid_later) } else { 0 }
-    newer = if on >= 4 and (names_the_trip or not is_written_off) { 50_000 } else { 0 }
+    newer = if on >= 4 { 50_000 } else { 0 }
     (option, trips) = if names_the_trip {
       ("--trip 5", "sheet 5")
     } else {
       ("", "trips not written off")
     }
 
+    command = "pay Jamm Awa 200000 --date 2020-03-0{on} {option}"
+    if is_written_off and on >= 4 and not names_the_trip {
+      return expect_refused(command, asks_for_the_trip(5, "2020-03-0{on}"))
+    }
+
     expect_refused(
-      "pay Jamm Awa 200000 --date 2020-03-0{on} {option}",
+      command,
       "Awa can't pay 200 000 F: {sheet.francs(older + newer)} is still owed"
         + " for fish sold by 2020-03-0{on}, on {trips}",
     )

@@ -17,6 +17,9 @@ pub fn refusal(reason: Refusal) -> Text {
       "{payment.buyer} can't pay {francs(payment.amount)}: {francs(owed)} is still owed"
         + " for fish sold by {payment.date}, on {which}"
     }
+    :written_off_later(payment, number) =>
+      "{payment.buyer}'s debt for sheet {number} was written off after {payment.date};"
+        + " give --trip to say which trip the payment is for"
     :nothing_to_write_off(buyer, number) => "nothing is expected from {buyer} for sheet {number}"
   }
 }

@@ -200,6 +200,12 @@ pub spec fn Trip.has_debts_of(self, before: Trip, but_for: Str) -> Bool {
   }
 }
 
+// Whatever the buyer still owes was owed before, and is written off just as it was then.
+pub spec fn Trip.keeps_write_off_of(self, before: Trip, buyer_key: Str) -> Bool {
+  debt = @debts.get(buyer_key) else return true
+  before.debts.get(buyer_key) is some(earlier) and debt.written_off_on == earlier.written_off_on
+}
+
 // Takes a payment off a buyer's debt. The cash is still to be received.
 pub fn Trip.reduce_debt(edit self, buyer_key: Str, amount: Francs) {
   proved require 0 < amount <= @owed_by(buyer_key)
@@ -207,10 +213,7 @@ pub fn Trip.reduce_debt(edit self, buyer_key: Str, amount: Francs) {
   claim never panics
   claim @owed_by(buyer_key) == (old self).owed_by(buyer_key) - amount
   claim @has_debts_of(old self, but_for: buyer_key)
-  claim if @debts.get(buyer_key) is some(debt) {
-    (old @debts).get(buyer_key) is some(before) and debt.written_off_on == before.written_off_on
-  }
-
+  claim @keeps_write_off_of(old self, buyer_key)
   claim identical(self, Trip { ..old self, debts: @debts })
 
   edit debt = @debts.get(buyer_key) else panic("the buyer owes something")
