@@ -644,15 +644,63 @@ test "a sheet says the same when it's printed again" with scenarios {
 const old_book: [u8] = embed "golden/catch.book"
 const old_sheets: [u8] = embed "golden/sheets.txt"
 
-test "a book from an earlier version prints the sheets that it always did" with scenarios {
-  with_tool(() => {
-    scenarios.write_file("catch.book", old_book)
-    var printed = ""
-    for number in 1..=old_book.count(byte => byte == '\n') {
-      printed.add(output_of("sheet {number}"))
-    }
+// The same goes for these, from the last version that took twins, parts with no colon and a payment
+// from before a write-off. The book has all three.
+const book_with_slips: [u8] = embed "golden/slips.book"
+const sheets_with_slips: [u8] = embed "golden/slips.txt"
 
-    expect old_sheets.utf8() == printed
+test "a book from an earlier version prints the sheets that it always did" with scenarios {
+  (saved, sheets) = each((old_book, old_sheets), (book_with_slips, sheets_with_slips))
+  with_tool(() => {
+    scenarios.write_file("catch.book", saved)
+    var printed = ""
+    for number in 1..=saved.count(byte => byte == '\n') { printed.add(output_of("sheet {number}")) }
+
+    expect sheets.utf8() == printed
+  })
+}
+
+test "a book that has slips in it can have all of its debts paid" with scenarios {
+  with_tool(() => {
+    scenarios.write_file("catch.book", book_with_slips)
+    expect output_of("pay Jamm N’Diaye 8000 --date 2026-03-15") == """
+      Sheet 8: Jamm, payment of 2026-03-15
+      N’Diaye paid ................................... 8 000 F
+
+      For the trip of 2026-03-12, sheet 7
+      Aboard: Serigne, Pape 0.5
+
+      Cash received .................................. 8 000 F
+        To this trip's costs ............................. 0 F
+        To shares .................................... 8 000 F
+
+      Shared out ..................................... 8 000 F
+        Serigne, 1 part .............................. 4 000 F
+        Pape 0.5, 1 part ............................. 4 000 F
+        Remainder, kept in the box ....................... 0 F
+
+      Jamm, all trips together
+        Losses carried forward ........................... 0 F
+        Expected from buyers ........................ 12 000 F
+        Remainders in the box ............................ 0 F
+
+      """
+    expect output_of(`pay Jamm "N'Diaye" 9000`).contains("sheet 6\nAboard: Moussa, Sérigne\n")
+    expect output_of("pay Jamm Awa 3000").contains("sheet 3\nAboard: Pape, Cheikh\n")
+    expect output_of("pay Jamm Awa 6000 --trip 2").contains("sheet 2\nAboard: Moussa, Ibou\n")
+    expect not output_of("status").contains("owes")
+  })
+}
+
+test "the twins that a book already has can sail and buy again" with scenarios {
+  with_tool(() => {
+    scenarios.write_file("catch.book", book_with_slips)
+    printed = output_of(plain_trip(16, "--crew 'Sérigne,Serigne,Pape (2)' --cash N’Diaye=9000"))
+    expect printed.contains("""
+        Sérigne, 1 part .............................. 3 000 F
+        Serigne, 1 part .............................. 3 000 F
+        Pape (2), 1 part ............................. 3 000 F
+      """)
   })
 }
 
