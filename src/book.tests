@@ -57,11 +57,12 @@ test "any name and any terms that can be typed are read back from the book" (
   agreed: agreement.Agreement,
   date: time.Date,
 ) {
-  boat = Name.read("{typed}a") else return
+  spelling = "{typed}{each("a", "\u{200b}a")}"
+  boat = Name.read(spelling) else return
   if not agreed.leaves_something_for_the_crew() { return }
   action = Action.agreement(Dated { date, agreement: agreed })
   entry = Entry { sheet: 1, boat, action }
-  if typed.chars.any(c => unicode.is_default_ignorable(c)) {
+  if spelling.chars.any(c => unicode.is_default_ignorable(c)) {
     // Only an older book has such a name.
     expect add_entry([], boat, action) fails Mistake.invisible_character(_)
     expect Book.read(json.encode(entry)).entries == [entry]
