@@ -63,6 +63,17 @@ landed = run("trip", "Boat 7", *crowd, "--fuel", "0", "--food", "0",
 assert amount(landed, "Hand (19999), 1 part") == 9 * 10**18 // 20000
 assert amount(run("write-off", "Boat 7", "Awa", "--trip", str(sheets + 4)), "No longer") == 5
 
+# A twin is found among all of those names, and a write-off among all of those trips.
+advice = "spell them the same, or tell them apart by another name"
+run("trip", "Boat 7", *crowd, "--crew", "Hànd (19999)", "--fuel", "0", "--food", "0",
+    refusal=f"Hànd (19999) looks like Hand (19999); {advice}")
+run("agree", "Bôat 29", "--net", "0%", "--engine", "0%", "--canoe", "0%", "--recovery", "0%",
+    refusal=f"Bôat 29 looks like Boat 29; {advice}")
+run("write-off", "Boat 29", "Awa", "--trip", str(sheets - 1))
+run("pay", "Boat 29", "Awa", "1", "--date", date,
+    refusal=f"Awa's debt for sheet {sheets - 1} was written off after {date};"
+            " give --trip to say which trip the payment is for")
+
 # With the finest portions, 92,234 people with 1000 parts each are one too many to add up.
 run("agree", "Ark", "--net", "0.1%", "--engine", "0.1%", "--canoe", "0.1%", "--recovery", "0%")
 hands = [f"h{n}:1000" for n in range(92234)]
