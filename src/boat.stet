@@ -236,6 +236,7 @@ pub fn Boat.collect(edit self, payment: Payment) -> List<Receipt> {
       receipt.tells_of((old @trips)[plan[i].at], @trips[plan[i].at])
     }
 
+    // Of all the debts, only this buyer's amounts change, and they fall by what's planned.
     invariant every at, trip in @trips { trip.has_debts_of((old @trips)[at], but_for: buyer) }
     invariant every at, trip in @trips { trip.keeps_write_off_of((old @trips)[at], buyer) }
     invariant every at, trip in @trips {

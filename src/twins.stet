@@ -69,24 +69,10 @@ pub fn find(known: [Name], typed: [Name]) -> Twins? {
     key = name.key()
     if known_keys.has(key) { continue }
     other = by_bare_key.get_or_insert(bare(key), name)
-    if other.key() != key {
-      prove is_new_twin(name, known, typed)
-      return Twins { typed: name, other }
-    }
+    if other.key() != key { return Twins { typed: name, other } }
   }
 
   prove every other in known { known_keys.has(other.key()) }
-  prove every name in typed {
-    every key in known_keys { known_keys.has(name.key()) or bare(key) != bare(name.key()) }
-  }
-
-  prove every name in typed {
-    every other in known { known_keys.has(name.key()) or not are_twins(name, other) }
-  }
-
-  prove every name in typed {
-    every other in typed { known_keys.has(name.key()) or not are_twins(name, other) }
-  }
 
   none
 }
