@@ -272,3 +272,10 @@ test "a sheet is refused just when it brings in a twin, whatever the book has" (
 fn names_one_of(message: Str, pairs: [(Name, Name)]) -> Bool {
   pairs.any(((typed, other)) => message.starts_with("{typed} looks like {other};"))
 }
+
+// That name can't be on a new trip, so as a twin it would leave no way to spell Awa.
+test "an older book's name with an invisible mark isn't a twin of the plain one" {
+  text = sample_book().into_text() else panic("the book is text")
+  var saved = text.replace("Awa", "Awa\u{fe0f}").into_bytes()
+  expect enter(edit saved, "Jamm", :trip(landing(3, fuel: 0, credit: 5))).number == 4
+}
