@@ -37,7 +37,8 @@ pub fn mistake(reason: Mistake) -> Text {
     :not_the_latest(latest) => "only the boat's latest sheet can be canceled, which is {latest}"
     :invisible_character(name) =>
       "the name {name.as_it_looks()} has an invisible character in it; type it again"
-    :twins(twins) => "{twins.typed} looks like {twins.other}; spell them the same, or tell them apart by another name"
+    :twins(twins) => "{twins.typed} looks like {twins.other};"
+      + " spell them the same, or tell them apart by another name"
     :before_its_trip(landed) => "a write-off can't be dated before its trip, which was on {landed}"
   }
 }
