@@ -38,6 +38,7 @@ pub data Agreement {
   engine: Stake,
   canoe: Stake,
   coin: Coin,
+  advances: Portion? = none,  // The most that advances take of a share, if it was given.
 }
 
 pub type Unshareable = nothing_for_the_crew | no_parts | too_many_parts
@@ -45,6 +46,12 @@ pub type Unshareable = nothing_for_the_crew | no_parts | too_many_parts
 // What the catch has to pay of a trip's fuel and food.
 pub fn Agreement.fuel_cost(self, spent: Francs) -> Francs { @fuel.of_francs(spent) }
 pub fn Agreement.food_cost(self, spent: Francs) -> Francs { @food.of_francs(spent) }
+
+// The most that a fisher's new share repays of his advances.
+pub fn Agreement.repayment_limit(self, share: Francs) -> Francs {
+  portion = @advances else Portion { numerator: 1, denominator: 2 }
+  portion.of_francs(share) / @coin * @coin
+}
 
 // Everyone who shares in a trip: the net, the engine, the canoe, and then the crew as it's listed.
 pub fn Agreement.stakes(self, crew: [Hand]) -> List<Stake> {

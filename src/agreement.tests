@@ -38,3 +38,11 @@ test "a stake reads back as it's printed" (given: Stake) { expect Stake.read("{g
 test "a stake has to say whether it's a portion or parts" {
   expect Stake.read(each("1", "0.5", "parts", "1/2part")) is none
 }
+
+test "a share repays the agreed portion, or else a half, rounded down to the coin" {
+  plain = Agreement { ..terms("0%", "0%", "0%"), coin: 25 }
+  expect plain.repayment_limit(5075) == 2525 and plain.repayment_limit(25) == 0
+  expect Agreement { ..plain, advances: samples.portion("25%") }.repayment_limit(5050) == 1250
+  expect Agreement { ..plain, advances: samples.portion("0%") }.repayment_limit(5050) == 0
+  expect Agreement { ..plain, advances: samples.portion("100%") }.repayment_limit(5050) == 5050
+}

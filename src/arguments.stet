@@ -36,6 +36,7 @@ pub data Agree {
   fuel: Portion = units.everything,  // how much of the fuel the catch pays for
   food: Portion = units.everything,  // how much of the food the catch pays for
   coin: CoinSize = CoinSize { francs: 1 },  // shares are rounded down to a multiple of this
+  advances: Portion?,  // the most that advances take of a fisher's share (1/2 unless given)
   date: time.Date?,  // the first day that it applies (today unless given)
 }
 
@@ -46,7 +47,8 @@ pub Agree is cli.Cli {
   recovery as "--recovery PORTION",
   fuel as "--fuel PORTION",
   food as "--food PORTION",
-  coin as "--coin FRANCS"
+  coin as "--coin FRANCS",
+  advances as "--advances PORTION"
 }
 
 pub fn Agree.action(self, date: time.Date) -> Action {
@@ -58,6 +60,7 @@ pub fn Agree.action(self, date: time.Date) -> Action {
     engine: @engine,
     canoe: @canoe,
     coin: @coin.francs,
+    advances: @advances,
   }
 
   :agreement(Dated { date, agreement })

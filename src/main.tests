@@ -186,6 +186,16 @@ test "shares are paid to the franc unless agreed, and a hand with no part is lis
   })
 }
 
+test "an agreement's sheet shows the portion for advances only when it's given" with scenarios {
+  with_tool(() => {
+    given = output_of("{agree_jamm} --advances 1/2")
+    expect given.ends_with("25 F\n  Advances take at most ............................ 1/2\n")
+    expect output_of("sheet 1") == given
+    expect not output_of(agree_jamm).contains("Advances")
+    expect run_command("{agree_jamm} --advances 101%").exit_code == 2
+  })
+}
+
 test "the coin can be typed as a sheet prints it" with scenarios {
   with_tool(() => {
     printed = output_of(agree_jamm.replace("--coin 25", "--coin '1 000'"))

@@ -143,6 +143,7 @@ fn Page.agreement(edit self, dated: Dated) {
 
   @row("  The crew", "by their parts")
   @row("  Shares are paid in steps of", francs(agreed.coin))
+  if agreed.advances is some(portion) { @row("  Advances take at most", "{portion}") }
 }
 
 fn Page.crew(edit self, terms: Terms) {
