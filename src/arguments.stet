@@ -25,6 +25,7 @@ pub type Command =
   | write_off(boat: Name, buyer: Name, GiveUp)  // stop expecting what a buyer owes for a trip
   | cancel(boat: Name, sheet: Int)  // take back a boat's latest sheet, if it was a mistake
   | status(boat: Name?)  // print the losses and debts that are open, for one boat or all
+  | account(boat: Name, name: Name)  // print a fisher's shares and advances
   | history(boat: Name?)  // list the sheets, of one boat or all
   | sheet(number: Int)  // print a sheet again
 

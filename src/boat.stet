@@ -1,5 +1,6 @@
-// One boat's agreements and trips, and how good trips pay for bad ones.
+// One boat's agreements, trips and fishers, and how good trips pay for bad ones.
 import time
+import ./account { Account }
 import ./agreement { Agreement }
 import ./trip { Debt, Landing, Receipt, Recovery, Terms, Trip }
 import ./units { Francs, Name }
@@ -20,11 +21,15 @@ pub type Refusal =
   | more_than_owed(payment: Payment, owed: Francs)
   | written_off_later(payment: Payment, trip: Int)
   | nothing_to_write_off(buyer: Name, trip: Int)
+  | no_such_fisher(Name)
 
 pub type Boat {
   pub readonly name: Name,
   pub readonly agreements: List<Dated> = [],  // In the order they were entered.
   pub readonly trips: List<Trip> = [],  // By date, and within a day in the order they were entered.
+
+  // By the key of each fisher's name, in the order they were first entered.
+  pub readonly accounts: Map<Text, Account> = Map(),
 
   // All the costs and sales ever entered. While this fits in an Int, so does every other total.
   turnover: Francs = 0,
@@ -481,3 +486,14 @@ fn recover_losses(edit trips: List<Trip>, count: Size, limit: Francs) -> List<Re
 
 // The losses that the boat carries forward.
 pub fn Boat.losses(self) -> Francs { @trips.sum(trip => trip.loss()) }
+
+pub fn Boat.account_of(self, fisher: Name) -> read Account {
+  @accounts.get(fisher.key()) else fail Refusal.no_such_fisher(fisher)
+}
+
+// Puts the crews' shares from one sheet's receipts into their accounts.
+pub fn Boat.settle(edit self, receipts: [Receipt]) {
+  for key, earned in account.earnings(receipts) {
+    @accounts.get_or_insert_by(key, () => Account(earned.fisher)).settle(earned)
+  }
+}

@@ -177,14 +177,16 @@ pub fn Book.sheet(self, number: Int) -> Sheet {
   }
 }
 
-// Visits the named boat as it stands now, or else every boat.
-pub fn Book.each_boat(self, only: Name?, visit: fn(Boat)) {
+// A boat as it stands now.
+pub fn Book.boat(self, name: Name) -> Boat {
   boats = sheets_by_boat(@entries)
-  if only is some(name) {
-    return visit(@replay(boats.get(name.key()) else []) else fail Mistake.no_such_boat(name))
-  }
+  @replay(boats.get(name.key()) else []) else fail Mistake.no_such_boat(name)
+}
 
-  for _, sheets in boats {
+// Visits the named boat, or else every boat.
+pub fn Book.each_boat(self, only: Name?, visit: fn(Boat)) {
+  if only is some(name) { return visit(@boat(name)) }
+  for _, sheets in sheets_by_boat(@entries) {
     if @replay(sheets) is some(boat) { visit(boat) }
   }
 }
@@ -293,8 +295,16 @@ fn apply(edit boat: Boat, entry: Entry) -> Outcome fails Refusal | Unshareable {
       boat.agree(dated)
       :agreed(dated)
     }
-    :trip(landing) => :landed(landing, boat.land(entry.sheet, landing))
-    :payment(payment) => :paid(payment, boat.collect(payment))
+    :trip(landing) => {
+      receipt = boat.land(entry.sheet, landing)
+      boat.settle([receipt])
+      :landed(landing, receipt)
+    }
+    :payment(payment) => {
+      receipts = boat.collect(payment)
+      boat.settle(receipts)
+      :paid(payment, receipts)
+    }
     :write_off(asked) => :written_off(asked, boat.write_off(asked.trip, asked.buyer, asked.date))
     :cancel(_) => panic("a cancellation isn't replayed")
   }

@@ -114,6 +114,10 @@ fn run(given: Arguments) {
       read_book(path).each_boat(boat, found => pages.push(sheet.status_text(found)))
       return print(pages.join("\n"))
     }
+    :account(boat, fisher) => {
+      found = read_book(path).boat(boat)
+      return print(sheet.account_text(found.name, found.account_of(fisher)))
+    }
     :history(boat) => return print(sheet.history_text(read_book(path).history(boat)))
     :sheet(number) => return print(sheet.sheet_text(read_book(path).sheet(number)))
   }

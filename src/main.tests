@@ -777,6 +777,40 @@ test "a saved cancellation of anything but its boat's latest sheet is damage" wi
   })
 }
 
+test "an account adds up a fisher's shares from the standing sheets" with scenarios {
+  with_tool(() => {
+    _ = output_of(agree_plainly.replace("--net 0%", "--net 50%"))
+    _ = output_of(plain_trip(5, "--crew Moussa:2,Ibou --cash Fatou=600 --credit Awa=6000"))
+    _ = output_of(plain_trip(2, "--crew IBOU --cash Fatou=40"))
+    _ = output_of("pay Jamm Awa 6000")
+    _ = output_of(plain_trip(6, "--crew Ibou,Pape --cash Fatou=80000"))
+    _ = output_of("cancel Jamm 5")
+    expect output_of("account jamm ibou").starts_with("""
+      Jamm: the account of Ibou
+
+      Shares of Ibou ................................. 1 120 F
+        To repay advances ................................ 0 F
+        Held in the box .................................. 0 F
+        Handed over .................................. 1 120 F
+
+      """)
+  })
+}
+
+test "only a boat's own fishers have an account with it" with scenarios {
+  with_tool(() => {
+    enter_first_week()
+    _ = output_of("cancel Jamm 5")
+    _ = output_of(agree_jamm.replace("Jamm", "Ndar"))
+    for who in ["Samba", "Awa", "The net", "Ìbou"] {
+      expect_refused("account Jamm '{who}'", "{who} isn't one of this boat's fishers")
+    }
+
+    expect_refused("account Ndar Ibou", "Ibou isn't one of this boat's fishers")
+    expect_refused("account Jam Ibou", "the book has no boat named Jam; a boat starts with agree")
+  })
+}
+
 // What the bookkeeper would type to enter an action.
 fn command_for(boat: Str, action: Action) -> Text {
   match action {
@@ -844,7 +878,7 @@ test "a dry run of any command prints its real sheet, and leaves the book alone"
 }
 
 test "every command uses the book that --book names, and only agree starts one" with scenarios {
-  others: List<Text> = ["history", "sheet 3"]
+  others: List<Text> = ["history", "sheet 3", "account Jamm Ibou"]
   command =
     each(Sample.all.filter(sample => sample != :agree).map(sample => "{sample.arguments}") + others)
   with_tool(() => {

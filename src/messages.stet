@@ -21,6 +21,7 @@ pub fn refusal(reason: Refusal) -> Text {
       "{payment.buyer}'s debt for sheet {number} was written off after {payment.date};"
         + " give --trip to say which trip the payment is for"
     :nothing_to_write_off(buyer, number) => "nothing is expected from {buyer} for sheet {number}"
+    :no_such_fisher(name) => "{name} isn't one of this boat's fishers"
   }
 }
 

@@ -1,10 +1,11 @@
 // Words the sheets. They're read aloud, so each line says one thing, with at most one amount.
 import unicode
+import ./account { Account, Shares }
 import ./agreement { Agreement, Stake }
 import ./boat { Boat, Dated }
 import ./book { Action, Entry, Sheet }
 import ./trip { Landing, Receipt, Terms, Trip }
-import ./units { Francs, Portion }
+import ./units { Francs, Name, Portion }
 
 const width = 56
 
@@ -92,6 +93,13 @@ pub fn status_text(boat: Boat) -> Text {
   }
 
   page.totals(boat)
+  page.text
+}
+
+pub fn account_text(boat: Name, account: Account) -> Text {
+  var page = Page {}
+  page.line("{boat}: the account of {account.name}")
+  page.shares_of(account.name, account.shares)
   page.text
 }
 
@@ -215,6 +223,14 @@ fn Page.shares(edit self, receipt: Receipt, new_money: Int) {
   }
 
   @money("  Remainder, kept in the box", receipt.remainder)
+}
+
+fn Page.shares_of(edit self, fisher: Name, shares: Shares) {
+  @line("")
+  @money("Shares of {fisher}", shares.amount)
+  @money("  To repay advances", shares.repaid)
+  @money("  Held in the box", shares.held)
+  @money("  Handed over", shares.handed_over)
 }
 
 fn is_open(trip: Trip) -> Bool { trip.uncovered() > 0 or not trip.debts.is_empty() }

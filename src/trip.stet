@@ -53,6 +53,9 @@ pub type Receipt {
   claim @amount + @old_remainder
     == @to_costs + @recoveries.sum(paid => paid.amount) + @payouts.sum() + @remainder
 
+// What it gives to `terms.crew[at]`, who comes after the net, the engine and the canoe.
+pub fn Receipt.crew_share(self, at: Size) -> Francs { @payouts[3 + at] }
+
 // The receipt is for the cash that took a trip's account from `before` to `after`, and hands each
 // holder what their share has grown by, on that trip's own terms.
 pub spec fn Receipt.tells_of(self, before: Trip, after: Trip) -> Bool {
