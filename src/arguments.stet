@@ -23,6 +23,7 @@ pub type Command =
   | trip(boat: Name, NewTrip)  // enter a trip, and share out its cash
   | pay(boat: Name, buyer: Name, francs: Amount, Pay)  // share out a buyer's late money
   | write_off(boat: Name, buyer: Name, GiveUp)  // stop expecting what a buyer owes for a trip
+  | advance(boat: Name, name: FisherName, francs: Amount, When)  // lend money to a fisher
   | cancel(boat: Name, sheet: Int)  // take back a boat's latest sheet, if it was a mistake
   | status(boat: Name?)  // print the losses and debts that are open, for one boat or all
   | account(boat: Name, name: Name)  // print a fisher's shares and advances
@@ -120,6 +121,12 @@ pub fn GiveUp.action(self, buyer: Name, date: time.Date) -> Action {
   :write_off(WriteOff { date, buyer, trip: @trip })
 }
 
+pub data When {
+  date: time.Date?,  // the day that the money changed hands (today unless given)
+}
+
+pub When is cli.Cli
+
 pub data Amount { francs: Francs }
 
 pub Amount is Shown {
@@ -176,13 +183,28 @@ pub CrewList is FromText {
     var hands = List<Hand>()
     for listed in text.split(',') {
       (spelling, number) = listed.cut(':')
-      if not is_one_person(unicode.trim(spelling)) { return none }
-      name = try Name.read(spelling)
+      name = (try FisherName.read(spelling)).name
       parts = if number is some(given) { try Parts.read(given.trim()) } else { units.one_part }
       hands.push(Hand { name, parts })
     }
 
     CrewList { hands }
+  }
+}
+
+// A name that may bring a new fisher into the book.
+pub data FisherName { name: Name }
+
+pub FisherName is Shown {
+  fn text(self) -> Text { "{@name}" }
+}
+
+pub FisherName is FromText {
+  misfit = "must be a plain name, as in a crew list, such as Ibou or Ibou (2)"
+
+  fn read(text: Str) -> FisherName? {
+    if not is_one_person(unicode.trim(text)) { return none }
+    FisherName { name: try Name.read(text) }
   }
 }
 

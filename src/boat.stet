@@ -11,6 +11,9 @@ pub data Dated { date: time.Date, agreement: Agreement }
 // A buyer's late money. With no `trip`, it goes to the buyer's oldest debts first.
 pub data Payment { date: time.Date, buyer: Name, amount: Francs, trip: Int? }
 
+// Cash that's given to one fisher, or that he pays back.
+pub data Transfer { date: time.Date, fisher: Name, amount: Francs }
+
 pub type Refusal =
   | no_agreement_yet(time.Date)
   | no_crew
@@ -22,6 +25,7 @@ pub type Refusal =
   | written_off_later(payment: Payment, trip: Int)
   | nothing_to_write_off(buyer: Name, trip: Int)
   | no_such_fisher(Name)
+  | empty_transfer
 
 pub type Boat {
   pub readonly name: Name,
@@ -31,7 +35,7 @@ pub type Boat {
   // By the key of each fisher's name, in the order they were first entered.
   pub readonly accounts: Map<Text, Account> = Map(),
 
-  // All the costs and sales ever entered. While this fits in an Int, so does every other total.
+  // All the costs, sales and advances. While this fits in an Int, so does every other total.
   turnover: Francs = 0,
 }
   // Every franc that's taken for old losses pays an earlier trip's costs.
@@ -487,6 +491,8 @@ fn recover_losses(edit trips: List<Trip>, count: Size, limit: Francs) -> List<Re
 // The losses that the boat carries forward.
 pub fn Boat.losses(self) -> Francs { @trips.sum(trip => trip.loss()) }
 
+pub fn Boat.fishers(self) -> List<Name> { @accounts.map((_, account) => account.name) }
+
 pub fn Boat.account_of(self, fisher: Name) -> read Account {
   @accounts.get(fisher.key()) else fail Refusal.no_such_fisher(fisher)
 }
@@ -496,4 +502,12 @@ pub fn Boat.settle(edit self, receipts: [Receipt]) {
   for key, earned in account.earnings(receipts) {
     @accounts.get_or_insert_by(key, () => Account(earned.fisher)).settle(earned)
   }
+}
+
+// Lends the owner's own money, so no trip has any part in it. The fisher may be new to the boat.
+pub fn Boat.lend(edit self, advance: Transfer) {
+  if advance.amount == 0 { fail Refusal.empty_transfer }
+  @turnover = @turnover.checked_add(advance.amount) else fail Refusal.too_much_money
+  edit account = @accounts.get_or_insert(advance.fisher.key(), Account(advance.fisher))
+  account.lend(advance.date, advance.amount)
 }

@@ -6,7 +6,7 @@
 import json { Json }
 import time
 import ./agreement { Unshareable }
-import ./boat { Boat, Dated, Payment, Refusal }
+import ./boat { Boat, Dated, Payment, Refusal, Transfer }
 import ./trip { Debt, Landing, Receipt }
 import ./twins { Twins }
 import ./units { Name }
@@ -19,6 +19,7 @@ pub type Action =
   | payment(Payment)
   | write_off(WriteOff)
   | cancel(Int)
+  | advance(Transfer)
 
 // An entry has its sheet's number, so that a line that goes missing is noticed.
 pub data Entry { sheet: Int, boat: Name, action: Action }
@@ -32,6 +33,7 @@ pub type Outcome =
   | paid(Payment, List<Receipt>)
   | written_off(WriteOff, Debt)
   | canceled(Entry)
+  | advanced(Transfer)
 
 // All that a sheet says. `boat` is as it stood just afterward.
 pub data Sheet { number: Int, boat: Boat, outcome: Outcome, canceled_by: Int? = none }
@@ -104,8 +106,9 @@ pub fn add_entry(saved: [u8], boat: Name, action: Action) -> (List<u8>, Sheet) {
 
   // This comes before the payment is tried, so that the answer is the same whatever its amount.
   if action is :payment(payment) { before.check_new_payment(payment) }
+  known_fishers = before.fishers()
   sheet = book.sheet_for(entry, before)
-  book.check_new(sheet)
+  book.check_new(sheet, known_fishers)
 
   var longer = copy saved
   if not saved.is_empty() and not saved.ends_with("\n") { longer.push('\n') }
@@ -114,7 +117,7 @@ pub fn add_entry(saved: [u8], boat: Name, action: Action) -> (List<u8>, Sheet) {
 }
 
 // The rules that only a new entry has to meet. An older book may break them, and is still read.
-fn Book.check_new(self, sheet: Sheet) {
+fn Book.check_new(self, sheet: Sheet, known_fishers: [Name]) {
   match sheet.outcome {
     :agreed(_) if sheet.boat.agreements.size == 1 => {
       check_visible(sheet.boat.name)
@@ -123,9 +126,12 @@ fn Book.check_new(self, sheet: Sheet) {
     :landed(landing, _) => {
       for hand in landing.crew { check_visible(hand.name) }
       for item in landing.other_costs + landing.cash + landing.credit { check_visible(item.name) }
-      earlier = @landings(sheet.boat.name)
-      check_twins(earlier.flat_map(trip => trip.crew_names()), landing.crew_names())
-      check_twins(earlier.flat_map(trip => trip.buyers()), landing.buyers())
+      check_twins(known_fishers, landing.crew_names())
+      check_twins(@landings(sheet.boat.name).flat_map(trip => trip.buyers()), landing.buyers())
+    }
+    :advanced(advance) => {
+      check_visible(advance.fisher)
+      check_twins(known_fishers, [advance.fisher])
     }
     :written_off(asked, _) => {
       landed = sheet.boat.trip_of(asked.trip).terms.date
@@ -306,6 +312,10 @@ fn apply(edit boat: Boat, entry: Entry) -> Outcome fails Refusal | Unshareable {
       :paid(payment, receipts)
     }
     :write_off(asked) => :written_off(asked, boat.write_off(asked.trip, asked.buyer, asked.date))
+    :advance(advance) => {
+      boat.lend(advance)
+      :advanced(advance)
+    }
     :cancel(_) => panic("a cancellation isn't replayed")
   }
 }

@@ -4,8 +4,8 @@ import io
 import system
 import time
 import ./agreement { Unshareable }
-import ./arguments { Arguments }
-import ./boat { Refusal }
+import ./arguments { Amount, Arguments, When }
+import ./boat { Refusal, Transfer }
 import ./book { Action, Book, Damaged, Mistake }
 import ./messages
 import ./sheet
@@ -19,7 +19,7 @@ claim never uses files except [files.read, enter]
 claim never uses trip.Trip.receive except [boat.divide]
 claim never uses trip.Trip.recover except [boat.divide]
 
-// No trip, payment or write-off is entered with a date that's still to come.
+// Nothing but an agreement is entered with a date that's still to come.
 claim before enter(_, _, action, _) {
   if day_it_happened(action) is some(date) {
     any today() returned now { date <= now }
@@ -31,6 +31,7 @@ spec fn day_it_happened(action: Action) -> time.Date? {
     :trip(landing) => landing.date
     :payment(payment) => payment.date
     :write_off(asked) => asked.date
+    :advance(cash) => cash.date
     :agreement(_) | :cancel(_) => none
   }
 }
@@ -98,6 +99,10 @@ fn day_so_far(given: time.Date?) -> time.Date {
   date
 }
 
+fn transfer(fisher: Name, amount: Amount, when: When) -> Transfer {
+  Transfer { date: day_so_far(when.date), fisher, amount: amount.francs }
+}
+
 fn read_book(path: Path) -> Book { Book.read(io.read(path)) }
 
 fn run(given: Arguments) {
@@ -108,6 +113,8 @@ fn run(given: Arguments) {
     :pay(boat, buyer, amount, options) =>
       (boat, options.action(buyer, amount, day_so_far(options.date)))
     :write_off(boat, buyer, options) => (boat, options.action(buyer, day_so_far(options.date)))
+    :advance(boat, fisher, amount, when) =>
+      (boat, Action.advance(transfer(fisher.name, amount, when)))
     :cancel(boat, number) => (boat, Action.cancel(number))
     :status(boat) => {
       var pages = List<Text>()

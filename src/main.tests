@@ -213,6 +213,7 @@ const commands_with_francs: List<Text> = [
   "trip Jamm --crew Ibou --fuel 0 --food 0 --cash Awa=FRANCS",
   "trip Jamm --crew Ibou --fuel 0 --food 0 --credit Awa=FRANCS",
   "pay Jamm Awa FRANCS",
+  "advance Jamm Ibou FRANCS",
 ]
 
 test "francs are read the same way wherever they're typed" (drawn: u32) with scenarios {
@@ -559,11 +560,12 @@ test "a refusal says what's still owed, whatever came after the payment's day" (
 }
 
 // The simulated clock starts just after 09:00 UTC on 2027-03-01.
-test "a trip, a payment or a write-off can be dated today, and no later" with scenarios {
+test "any entry but an agreement can be dated today, and no later" with scenarios {
   (command, title) = each(
     ("trip Jamm --crew Ibou --fuel 0 --food 0", "trip"),
     ("pay Jamm Awa 5", "payment"),
     ("write-off Jamm Awa --trip 5", "write-off"),
+    ("advance Jamm Ibou 5", "advance"),
   )
   with_tool(() => {
     enter_first_week()
@@ -811,6 +813,104 @@ test "only a boat's own fishers have an account with it" with scenarios {
   })
 }
 
+test "an advance opens an account, and is no cost or loss" with scenarios {
+  with_tool(() => {
+    _ = output_of(agree_plainly)
+    _ = output_of(plain_trip(2, "--crew Moussa,Ibou"))
+    _ = output_of("advance Jamm Samba 700 --date 2026-02-01")
+    expect output_of("advance Jamm IBOU 5000 --date 2026-03-04") == """
+      Sheet 4: Jamm, advance of 2026-03-04
+      Advanced to Ibou ............................... 5 000 F
+
+      Open accounts
+        Ibou has to repay ............................ 5 000 F
+
+      Jamm, all trips together
+        Losses carried forward ........................... 0 F
+        Expected from buyers ............................. 0 F
+        Remainders in the box ............................ 0 F
+        Advances to be repaid ........................ 5 700 F
+
+      """
+    expect output_of("status").starts_with("""
+      Jamm: 1 trip
+
+      Open accounts
+        Ibou has to repay ............................ 5 000 F
+        Samba has to repay ............................. 700 F
+
+      Jamm, all trips together
+      """)
+    expect output_of("account Jamm Samba").ends_with("""
+      Advanced to Samba ................................ 700 F
+        Repaid from shares ............................... 0 F
+        Repaid in cash ................................... 0 F
+        Still to repay ................................. 700 F
+
+      """)
+  })
+}
+
+test "an advance is more than nothing, and counts toward the boat's amounts" with scenarios {
+  with_tool(() => {
+    _ = output_of(agree_plainly)
+    expect_refused("advance Jamm Ibou 0", "the amount can't be 0 F")
+    _ = output_of(plain_trip(2, "--crew Ibou --cash Fatou=1"))
+    _ = output_of("advance Jamm Pape {Int.max_value() - 1}")
+    for command in ["advance Jamm Ibou 1", "trip Jamm --crew Ibou --fuel 1 --food 0"] {
+      expect_refused(command, "the boat's amounts are too large to add up")
+    }
+  })
+}
+
+test "an advance's name has to pass for a crew member's" with scenarios {
+  with_tool(() => {
+    scenarios.write_file("catch.book", book_with_slips)
+    for who in ["Pape 0.5", "Ibou 2", "Ibou:2", "Ibou,Pape", "Ibou;Pape", "2", "Ibou\u{200b}"] {
+      expect run_command("advance Jamm '{who}' 5").exit_code == 2
+    }
+
+    expect_refused(
+      "advance Jamm Ibou\u{fe0f} 5",
+      "the name Ibou has an invisible character in it; type it again",
+    )
+
+    // Twins that the book already has can borrow, and a buyer is no fisher's twin.
+    for who in ["Sérigne", "Serigne", "Àwa"] { _ = output_of("advance Jamm {who} 5") }
+  })
+}
+
+test "advances and crews are checked against each other for twins" with scenarios {
+  advice = "spell them the same, or tell them apart by another name"
+  with_tool(() => {
+    _ = output_of(agree_plainly)
+    _ = output_of(plain_trip(2, "--crew Sérigne"))
+    expect_refused("advance Jamm Serigne 5", "Serigne looks like Sérigne; {advice}")
+
+    _ = output_of("advance Jamm Ndèye 5")
+    expect_refused("advance Jamm Ndeye 5 --dry-run", "Ndeye looks like Ndèye; {advice}")
+    expect_refused(plain_trip(3, "--crew Ndeye"), "Ndeye looks like Ndèye; {advice}")
+
+    _ = output_of("cancel Jamm 3")
+    _ = output_of(plain_trip(3, "--crew Ndeye"))
+  })
+}
+
+test "a fisher's own sheet is listed, reprinted and canceled like a payment" with scenarios {
+  (command, described) = ("advance Jamm Ibou 5000", "advance of 2026-03-04, 5 000 F to Ibou")
+  with_tool(() => {
+    enter_first_week()
+    before = output_of("status") + output_of("account Jamm Ibou")
+    printed = output_of("{command} --date 2026-03-04")
+    expect output_of("history").ends_with("Sheet 6: Jamm, {described}\n")
+    expect output_of("cancel Jamm 6").contains(
+      "That was the {described}.\nAny money that was handed out by it has to come back.\n"
+    )
+    expect output_of("sheet 6") == "CANCELED by sheet 7.\n\n{printed}"
+    expect output_of("status") + output_of("account Jamm Ibou") == before
+  })
+}
+
 // What the bookkeeper would type to enter an action.
 fn command_for(boat: Str, action: Action) -> Text {
   match action {
@@ -833,6 +933,7 @@ fn command_for(boat: Str, action: Action) -> Text {
       "pay {boat} {payment.buyer} {payment.amount} --date {payment.date}{which}"
     }
     :write_off(asked) => "write-off {boat} {asked.buyer} --trip={asked.trip} --date {asked.date}"
+    :advance(cash) => "advance {boat} {cash.fisher} {cash.amount} --date {cash.date}"
     :cancel(number) => "cancel {boat} {number}"
   }
 }
@@ -862,6 +963,7 @@ table Sample | arguments: Str {
   trip       | "trip Jamm --date 2020-03-05 --crew Ibou --fuel 100 --food 0 --cash Fatou=5000"
   pay        | "pay Jamm Awa 100000 --date 2020-03-09"
   write_off  | "write-off Jamm Awa --trip 5 --date 2020-03-09"
+  advance    | "advance Jamm Ibou 5000 --date 2020-03-05"
   cancel     | "cancel Jamm 5"
   status     | "status"
 }

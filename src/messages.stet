@@ -22,6 +22,7 @@ pub fn refusal(reason: Refusal) -> Text {
         + " give --trip to say which trip the payment is for"
     :nothing_to_write_off(buyer, number) => "nothing is expected from {buyer} for sheet {number}"
     :no_such_fisher(name) => "{name} isn't one of this boat's fishers"
+    :empty_transfer => "the amount can't be 0 F"
   }
 }
 

@@ -2,7 +2,7 @@
 import unicode
 import ./account { Account, Shares }
 import ./agreement { Agreement, Stake }
-import ./boat { Boat, Dated }
+import ./boat { Boat, Dated, Transfer }
 import ./book { Action, Entry, Sheet }
 import ./trip { Landing, Receipt, Terms, Trip }
 import ./units { Francs, Name, Portion }
@@ -69,10 +69,14 @@ pub fn sheet_text(sheet: Sheet) -> Text {
       page.still_open(sheet.boat, asked.trip)
       page.totals(sheet.boat)
     }
+    :advanced(advance) => {
+      page.line("{title}, advance of {advance.date}")
+      page.transfer("Advanced to", advance, sheet.boat)
+    }
     :canceled(entry) => {
       page.line("{title}, cancellation of sheet {entry.sheet}")
       page.line("That was the {describe(entry.action)}.")
-      if entry.action is :trip(_) | :payment(_) {
+      if entry.action is :trip(_) | :payment(_) | :advance(_) {
         page.line("Any money that was handed out by it has to come back.")
       }
 
@@ -92,6 +96,7 @@ pub fn status_text(boat: Boat) -> Text {
     page.open_items(trip)
   }
 
+  page.open_accounts(boat.accounts.values())
   page.totals(boat)
   page.text
 }
@@ -100,6 +105,11 @@ pub fn account_text(boat: Name, account: Account) -> Text {
   var page = Page {}
   page.line("{boat}: the account of {account.name}")
   page.shares_of(account.name, account.shares)
+  page.line("")
+  page.money("Advanced to {account.name}", account.advanced)
+  page.money("  Repaid from shares", account.shares.repaid)
+  page.money("  Repaid in cash", account.repaid_in_cash)
+  page.money("  Still to repay", account.owed())
   page.text
 }
 
@@ -123,6 +133,7 @@ fn describe(action: Action) -> Text {
     :trip(landing) => "trip of {landing.date}, with {landing.crew.size} aboard"
     :payment(payment) => "payment of {payment.date}, {francs(payment.amount)} from {payment.buyer}"
     :write_off(asked) => "write-off of {asked.date}, {asked.buyer}'s debt for sheet {asked.trip}"
+    :advance(cash) => "advance of {cash.date}, {francs(cash.amount)} to {cash.fisher}"
     :cancel(number) => "cancellation of sheet {number}"
   }
 }
@@ -233,6 +244,20 @@ fn Page.shares_of(edit self, fisher: Name, shares: Shares) {
   @money("  Handed over", shares.handed_over)
 }
 
+fn Page.transfer(edit self, words: Str, transfer: Transfer, boat: Boat) {
+  account = boat.account_of(transfer.fisher) catch _ { panic("a sheet's fishers are its boat's") }
+  @money("{words} {account.name}", transfer.amount)
+  @open_accounts([account])
+  @totals(boat)
+}
+
+fn Page.open_accounts(edit self, accounts: [Account]) {
+  if accounts.any(account => account.owed() > 0) { @heading("Open accounts") }
+  for account in accounts {
+    @money_if_any("  {account.name} has to repay", account.owed())
+  }
+}
+
 fn is_open(trip: Trip) -> Bool { trip.uncovered() > 0 or not trip.debts.is_empty() }
 
 fn Page.still_open(edit self, boat: Boat, trip_sheet: Int) {
@@ -258,4 +283,6 @@ fn Page.totals(edit self, boat: Boat) {
   @money("  Losses carried forward", boat.losses())
   @money("  Expected from buyers", boat.trips.sum(trip => trip.expected()))
   @money("  Remainders in the box", boat.trips.sum(trip => trip.remainder()))
+  accounts = boat.accounts.values()
+  @money_if_any("  Advances to be repaid", accounts.sum(account => account.owed()))
 }
