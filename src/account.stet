@@ -4,7 +4,7 @@ import ./trip { Receipt }
 import ./units { Francs, Name }
 
 // What one sheet gives a fisher, from all of its trips.
-pub data Earnings { fisher: Name, amount: Francs = 0 }
+pub data Earnings { fisher: Name, amount: Francs = 0, repayment_limit: Francs = 0 }
 
 // By the key of each fisher's name, in the order that the receipts first name them.
 pub fn earnings(receipts: [Receipt]) -> Map<Text, Earnings> {
@@ -13,7 +13,9 @@ pub fn earnings(receipts: [Receipt]) -> Map<Text, Earnings> {
     for at, hand in receipt.terms.crew {
       edit earned =
         by_fisher.get_or_insert_by(hand.name.key(), () => Earnings { fisher: hand.name })
-      earned.amount += receipt.crew_share(at)
+      share = receipt.crew_share(at)
+      earned.amount += share
+      earned.repayment_limit += receipt.terms.agreement.repayment_limit(share)
     }
   }
 
@@ -26,6 +28,15 @@ pub data Shares {
   repaid: Francs = 0,
   held: Francs = 0,
   handed_over: Francs = 0,
+}
+
+fn Shares.plus(self, more: Shares) -> Shares {
+  Shares {
+    amount: @amount + more.amount,
+    repaid: @repaid + more.repaid,
+    held: @held + more.held,
+    handed_over: @handed_over + more.handed_over,
+  }
 }
 
 // What's still to be repaid of the money that the owner lent on one day.
@@ -49,8 +60,25 @@ pub fn Account.lend(edit self, date: time.Date, amount: Francs) {
   @advanced += amount
 }
 
-// Takes in what a sheet gives him.
-pub fn Account.settle(edit self, earned: Earnings) {
-  @shares.amount += earned.amount
-  @shares.handed_over += earned.amount
+// Takes in what a sheet of this day gives him, and says where it went.
+pub fn Account.settle(edit self, earned: Earnings, day: time.Date) -> Shares {
+  repaid = pay_off(edit @advances, day, earned.repayment_limit)
+  settled = Shares { amount: earned.amount, repaid, handed_over: earned.amount - repaid }
+  @shares = @shares.plus(settled)
+  settled
+}
+
+// Pays up to `limit` toward the advances that were made by `day`, oldest first. Returns what it
+// paid.
+fn pay_off(edit advances: List<Advance>, day: time.Date, limit: Francs) -> Francs {
+  var left = limit
+  for edit advance in advances {
+    if left == 0 or advance.date > day { break }
+    paid = min(advance.unpaid, left)
+    advance.unpaid -= paid
+    left -= paid
+  }
+
+  advances.retain(advance => advance.unpaid > 0)
+  limit - left
 }

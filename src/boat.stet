@@ -1,6 +1,6 @@
 // One boat's agreements, trips and fishers, and how good trips pay for bad ones.
 import time
-import ./account { Account }
+import ./account { Account, Shares }
 import ./agreement { Agreement }
 import ./trip { Debt, Landing, Receipt, Recovery, Terms, Trip }
 import ./units { Francs, Name }
@@ -497,11 +497,16 @@ pub fn Boat.account_of(self, fisher: Name) -> read Account {
   @accounts.get(fisher.key()) else fail Refusal.no_such_fisher(fisher)
 }
 
-// Puts the crews' shares from one sheet's receipts into their accounts.
-pub fn Boat.settle(edit self, receipts: [Receipt]) {
+// Puts the crews' shares from one sheet's receipts into their accounts. Returns the shares that
+// weren't simply handed over, by the key of their fisher's name.
+pub fn Boat.settle(edit self, receipts: [Receipt], day: time.Date) -> Map<Text, Shares> {
+  var withheld = Map<Text, Shares>()
   for key, earned in account.earnings(receipts) {
-    @accounts.get_or_insert_by(key, () => Account(earned.fisher)).settle(earned)
+    shares = @accounts.get_or_insert_by(key, () => Account(earned.fisher)).settle(earned, day)
+    if shares.handed_over < shares.amount { withheld[key] = shares }
   }
+
+  withheld
 }
 
 // Lends the owner's own money, so no trip has any part in it. The fisher may be new to the boat.

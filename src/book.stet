@@ -5,6 +5,7 @@
 // new term of the agreement.
 import json { Json }
 import time
+import ./account { Shares }
 import ./agreement { Unshareable }
 import ./boat { Boat, Dated, Payment, Refusal, Transfer }
 import ./trip { Debt, Landing, Receipt }
@@ -29,8 +30,8 @@ Entry is Json { is_saved = true }
 // An action, and what came of it.
 pub type Outcome =
   | agreed(Dated)
-  | landed(Landing, Receipt)
-  | paid(Payment, List<Receipt>)
+  | landed(Landing, Receipt, withheld: Map<Text, Shares>)
+  | paid(Payment, List<Receipt>, withheld: Map<Text, Shares>)
   | written_off(WriteOff, Debt)
   | canceled(Entry)
   | advanced(Transfer)
@@ -123,7 +124,7 @@ fn Book.check_new(self, sheet: Sheet, known_fishers: [Name]) {
       check_visible(sheet.boat.name)
       check_twins(@boat_names(), [sheet.boat.name])
     }
-    :landed(landing, _) => {
+    :landed(landing, _, _) => {
       for hand in landing.crew { check_visible(hand.name) }
       for item in landing.other_costs + landing.cash + landing.credit { check_visible(item.name) }
       check_twins(known_fishers, landing.crew_names())
@@ -303,13 +304,13 @@ fn apply(edit boat: Boat, entry: Entry) -> Outcome fails Refusal | Unshareable {
     }
     :trip(landing) => {
       receipt = boat.land(entry.sheet, landing)
-      boat.settle([receipt])
-      :landed(landing, receipt)
+      withheld = boat.settle([receipt], landing.date)
+      :landed(landing, receipt, withheld)
     }
     :payment(payment) => {
       receipts = boat.collect(payment)
-      boat.settle(receipts)
-      :paid(payment, receipts)
+      withheld = boat.settle(receipts, payment.date)
+      :paid(payment, receipts, withheld)
     }
     :write_off(asked) => :written_off(asked, boat.write_off(asked.trip, asked.buyer, asked.date))
     :advance(advance) => {

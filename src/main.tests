@@ -911,6 +911,72 @@ test "a fisher's own sheet is listed, reprinted and canceled like a payment" wit
   })
 }
 
+test "a share repays advances up to its portion, or what's owed to the franc" with scenarios {
+  with_tool(() => {
+    _ = output_of("{agree_plainly} --coin 100")
+    _ = output_of("advance Jamm Pape 123 --date 2026-03-02")
+    _ = output_of("advance Jamm Ibou 5000 --date 2026-03-02")
+    expect output_of(plain_trip(2, "--crew IBOU,Moussa,Pape --cash Fatou=2100")).contains("""
+        Remainder, kept in the box ....................... 0 F
+
+      Shares of Ibou ................................... 700 F
+        To repay advances .............................. 300 F
+        Held in the box .................................. 0 F
+        Handed over .................................... 400 F
+
+      Shares of Pape ................................... 700 F
+        To repay advances .............................. 123 F
+        Held in the box .................................. 0 F
+        Handed over .................................... 577 F
+
+      Repaid to the owner .............................. 423 F
+
+      Jamm, all trips together
+      """)
+  })
+}
+
+fn repaid_by(command: Str) -> Int {
+  rows_of(output_of(command)).sum(row => if row.0 == "Repaid to the owner" { row.1 } else { 0 })
+}
+
+test "a sheet only repays advances up to its own day, oldest first" with scenarios {
+  with_tool(() => {
+    _ = output_of(agree_plainly)
+    _ = output_of("advance Jamm Ibou 1000 --date 2026-03-08")
+    _ = output_of("advance Jamm Ibou 300 --date 2026-03-04")
+    expect repaid_by(plain_trip(3, "--crew Ibou --cash Fatou=9000 --credit Awa=9000")) == 0
+    expect repaid_by("pay Jamm Awa 400 --date 2026-03-09") == 200
+    expect repaid_by(plain_trip(4, "--crew Ibou --cash Fatou=9000")) == 100
+    expect repaid_by("pay Jamm Awa 4000 --date 2026-03-07") == 0
+    expect repaid_by("pay Jamm Awa 4000 --date 2026-03-08") == 1000
+  })
+}
+
+// Pape is named first, though his only share comes after Ibou's.
+test "a payment's blocks add up its trips, each by its own agreement" with scenarios {
+  with_tool(() => {
+    _ = output_of("{agree_plainly} --advances 0%")
+    for who in ["Ibou", "Pape"] { _ = output_of("advance Jamm {who} 9000 --date 2026-03-01") }
+    _ = output_of(plain_trip(2, "--crew Pape:0,Ibou --credit Awa=1000"))
+    _ = output_of("{agree_plainly} --advances 1/3 --coin 50")
+    for on in [3, 4] {
+      _ = output_of(plain_trip(on, "--crew Ibou,Pape --credit Awa=800"))
+    }
+
+    _ = output_of("{agree_plainly} --advances 100%")
+    expect output_of("pay Jamm Awa 2600").contains("""
+      Shares of Pape ................................... 800 F
+        To repay advances .............................. 200 F
+        Held in the box .................................. 0 F
+        Handed over .................................... 600 F
+
+      Shares of Ibou ................................. 1 800 F
+        To repay advances .............................. 200 F
+      """)
+  })
+}
+
 // What the bookkeeper would type to enter an action.
 fn command_for(boat: Str, action: Action) -> Text {
   match action {

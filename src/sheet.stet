@@ -40,16 +40,17 @@ pub fn sheet_text(sheet: Sheet) -> Text {
       page.line("{title}, agreement from {dated.date}")
       page.agreement(dated)
     }
-    :landed(landing, receipt) => {
+    :landed(landing, receipt, withheld) => {
       page.line("{title}, trip of {landing.date}")
       page.crew(receipt.terms)
       page.sales_and_costs(landing, receipt.terms.agreement)
       page.line("")
       page.receipt(receipt)
       page.still_open(sheet.boat, sheet.number)
+      page.withheld(sheet.boat, withheld)
       page.totals(sheet.boat)
     }
-    :paid(payment, receipts) => {
+    :paid(payment, receipts, withheld) => {
       page.line("{title}, payment of {payment.date}")
       page.money("{payment.buyer} paid", payment.amount)
       for receipt in receipts {
@@ -60,6 +61,7 @@ pub fn sheet_text(sheet: Sheet) -> Text {
         page.still_open(sheet.boat, receipt.terms.sheet)
       }
 
+      page.withheld(sheet.boat, withheld)
       page.totals(sheet.boat)
     }
     :written_off(asked, debt) => {
@@ -242,6 +244,15 @@ fn Page.shares_of(edit self, fisher: Name, shares: Shares) {
   @money("  To repay advances", shares.repaid)
   @money("  Held in the box", shares.held)
   @money("  Handed over", shares.handed_over)
+}
+
+fn Page.withheld(edit self, boat: Boat, by_fisher: Map<Text, Shares>) {
+  for key, shares in by_fisher { @shares_of(boat.accounts[key].name, shares) }
+  repaid = by_fisher.values().sum(shares => shares.repaid)
+  if repaid > 0 {
+    @line("")
+    @money("Repaid to the owner", repaid)
+  }
 }
 
 fn Page.transfer(edit self, words: Str, transfer: Transfer, boat: Boat) {
