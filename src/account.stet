@@ -60,6 +60,17 @@ pub fn Account.lend(edit self, date: time.Date, amount: Francs) {
   @advanced += amount
 }
 
+// What a repayment on this day can go to.
+pub fn Account.owed_on(self, day: time.Date) -> Francs {
+  @advances.sum(advance => if advance.date <= day { advance.unpaid } else { 0 })
+}
+
+pub fn Account.repay(edit self, day: time.Date, amount: Francs) {
+  proved require amount <= @owed_on(day)
+
+  @repaid_in_cash += pay_off(edit @advances, day, amount)
+}
+
 // Takes in what a sheet of this day gives him, and says where it went.
 pub fn Account.settle(edit self, earned: Earnings, day: time.Date) -> Shares {
   repaid = pay_off(edit @advances, day, earned.repayment_limit)

@@ -26,6 +26,7 @@ pub type Refusal =
   | nothing_to_write_off(buyer: Name, trip: Int)
   | no_such_fisher(Name)
   | empty_transfer
+  | more_than_advanced(repayment: Transfer, owed: Francs)
 
 pub type Boat {
   pub readonly name: Name,
@@ -515,4 +516,14 @@ pub fn Boat.lend(edit self, advance: Transfer) {
   @turnover = @turnover.checked_add(advance.amount) else fail Refusal.too_much_money
   edit account = @accounts.get_or_insert(advance.fisher.key(), Account(advance.fisher))
   account.lend(advance.date, advance.amount)
+}
+
+// Takes cash from a fisher for his advances.
+pub fn Boat.repay(edit self, repayment: Transfer) {
+  if repayment.amount == 0 { fail Refusal.empty_transfer }
+  edit account =
+    @accounts.get(repayment.fisher.key()) else fail Refusal.no_such_fisher(repayment.fisher)
+  owed = account.owed_on(repayment.date)
+  if repayment.amount > owed { fail Refusal.more_than_advanced(repayment, owed) }
+  account.repay(repayment.date, repayment.amount)
 }

@@ -21,6 +21,7 @@ pub type Action =
   | write_off(WriteOff)
   | cancel(Int)
   | advance(Transfer)
+  | repayment(Transfer)
 
 // An entry has its sheet's number, so that a line that goes missing is noticed.
 pub data Entry { sheet: Int, boat: Name, action: Action }
@@ -35,6 +36,7 @@ pub type Outcome =
   | written_off(WriteOff, Debt)
   | canceled(Entry)
   | advanced(Transfer)
+  | repaid(Transfer)
 
 // All that a sheet says. `boat` is as it stood just afterward.
 pub data Sheet { number: Int, boat: Boat, outcome: Outcome, canceled_by: Int? = none }
@@ -316,6 +318,10 @@ fn apply(edit boat: Boat, entry: Entry) -> Outcome fails Refusal | Unshareable {
     :advance(advance) => {
       boat.lend(advance)
       :advanced(advance)
+    }
+    :repayment(repayment) => {
+      boat.repay(repayment)
+      :repaid(repayment)
     }
     :cancel(_) => panic("a cancellation isn't replayed")
   }

@@ -31,7 +31,7 @@ spec fn day_it_happened(action: Action) -> time.Date? {
     :trip(landing) => landing.date
     :payment(payment) => payment.date
     :write_off(asked) => asked.date
-    :advance(cash) => cash.date
+    :advance(cash) | :repayment(cash) => cash.date
     :agreement(_) | :cancel(_) => none
   }
 }
@@ -115,6 +115,7 @@ fn run(given: Arguments) {
     :write_off(boat, buyer, options) => (boat, options.action(buyer, day_so_far(options.date)))
     :advance(boat, fisher, amount, when) =>
       (boat, Action.advance(transfer(fisher.name, amount, when)))
+    :repay(boat, fisher, amount, when) => (boat, Action.repayment(transfer(fisher, amount, when)))
     :cancel(boat, number) => (boat, Action.cancel(number))
     :status(boat) => {
       var pages = List<Text>()

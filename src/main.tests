@@ -214,6 +214,7 @@ const commands_with_francs: List<Text> = [
   "trip Jamm --crew Ibou --fuel 0 --food 0 --credit Awa=FRANCS",
   "pay Jamm Awa FRANCS",
   "advance Jamm Ibou FRANCS",
+  "repay Jamm Ibou FRANCS",
 ]
 
 test "francs are read the same way wherever they're typed" (drawn: u32) with scenarios {
@@ -222,6 +223,7 @@ test "francs are read the same way wherever they're typed" (drawn: u32) with sce
   with_tool(() => {
     _ = output_of(agree_jamm)
     _ = output_of("{bad_trip} --credit Awa={amount}")
+    _ = output_of("advance Jamm Ibou {amount}")
     for command in commands_with_francs {
       printed = output_of("{command.replace("FRANCS", "'{spaced}'")} --dry-run")
       expect printed.contains(". {spaced} F\n")
@@ -359,6 +361,12 @@ fn enter_first_week() {
     "agree Jamm --net 50% --engine 1part --canoe 1part --recovery 100% --date 2020-03-04"
   )
   _ = output_of("trip Jamm --date 2020-03-04 --crew Samba --fuel 30000 --food 0 --credit Awa=50000")
+}
+
+// The first week, and a sixth sheet that lends Ibou 6 000 F.
+fn enter_open_accounts() {
+  enter_first_week()
+  _ = output_of("advance Jamm Ibou 6000 --date 2020-03-04")
 }
 
 test "late money goes to those who were aboard, under the agreement of that day" with scenarios {
@@ -566,18 +574,19 @@ test "any entry but an agreement can be dated today, and no later" with scenario
     ("pay Jamm Awa 5", "payment"),
     ("write-off Jamm Awa --trip 5", "write-off"),
     ("advance Jamm Ibou 5", "advance"),
+    ("repay Jamm Ibou 5", "repayment"),
   )
   with_tool(() => {
-    enter_first_week()
+    enter_open_accounts()
     scenarios.wait(14h + 55m)
     for options in ["--date 2027-03-02", "--date 2027-03-02 --dry-run"] {
       expect_refused("{command} {options}", "2027-03-02 is still to come; today is 2027-03-01")
     }
 
-    expect output_of("{command} --dry-run").contains("Sheet 6: Jamm, {title} of 2027-03-01\n")
+    expect output_of("{command} --dry-run").contains("Sheet 7: Jamm, {title} of 2027-03-01\n")
     scenarios.wait(10m)
     expect output_of("{command} --date 2027-03-02")
-      .starts_with("Sheet 6: Jamm, {title} of 2027-03-02\n")
+      .starts_with("Sheet 7: Jamm, {title} of 2027-03-02\n")
   })
 }
 
@@ -897,16 +906,19 @@ test "advances and crews are checked against each other for twins" with scenario
 }
 
 test "a fisher's own sheet is listed, reprinted and canceled like a payment" with scenarios {
-  (command, described) = ("advance Jamm Ibou 5000", "advance of 2026-03-04, 5 000 F to Ibou")
+  (command, described) = each(
+    ("advance Jamm Ibou 5000", "advance of 2026-03-04, 5 000 F to Ibou"),
+    ("repay Jamm Ibou 5000", "repayment of 2026-03-04, 5 000 F from Ibou"),
+  )
   with_tool(() => {
-    enter_first_week()
+    enter_open_accounts()
     before = output_of("status") + output_of("account Jamm Ibou")
     printed = output_of("{command} --date 2026-03-04")
-    expect output_of("history").ends_with("Sheet 6: Jamm, {described}\n")
-    expect output_of("cancel Jamm 6").contains(
+    expect output_of("history").ends_with("Sheet 7: Jamm, {described}\n")
+    expect output_of("cancel Jamm 7").contains(
       "That was the {described}.\nAny money that was handed out by it has to come back.\n"
     )
-    expect output_of("sheet 6") == "CANCELED by sheet 7.\n\n{printed}"
+    expect output_of("sheet 7") == "CANCELED by sheet 8.\n\n{printed}"
     expect output_of("status") + output_of("account Jamm Ibou") == before
   })
 }
@@ -977,6 +989,33 @@ test "a payment's blocks add up its trips, each by its own agreement" with scena
   })
 }
 
+test "cash repays no more than is owed for advances up to its day" with scenarios {
+  with_tool(() => {
+    _ = output_of(agree_plainly)
+    _ = output_of("advance Jamm Ibou 1000 --date 2026-03-08")
+    _ = output_of("advance Jamm Ibou 300 --date 2026-03-04")
+    _ = output_of("repay Jamm Ibou 200 --date 2026-03-09")
+    expect_refused(
+      "repay Jamm Ibou 101 --date 2026-03-07",
+      "Ibou can't repay 101 F: 100 F is still owed for advances made by 2026-03-07",
+    )
+
+    expect_refused("repay Jamm Ibou 0", "the amount can't be 0 F")
+    expect_refused("repay Jamm 'Ibou 2' 5", "Ibou 2 isn't one of this boat's fishers")
+    expect output_of("repay Jamm ibou 1100 --date 2026-03-08") == """
+      Sheet 5: Jamm, repayment of 2026-03-08
+      Repaid by Ibou ................................. 1 100 F
+
+      Jamm, all trips together
+        Losses carried forward ........................... 0 F
+        Expected from buyers ............................. 0 F
+        Remainders in the box ............................ 0 F
+
+      """
+    expect rows_of(output_of("account Jamm Ibou")).has(("Repaid in cash", 1300))
+  })
+}
+
 // What the bookkeeper would type to enter an action.
 fn command_for(boat: Str, action: Action) -> Text {
   match action {
@@ -1000,6 +1039,7 @@ fn command_for(boat: Str, action: Action) -> Text {
     }
     :write_off(asked) => "write-off {boat} {asked.buyer} --trip={asked.trip} --date {asked.date}"
     :advance(cash) => "advance {boat} {cash.fisher} {cash.amount} --date {cash.date}"
+    :repayment(cash) => "repay {boat} {cash.fisher} {cash.amount} --date {cash.date}"
     :cancel(number) => "cancel {boat} {number}"
   }
 }
@@ -1023,21 +1063,22 @@ test "a season that's typed as commands matches the model" (seed: u64) with scen
   })
 }
 
-// Every kind of command that writes, and one that reads. Each can follow the first week.
+// Every kind of command that writes, and one that reads. Each can follow `enter_open_accounts`.
 table Sample | arguments: Str {
   agree      | "agree Ndar --net 0% --engine 1part --canoe 1part --recovery 10% --date 2020-03-01"
   trip       | "trip Jamm --date 2020-03-05 --crew Ibou --fuel 100 --food 0 --cash Fatou=5000"
   pay        | "pay Jamm Awa 100000 --date 2020-03-09"
   write_off  | "write-off Jamm Awa --trip 5 --date 2020-03-09"
   advance    | "advance Jamm Ibou 5000 --date 2020-03-05"
-  cancel     | "cancel Jamm 5"
+  repay      | "repay Jamm Ibou 4000 --date 2020-03-09"
+  cancel     | "cancel Jamm 6"
   status     | "status"
 }
 
 test "a dry run of any command prints its real sheet, and leaves the book alone" with scenarios {
   sample = each(Sample.all.filter(command => command != :status))
   with_tool(() => {
-    enter_first_week()
+    enter_open_accounts()
     before = read_file("catch.book")
     trial = output_of("{sample.arguments} --dry-run")
     expect read_file("catch.book") == before
@@ -1050,7 +1091,7 @@ test "every command uses the book that --book names, and only agree starts one" 
   command =
     each(Sample.all.filter(sample => sample != :agree).map(sample => "{sample.arguments}") + others)
   with_tool(() => {
-    enter_first_week()
+    enter_open_accounts()
     elsewhere = "{command} --book other.book"
     expect_refused(elsewhere, "\"other.book\": no such file or folder", exit_code: 3)
     expect read_file("other.book") is none
@@ -1062,9 +1103,9 @@ test "every command uses the book that --book names, and only agree starts one" 
 }
 
 test "two commands at once act as if one ran after the other" with scenarios {
-  (first, second) = (each(Sample.all), each(Sample.pay, Sample.cancel))
+  (first, second) = (each(Sample.all), each(Sample.pay, Sample.repay, Sample.cancel))
   with_tool(() => {
-    enter_first_week()
+    enter_open_accounts()
     scenarios.check_concurrent(first.arguments, second.arguments, reads: ["history", "status"])
   })
 }

@@ -23,6 +23,9 @@ pub fn refusal(reason: Refusal) -> Text {
     :nothing_to_write_off(buyer, number) => "nothing is expected from {buyer} for sheet {number}"
     :no_such_fisher(name) => "{name} isn't one of this boat's fishers"
     :empty_transfer => "the amount can't be 0 F"
+    :more_than_advanced(cash, owed) =>
+      "{cash.fisher} can't repay {francs(cash.amount)}: {francs(owed)} is still owed"
+        + " for advances made by {cash.date}"
   }
 }
 

@@ -75,10 +75,14 @@ pub fn sheet_text(sheet: Sheet) -> Text {
       page.line("{title}, advance of {advance.date}")
       page.transfer("Advanced to", advance, sheet.boat)
     }
+    :repaid(repayment) => {
+      page.line("{title}, repayment of {repayment.date}")
+      page.transfer("Repaid by", repayment, sheet.boat)
+    }
     :canceled(entry) => {
       page.line("{title}, cancellation of sheet {entry.sheet}")
       page.line("That was the {describe(entry.action)}.")
-      if entry.action is :trip(_) | :payment(_) | :advance(_) {
+      if entry.action is :trip(_) | :payment(_) | :advance(_) | :repayment(_) {
         page.line("Any money that was handed out by it has to come back.")
       }
 
@@ -136,6 +140,7 @@ fn describe(action: Action) -> Text {
     :payment(payment) => "payment of {payment.date}, {francs(payment.amount)} from {payment.buyer}"
     :write_off(asked) => "write-off of {asked.date}, {asked.buyer}'s debt for sheet {asked.trip}"
     :advance(cash) => "advance of {cash.date}, {francs(cash.amount)} to {cash.fisher}"
+    :repayment(cash) => "repayment of {cash.date}, {francs(cash.amount)} from {cash.fisher}"
     :cancel(number) => "cancellation of sheet {number}"
   }
 }
