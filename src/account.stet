@@ -7,7 +7,7 @@ import ./units { Francs, Name }
 pub data Earnings { fisher: Name, amount: Francs = 0, repayment_limit: Francs = 0 }
 
 // By the key of each fisher's name, in the order that the receipts first name them.
-pub fn earnings(receipts: [Receipt]) -> Map<Text, Earnings> {
+pub fn earnings_from(receipts: [Receipt]) -> Map<Text, Earnings> {
   var by_fisher = Map<Text, Earnings>()
   for receipt in receipts {
     for at, hand in receipt.terms.crew {
@@ -72,9 +72,11 @@ pub fn Account.repay(edit self, day: time.Date, amount: Francs) {
 }
 
 // Takes in what a sheet of this day gives him, and says where it went.
-pub fn Account.settle(edit self, earned: Earnings, day: time.Date) -> Shares {
+pub fn Account.settle(edit self, earned: Earnings, day: time.Date, is_away: Bool) -> Shares {
   repaid = pay_off(edit @advances, day, earned.repayment_limit)
-  settled = Shares { amount: earned.amount, repaid, handed_over: earned.amount - repaid }
+  left = earned.amount - repaid
+  held = if is_away { left } else { 0 }
+  settled = Shares { amount: earned.amount, repaid, held, handed_over: left - held }
   @shares = @shares.plus(settled)
   settled
 }

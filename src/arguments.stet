@@ -76,6 +76,7 @@ pub data NewTrip {
   cost: List<NamedAmount>,  // another cost, such as ice=2000
   cash: List<NamedAmount>,  // what a buyer paid on the spot
   credit: List<NamedAmount>,  // what a buyer will pay later, on top of any cash
+  away: List<NameList>,  // fishers whose shares are held in the box: Ibou,Pape
   date: time.Date?,  // the day that the boat landed (today unless given)
 }
 
@@ -85,7 +86,8 @@ pub NewTrip is cli.Cli {
   food as "--food FRANCS",
   cost as "--cost WHAT=FRANCS",
   cash as "--cash BUYER=FRANCS",
-  credit as "--credit BUYER=FRANCS"
+  credit as "--credit BUYER=FRANCS",
+  away as "--away NAMES"
 }
 
 pub fn NewTrip.action(self, date: time.Date) -> Action {
@@ -97,18 +99,21 @@ pub fn NewTrip.action(self, date: time.Date) -> Action {
     other_costs: @cost.map(given => given.item),
     cash: @cash.map(given => given.item),
     credit: @credit.map(given => given.item),
+    away: @away.flat_map(listed => listed.names),
   })
 }
 
 pub data Pay {
-  trip: Int?,        // the sheet of the trip that it's for (the oldest debts unless given)
-  date: time.Date?,  // the day that it was paid (today unless given)
+  trip: Int?,            // the sheet of the trip that it's for (the oldest debts unless given)
+  away: List<NameList>,  // fishers whose shares are held in the box: Ibou,Pape
+  date: time.Date?,      // the day that it was paid (today unless given)
 }
 
-pub Pay is cli.Cli { trip as "--trip SHEET" }
+pub Pay is cli.Cli { trip as "--trip SHEET", away as "--away NAMES" }
 
 pub fn Pay.action(self, buyer: Name, amount: Amount, date: time.Date) -> Action {
-  :payment(Payment { date, buyer, amount: amount.francs, trip: @trip })
+  away = @away.flat_map(listed => listed.names)
+  :payment(Payment { date, buyer, amount: amount.francs, trip: @trip, away })
 }
 
 pub data GiveUp {
@@ -168,6 +173,23 @@ pub NamedAmount is FromText {
     NamedAmount {
       item: Item { name: try Name.read(name), amount: try units.read_francs(try amount) },
     }
+  }
+}
+
+pub data NameList { names: List<Name> }
+
+pub NameList is Shown {
+  fn text(self) -> Text { @names.map(name => "{name}").join(",") }
+}
+
+pub NameList is FromText {
+  misfit = "must be names with commas between them, such as Ibou,Pape"
+
+  fn read(text: Str) -> NameList? {
+    var names = List<Name>()
+    for spelling in text.split(',') { names.push(try Name.read(spelling)) }
+
+    NameList { names }
   }
 }
 

@@ -1,6 +1,6 @@
 // One boat's agreements, trips and fishers, and how good trips pay for bad ones.
 import time
-import ./account { Account, Shares }
+import ./account { Account, Shares, earnings_from }
 import ./agreement { Agreement }
 import ./trip { Debt, Landing, Receipt, Recovery, Terms, Trip }
 import ./units { Francs, Name }
@@ -9,7 +9,13 @@ import ./units { Francs, Name }
 pub data Dated { date: time.Date, agreement: Agreement }
 
 // A buyer's late money. With no `trip`, it goes to the buyer's oldest debts first.
-pub data Payment { date: time.Date, buyer: Name, amount: Francs, trip: Int? }
+pub data Payment {
+  date: time.Date,
+  buyer: Name,
+  amount: Francs,
+  trip: Int?,
+  away: List<Name> = [],  // The fishers who aren't there to take their shares.
+}
 
 // Cash that's given to one fisher, or that he pays back.
 pub data Transfer { date: time.Date, fisher: Name, amount: Francs }
@@ -500,10 +506,24 @@ pub fn Boat.account_of(self, fisher: Name) -> read Account {
 
 // Puts the crews' shares from one sheet's receipts into their accounts. Returns the shares that
 // weren't simply handed over, by the key of their fisher's name.
-pub fn Boat.settle(edit self, receipts: [Receipt], day: time.Date) -> Map<Text, Shares> {
+pub fn Boat.settle(
+  edit self,
+  receipts: [Receipt],
+  day: time.Date,
+  away: [Name],
+) -> Map<Text, Shares> {
+  earnings = earnings_from(receipts)
+  var away_keys = Set<Text>()
+  for fisher in away {
+    key = fisher.key()
+    if not @accounts.has(key) and not earnings.has(key) { fail Refusal.no_such_fisher(fisher) }
+    away_keys.add(key)
+  }
+
   var withheld = Map<Text, Shares>()
-  for key, earned in account.earnings(receipts) {
-    shares = @accounts.get_or_insert_by(key, () => Account(earned.fisher)).settle(earned, day)
+  for key, earned in earnings {
+    edit account = @accounts.get_or_insert_by(key, () => Account(earned.fisher))
+    shares = account.settle(earned, day, is_away: away_keys.has(key))
     if shares.handed_over < shares.amount { withheld[key] = shares }
   }
 

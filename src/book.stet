@@ -306,12 +306,12 @@ fn apply(edit boat: Boat, entry: Entry) -> Outcome fails Refusal | Unshareable {
     }
     :trip(landing) => {
       receipt = boat.land(entry.sheet, landing)
-      withheld = boat.settle([receipt], landing.date)
+      withheld = boat.settle([receipt], landing.date, landing.away)
       :landed(landing, receipt, withheld)
     }
     :payment(payment) => {
       receipts = boat.collect(payment)
-      withheld = boat.settle(receipts, payment.date)
+      withheld = boat.settle(receipts, payment.date, payment.away)
       :paid(payment, receipts, withheld)
     }
     :write_off(asked) => :written_off(asked, boat.write_off(asked.trip, asked.buyer, asked.date))

@@ -1016,6 +1016,71 @@ test "cash repays no more than is owed for advances up to its day" with scenario
   })
 }
 
+test "what's left of an absent fisher's share is held, and never repays an advance" with scenarios {
+  with_tool(() => {
+    _ = output_of(agree_plainly)
+    _ = output_of("advance Jamm Ibou 900 --date 2026-03-01")
+    landed = output_of(plain_trip(2, "--crew Pape,Ibou,Moussa --cash Fatou=3000 --away ibou,Pape"))
+    expect landed.contains("""
+      Shares of Pape ................................. 1 000 F
+        To repay advances ................................ 0 F
+        Held in the box .............................. 1 000 F
+        Handed over ...................................... 0 F
+
+      Shares of Ibou ................................. 1 000 F
+        To repay advances .............................. 500 F
+        Held in the box ................................ 500 F
+        Handed over ...................................... 0 F
+
+      Repaid to the owner .............................. 500 F
+
+      """)
+    _ = output_of("advance Jamm Pape 70 --date 2026-03-01")
+    expect repaid_by(plain_trip(3, "--crew Ibou --cash Fatou=20")) == 10
+    expect output_of("status Jamm") == """
+      Jamm: 2 trips
+
+      Open accounts
+        Held for Ibou .................................. 500 F
+        Ibou has to repay .............................. 390 F
+        Held for Pape ................................ 1 000 F
+        Pape has to repay ............................... 70 F
+
+      Jamm, all trips together
+        Losses carried forward ........................... 0 F
+        Expected from buyers ............................. 0 F
+        Remainders in the box ............................ 0 F
+        Held for fishers ............................. 1 500 F
+        Advances to be repaid .......................... 460 F
+
+      """
+  })
+}
+
+test "any of the boat's fishers can be away, even twice or with nothing, and nobody else"
+    with scenarios {
+  command = each(
+    "pay Jamm N’Diaye 8000 --dry-run",
+    "trip Jamm --crew Samba --fuel 0 --food 0 --cash Awa=4000 --dry-run",
+  )
+  with_tool(() => {
+    scenarios.write_file("catch.book", book_with_slips)
+    expect output_of("{command} --away Moussa,Sérigne") == output_of(command)
+
+    who = if command.starts_with("pay") { "Pape 0.5" } else { "Samba" }
+    once = output_of("{command} --away '{who}'")
+    expect rows_of(once).has(("Held for fishers", 4000)) and not once.contains("to the owner")
+    expect output_of("{command} --away '{who}, Ibou, {who}' --away '{who}'") == once
+
+    expect_refused("{command} --away Ibou,Awa", "Awa isn't one of this boat's fishers")
+    expect run_command("{command} --away Ibou,").exit_code == 2
+  })
+}
+
+fn away_option(away: [Name]) -> Text {
+  if away.is_empty() { "" } else { " --away {away.map(name => "{name}").join(",")}" }
+}
+
 // What the bookkeeper would type to enter an action.
 fn command_for(boat: Str, action: Action) -> Text {
   match action {
@@ -1031,11 +1096,12 @@ fn command_for(boat: Str, action: Action) -> Text {
       for cost in landing.other_costs { command.add(" --cost {cost.name}={cost.amount}") }
       for sale in landing.cash { command.add(" --cash {sale.name}={sale.amount}") }
       for sale in landing.credit { command.add(" --credit {sale.name}={sale.amount}") }
-      command
+      command + away_option(landing.away)
     }
     :payment(payment) => {
       which = if payment.trip is some(number) { " --trip={number}" } else { "" }
       "pay {boat} {payment.buyer} {payment.amount} --date {payment.date}{which}"
+        + away_option(payment.away)
     }
     :write_off(asked) => "write-off {boat} {asked.buyer} --trip={asked.trip} --date {asked.date}"
     :advance(cash) => "advance {boat} {cash.fisher} {cash.amount} --date {cash.date}"

@@ -268,8 +268,12 @@ fn Page.transfer(edit self, words: Str, transfer: Transfer, boat: Boat) {
 }
 
 fn Page.open_accounts(edit self, accounts: [Account]) {
-  if accounts.any(account => account.owed() > 0) { @heading("Open accounts") }
+  if accounts.any(account => account.shares.held > 0 or account.owed() > 0) {
+    @heading("Open accounts")
+  }
+
   for account in accounts {
+    @money_if_any("  Held for {account.name}", account.shares.held)
     @money_if_any("  {account.name} has to repay", account.owed())
   }
 }
@@ -300,5 +304,6 @@ fn Page.totals(edit self, boat: Boat) {
   @money("  Expected from buyers", boat.trips.sum(trip => trip.expected()))
   @money("  Remainders in the box", boat.trips.sum(trip => trip.remainder()))
   accounts = boat.accounts.values()
+  @money_if_any("  Held for fishers", accounts.sum(account => account.shares.held))
   @money_if_any("  Advances to be repaid", accounts.sum(account => account.owed()))
 }

@@ -14,8 +14,9 @@ pub data Landing {
   fuel: Francs,
   food: Francs,
   other_costs: List<Item>,
-  cash: List<Item>,    // Sales that were paid on the spot.
-  credit: List<Item>,  // Sales that are still to be paid.
+  cash: List<Item>,       // Sales that were paid on the spot.
+  credit: List<Item>,     // Sales that are still to be paid.
+  away: List<Name> = [],  // The fishers who aren't there to take their shares.
 }
 
 pub fn Landing.crew_names(self) -> List<Name> { @crew.map(hand => hand.name) }
