@@ -71,6 +71,16 @@ pub fn Account.repay(edit self, day: time.Date, amount: Francs) {
   @repaid_in_cash += pay_off(edit @advances, day, amount)
 }
 
+pub fn Account.hand_over(edit self, amount: Francs) {
+  proved require amount <= @shares.held
+
+  @shares = Shares {
+    ..@shares,
+    held: @shares.held - amount,
+    handed_over: @shares.handed_over + amount,
+  }
+}
+
 // Takes in what a sheet of this day gives him, and says where it went.
 pub fn Account.settle(edit self, earned: Earnings, day: time.Date, is_away: Bool) -> Shares {
   repaid = pay_off(edit @advances, day, earned.repayment_limit)

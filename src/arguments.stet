@@ -25,6 +25,7 @@ pub type Command =
   | write_off(boat: Name, buyer: Name, GiveUp)  // stop expecting what a buyer owes for a trip
   | advance(boat: Name, name: FisherName, francs: Amount, When)  // lend money to a fisher
   | repay(boat: Name, name: Name, francs: Amount, When)  // take cash back for a fisher's advances
+  | hand_over(boat: Name, name: Name, francs: Amount, When)  // give out a fisher's held money
   | cancel(boat: Name, sheet: Int)  // take back a boat's latest sheet, if it was a mistake
   | status(boat: Name?)  // print the losses and debts that are open, for one boat or all
   | account(boat: Name, name: Name)  // print a fisher's shares and advances

@@ -33,6 +33,7 @@ pub type Refusal =
   | no_such_fisher(Name)
   | empty_transfer
   | more_than_advanced(repayment: Transfer, owed: Francs)
+  | more_than_held(handover: Transfer, held: Francs)
 
 pub type Boat {
   pub readonly name: Name,
@@ -546,4 +547,14 @@ pub fn Boat.repay(edit self, repayment: Transfer) {
   owed = account.owed_on(repayment.date)
   if repayment.amount > owed { fail Refusal.more_than_advanced(repayment, owed) }
   account.repay(repayment.date, repayment.amount)
+}
+
+// Gives a fisher money that was held for him.
+pub fn Boat.hand_over(edit self, handover: Transfer) {
+  if handover.amount == 0 { fail Refusal.empty_transfer }
+  edit account =
+    @accounts.get(handover.fisher.key()) else fail Refusal.no_such_fisher(handover.fisher)
+  held = account.shares.held
+  if handover.amount > held { fail Refusal.more_than_held(handover, held) }
+  account.hand_over(handover.amount)
 }

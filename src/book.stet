@@ -22,6 +22,7 @@ pub type Action =
   | cancel(Int)
   | advance(Transfer)
   | repayment(Transfer)
+  | handover(Transfer)
 
 // An entry has its sheet's number, so that a line that goes missing is noticed.
 pub data Entry { sheet: Int, boat: Name, action: Action }
@@ -37,6 +38,7 @@ pub type Outcome =
   | canceled(Entry)
   | advanced(Transfer)
   | repaid(Transfer)
+  | handed_over(Transfer)
 
 // All that a sheet says. `boat` is as it stood just afterward.
 pub data Sheet { number: Int, boat: Boat, outcome: Outcome, canceled_by: Int? = none }
@@ -322,6 +324,10 @@ fn apply(edit boat: Boat, entry: Entry) -> Outcome fails Refusal | Unshareable {
     :repayment(repayment) => {
       boat.repay(repayment)
       :repaid(repayment)
+    }
+    :handover(handover) => {
+      boat.hand_over(handover)
+      :handed_over(handover)
     }
     :cancel(_) => panic("a cancellation isn't replayed")
   }

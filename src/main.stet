@@ -31,7 +31,7 @@ spec fn day_it_happened(action: Action) -> time.Date? {
     :trip(landing) => landing.date
     :payment(payment) => payment.date
     :write_off(asked) => asked.date
-    :advance(cash) | :repayment(cash) => cash.date
+    :advance(cash) | :repayment(cash) | :handover(cash) => cash.date
     :agreement(_) | :cancel(_) => none
   }
 }
@@ -116,6 +116,8 @@ fn run(given: Arguments) {
     :advance(boat, fisher, amount, when) =>
       (boat, Action.advance(transfer(fisher.name, amount, when)))
     :repay(boat, fisher, amount, when) => (boat, Action.repayment(transfer(fisher, amount, when)))
+    :hand_over(boat, fisher, amount, when) =>
+      (boat, Action.handover(transfer(fisher, amount, when)))
     :cancel(boat, number) => (boat, Action.cancel(number))
     :status(boat) => {
       var pages = List<Text>()

@@ -215,6 +215,7 @@ const commands_with_francs: List<Text> = [
   "pay Jamm Awa FRANCS",
   "advance Jamm Ibou FRANCS",
   "repay Jamm Ibou FRANCS",
+  "hand-over Jamm Pape FRANCS",
 ]
 
 test "francs are read the same way wherever they're typed" (drawn: u32) with scenarios {
@@ -224,6 +225,7 @@ test "francs are read the same way wherever they're typed" (drawn: u32) with sce
     _ = output_of(agree_jamm)
     _ = output_of("{bad_trip} --credit Awa={amount}")
     _ = output_of("advance Jamm Ibou {amount}")
+    _ = output_of(plain_trip(2, "--crew Pape --cash Fatou={amount * 1000} --away Pape"))
     for command in commands_with_francs {
       printed = output_of("{command.replace("FRANCS", "'{spaced}'")} --dry-run")
       expect printed.contains(". {spaced} F\n")
@@ -363,10 +365,13 @@ fn enter_first_week() {
   _ = output_of("trip Jamm --date 2020-03-04 --crew Samba --fuel 30000 --food 0 --credit Awa=50000")
 }
 
-// The first week, and a sixth sheet that lends Ibou 6 000 F.
+// The first week, and two more sheets, after which Ibou owes 6 000 F and Pape has 5 000 F held.
 fn enter_open_accounts() {
   enter_first_week()
   _ = output_of("advance Jamm Ibou 6000 --date 2020-03-04")
+  _ = output_of(
+    "trip Jamm --date 2020-03-04 --crew Pape --fuel 0 --food 0 --cash Fatou=40000 --away Pape"
+  )
 }
 
 test "late money goes to those who were aboard, under the agreement of that day" with scenarios {
@@ -575,6 +580,7 @@ test "any entry but an agreement can be dated today, and no later" with scenario
     ("write-off Jamm Awa --trip 5", "write-off"),
     ("advance Jamm Ibou 5", "advance"),
     ("repay Jamm Ibou 5", "repayment"),
+    ("hand-over Jamm Pape 5", "handover"),
   )
   with_tool(() => {
     enter_open_accounts()
@@ -583,10 +589,10 @@ test "any entry but an agreement can be dated today, and no later" with scenario
       expect_refused("{command} {options}", "2027-03-02 is still to come; today is 2027-03-01")
     }
 
-    expect output_of("{command} --dry-run").contains("Sheet 7: Jamm, {title} of 2027-03-01\n")
+    expect output_of("{command} --dry-run").contains("Sheet 8: Jamm, {title} of 2027-03-01\n")
     scenarios.wait(10m)
     expect output_of("{command} --date 2027-03-02")
-      .starts_with("Sheet 7: Jamm, {title} of 2027-03-02\n")
+      .starts_with("Sheet 8: Jamm, {title} of 2027-03-02\n")
   })
 }
 
@@ -909,17 +915,19 @@ test "a fisher's own sheet is listed, reprinted and canceled like a payment" wit
   (command, described) = each(
     ("advance Jamm Ibou 5000", "advance of 2026-03-04, 5 000 F to Ibou"),
     ("repay Jamm Ibou 5000", "repayment of 2026-03-04, 5 000 F from Ibou"),
+    ("hand-over Jamm Pape 5000", "handover of 2026-03-04, 5 000 F to Pape"),
   )
   with_tool(() => {
     enter_open_accounts()
-    before = output_of("status") + output_of("account Jamm Ibou")
+    questions: List<Text> = ["status", "account Jamm Ibou", "account Jamm Pape"]
+    before = questions.map(question => output_of(question))
     printed = output_of("{command} --date 2026-03-04")
-    expect output_of("history").ends_with("Sheet 7: Jamm, {described}\n")
-    expect output_of("cancel Jamm 7").contains(
+    expect output_of("history").ends_with("Sheet 8: Jamm, {described}\n")
+    expect output_of("cancel Jamm 8").contains(
       "That was the {described}.\nAny money that was handed out by it has to come back.\n"
     )
-    expect output_of("sheet 7") == "CANCELED by sheet 8.\n\n{printed}"
-    expect output_of("status") + output_of("account Jamm Ibou") == before
+    expect output_of("sheet 8") == "CANCELED by sheet 9.\n\n{printed}"
+    expect questions.map(question => output_of(question)) == before
   })
 }
 
@@ -1077,6 +1085,33 @@ test "any of the boat's fishers can be away, even twice or with nothing, and nob
   })
 }
 
+test "held money is handed over on any day, to an older book's fisher too" with scenarios {
+  with_tool(() => {
+    scenarios.write_file("catch.book", book_with_slips)
+    _ = output_of("pay Jamm N’Diaye 8000 --date 2026-03-15 --away 'Pape 0.5'")
+    expect_refused(
+      "hand-over Jamm 'Pape 0.5' 4001",
+      "Pape 0.5 can't be handed 4 001 F: 4 000 F is held in the box",
+    )
+
+    expect_refused("hand-over Jamm Pape 1", "Pape can't be handed 1 F: 0 F is held in the box")
+    expect_refused("hand-over Jamm Awa 1", "Awa isn't one of this boat's fishers")
+    expect_refused("hand-over Jamm 'Pape 0.5' 0", "the amount can't be 0 F")
+    expect_refused(
+      "repay Jamm 'Pape 0.5' 1 --date 2026-03-15",
+      "Pape 0.5 can't repay 1 F: 0 F is still owed for advances made by 2026-03-15",
+    )
+
+    expect output_of("hand-over Jamm 'pape 0.5' 4000 --date 2020-01-01").starts_with("""
+      Sheet 9: Jamm, handover of 2020-01-01
+      Handed over to Pape 0.5 ........................ 4 000 F
+
+      Jamm, all trips together
+      """)
+    expect rows_of(output_of("account Jamm 'Pape 0.5'")).has(("Handed over", 4000))
+  })
+}
+
 fn away_option(away: [Name]) -> Text {
   if away.is_empty() { "" } else { " --away {away.map(name => "{name}").join(",")}" }
 }
@@ -1106,6 +1141,7 @@ fn command_for(boat: Str, action: Action) -> Text {
     :write_off(asked) => "write-off {boat} {asked.buyer} --trip={asked.trip} --date {asked.date}"
     :advance(cash) => "advance {boat} {cash.fisher} {cash.amount} --date {cash.date}"
     :repayment(cash) => "repay {boat} {cash.fisher} {cash.amount} --date {cash.date}"
+    :handover(cash) => "hand-over {boat} {cash.fisher} {cash.amount} --date {cash.date}"
     :cancel(number) => "cancel {boat} {number}"
   }
 }
@@ -1137,7 +1173,8 @@ table Sample | arguments: Str {
   write_off  | "write-off Jamm Awa --trip 5 --date 2020-03-09"
   advance    | "advance Jamm Ibou 5000 --date 2020-03-05"
   repay      | "repay Jamm Ibou 4000 --date 2020-03-09"
-  cancel     | "cancel Jamm 6"
+  hand_over  | "hand-over Jamm Pape 4000 --date 2020-03-09"
+  cancel     | "cancel Jamm 7"
   status     | "status"
 }
 
@@ -1169,7 +1206,8 @@ test "every command uses the book that --book names, and only agree starts one" 
 }
 
 test "two commands at once act as if one ran after the other" with scenarios {
-  (first, second) = (each(Sample.all), each(Sample.pay, Sample.repay, Sample.cancel))
+  (first, second) =
+    (each(Sample.all), each(Sample.pay, Sample.repay, Sample.hand_over, Sample.cancel))
   with_tool(() => {
     enter_open_accounts()
     scenarios.check_concurrent(first.arguments, second.arguments, reads: ["history", "status"])

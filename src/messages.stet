@@ -26,6 +26,8 @@ pub fn refusal(reason: Refusal) -> Text {
     :more_than_advanced(cash, owed) =>
       "{cash.fisher} can't repay {francs(cash.amount)}: {francs(owed)} is still owed"
         + " for advances made by {cash.date}"
+    :more_than_held(cash, held) =>
+      "{cash.fisher} can't be handed {francs(cash.amount)}: {francs(held)} is held in the box"
   }
 }
 

@@ -79,10 +79,14 @@ pub fn sheet_text(sheet: Sheet) -> Text {
       page.line("{title}, repayment of {repayment.date}")
       page.transfer("Repaid by", repayment, sheet.boat)
     }
+    :handed_over(handover) => {
+      page.line("{title}, handover of {handover.date}")
+      page.transfer("Handed over to", handover, sheet.boat)
+    }
     :canceled(entry) => {
       page.line("{title}, cancellation of sheet {entry.sheet}")
       page.line("That was the {describe(entry.action)}.")
-      if entry.action is :trip(_) | :payment(_) | :advance(_) | :repayment(_) {
+      if entry.action is :trip(_) | :payment(_) | :advance(_) | :repayment(_) | :handover(_) {
         page.line("Any money that was handed out by it has to come back.")
       }
 
@@ -141,6 +145,7 @@ fn describe(action: Action) -> Text {
     :write_off(asked) => "write-off of {asked.date}, {asked.buyer}'s debt for sheet {asked.trip}"
     :advance(cash) => "advance of {cash.date}, {francs(cash.amount)} to {cash.fisher}"
     :repayment(cash) => "repayment of {cash.date}, {francs(cash.amount)} from {cash.fisher}"
+    :handover(cash) => "handover of {cash.date}, {francs(cash.amount)} to {cash.fisher}"
     :cancel(number) => "cancellation of sheet {number}"
   }
 }
