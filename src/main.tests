@@ -1112,6 +1112,207 @@ test "held money is handed over on any day, to an older book's fisher too" with 
   })
 }
 
+// An agreement and a trip from before fishers had accounts. Awa still owes 20 500 F.
+const book_before_accounts: [u8] = embed "golden/before_accounts.book"
+
+test "an older book goes on with advances, absences and a handover" with scenarios {
+  with_tool(() => {
+    scenarios.write_file("catch.book", book_before_accounts)
+    agree = "agree Jamm --date 2026-03-03 --net 1/3 --engine 1part --canoe 0%"
+      + " --recovery 25% --coin 25 --advances 25%"
+    expect output_of(agree) == """
+      Sheet 3: Jamm, agreement from 2026-03-03
+
+      First the catch pays
+        Of the fuel ..................................... 100%
+        Of the food ..................................... 100%
+        Of other costs .................................. 100%
+
+      Of what's left
+        Old losses take at most .......................... 25%
+
+      The rest is shared
+        The net, off the top ............................. 1/3
+        The canoe, off the top ............................ 0%
+        The engine, beside the crew ................... 1 part
+        The crew .............................. by their parts
+        Shares are paid in steps of ..................... 25 F
+        Advances take at most ............................ 25%
+
+      """
+    expect output_of("advance Jamm Ibou 5000 --date 2026-03-04") == """
+      Sheet 4: Jamm, advance of 2026-03-04
+      Advanced to Ibou ............................... 5 000 F
+
+      Open accounts
+        Ibou has to repay ............................ 5 000 F
+
+      Jamm, all trips together
+        Losses carried forward ........................... 0 F
+        Expected from buyers ........................ 20 500 F
+        Remainders in the box ............................ 0 F
+        Advances to be repaid ........................ 5 000 F
+
+      """
+    trip = "trip Jamm --date 2026-03-05 --crew Moussa:2,Ibou,Cheikh --fuel 12000 --food 0"
+      + " --cash Fatou=50000 --credit Awa=30000 --away Cheikh"
+    expect output_of(trip) == """
+      Sheet 5: Jamm, trip of 2026-03-05
+      Aboard: Moussa, Ibou, Cheikh
+
+      Sales
+        Fatou paid .................................. 50 000 F
+        Awa will pay later .......................... 30 000 F
+
+      Costs for the catch to pay
+        Fuel ........................................ 12 000 F
+        Food ............................................. 0 F
+
+      Cash received ................................. 50 000 F
+        To this trip's costs ........................ 12 000 F
+        To shares ................................... 38 000 F
+
+      Shared out .................................... 38 000 F
+        The net, 1/3 ................................ 12 650 F
+        The engine, 1 part ........................... 5 050 F
+        Moussa, 2 parts ............................. 10 125 F
+        Ibou, 1 part ................................. 5 050 F
+        Cheikh, 1 part ............................... 5 050 F
+        Remainder, kept in the box ...................... 75 F
+
+      Still open on this trip
+        Awa owes .................................... 30 000 F
+
+      Shares of Ibou ................................. 5 050 F
+        To repay advances ............................ 1 250 F
+        Held in the box .................................. 0 F
+        Handed over .................................. 3 800 F
+
+      Shares of Cheikh ............................... 5 050 F
+        To repay advances ................................ 0 F
+        Held in the box .............................. 5 050 F
+        Handed over ...................................... 0 F
+
+      Repaid to the owner ............................ 1 250 F
+
+      Jamm, all trips together
+        Losses carried forward ........................... 0 F
+        Expected from buyers ........................ 50 500 F
+        Remainders in the box ........................... 75 F
+        Held for fishers ............................. 5 050 F
+        Advances to be repaid ........................ 3 750 F
+
+      """
+    expect output_of("pay Jamm Awa 50500 --date 2026-03-10 --away Pape,Ibou") == """
+      Sheet 6: Jamm, payment of 2026-03-10
+      Awa paid ...................................... 50 500 F
+
+      For the trip of 2026-03-02, sheet 2
+      Aboard: Moussa, Ibou, Pape
+
+      Cash received ................................. 20 500 F
+        To this trip's costs ............................. 0 F
+        To shares ................................... 20 500 F
+
+      Shared out .................................... 20 500 F
+        The net, 1/3 ................................. 6 800 F
+        The engine, 1 part ........................... 2 700 F
+        Moussa, 2 parts .............................. 5 400 F
+        Ibou, 1 part ................................. 2 700 F
+        Pape, 1 part ................................. 2 700 F
+        Remainder, kept in the box ..................... 200 F
+
+      For the trip of 2026-03-05, sheet 5
+      Aboard: Moussa, Ibou, Cheikh
+
+      Cash received ................................. 30 000 F
+        To this trip's costs ............................. 0 F
+        To shares ................................... 30 000 F
+
+      Remainder from before ............................. 75 F
+      Shared out .................................... 30 075 F
+        The net, 1/3 ................................ 10 000 F
+        The engine, 1 part ........................... 4 000 F
+        Moussa, 2 parts .............................. 8 000 F
+        Ibou, 1 part ................................. 4 000 F
+        Cheikh, 1 part ............................... 4 000 F
+        Remainder, kept in the box ...................... 75 F
+
+      Shares of Ibou ................................. 6 700 F
+        To repay advances ............................ 2 300 F
+        Held in the box .............................. 4 400 F
+        Handed over ...................................... 0 F
+
+      Shares of Pape ................................. 2 700 F
+        To repay advances ................................ 0 F
+        Held in the box .............................. 2 700 F
+        Handed over ...................................... 0 F
+
+      Repaid to the owner ............................ 2 300 F
+
+      Jamm, all trips together
+        Losses carried forward ........................... 0 F
+        Expected from buyers ............................. 0 F
+        Remainders in the box .......................... 275 F
+        Held for fishers ............................ 12 150 F
+        Advances to be repaid ........................ 1 450 F
+
+      """
+    expect output_of("hand-over Jamm Ibou 3000 --date 2026-03-12") == """
+      Sheet 7: Jamm, handover of 2026-03-12
+      Handed over to Ibou ............................ 3 000 F
+
+      Open accounts
+        Held for Ibou ................................ 1 400 F
+        Ibou has to repay ............................ 1 450 F
+
+      Jamm, all trips together
+        Losses carried forward ........................... 0 F
+        Expected from buyers ............................. 0 F
+        Remainders in the box .......................... 275 F
+        Held for fishers ............................. 9 150 F
+        Advances to be repaid ........................ 1 450 F
+
+      """
+    expect_refused(
+      "repay Jamm Ibou 1451 --date 2026-03-12",
+      "Ibou can't repay 1 451 F: 1 450 F is still owed for advances made by 2026-03-12",
+    )
+
+    expect output_of("account Jamm ibou") == """
+      Jamm: the account of Ibou
+
+      Shares of Ibou ................................ 13 750 F
+        To repay advances ............................ 3 550 F
+        Held in the box .............................. 1 400 F
+        Handed over .................................. 8 800 F
+
+      Advanced to Ibou ............................... 5 000 F
+        Repaid from shares ........................... 3 550 F
+        Repaid in cash ................................... 0 F
+        Still to repay ............................... 1 450 F
+
+      """
+    expect output_of("status Jamm") == """
+      Jamm: 2 trips
+
+      Open accounts
+        Held for Ibou ................................ 1 400 F
+        Ibou has to repay ............................ 1 450 F
+        Held for Pape ................................ 2 700 F
+        Held for Cheikh .............................. 5 050 F
+
+      Jamm, all trips together
+        Losses carried forward ........................... 0 F
+        Expected from buyers ............................. 0 F
+        Remainders in the box .......................... 275 F
+        Held for fishers ............................. 9 150 F
+        Advances to be repaid ........................ 1 450 F
+
+      """
+  })
+}
+
 fn away_option(away: [Name]) -> Text {
   if away.is_empty() { "" } else { " --away {away.map(name => "{name}").join(",")}" }
 }
