@@ -1325,6 +1325,7 @@ fn command_for(boat: Str, action: Action) -> Text {
       "agree {boat} --date {dated.date} --net '{terms.net}' --engine '{terms.engine}'"
         + " --canoe '{terms.canoe}' --recovery {terms.recovery} --fuel {terms.fuel}"
         + " --food {terms.food} --coin {terms.coin}"
+        + (terms.advances.map(portion => " --advances {portion}") else "")
     }
     :trip(landing) => {
       var command = "trip {boat} --date {landing.date} --fuel {landing.fuel} --food {landing.food}"

@@ -2,7 +2,7 @@
 // uses none of the program's arithmetic.
 import random { Rng }
 import ./agreement { Agreement }
-import ./boat { Dated, Payment }
+import ./boat { Dated, Payment, Transfer }
 import ./book { Action, WriteOff }
 import ./samples { day, hand, item, name, portion, stake }
 import ./trip { Landing }
@@ -26,8 +26,25 @@ pub table Fisher | parts: Str | halves: Int {
   pape           | "0.5"      | 1
 }
 
-pub data Deal { net: Gear, engine: Gear, canoe: Gear, ninths: Small, half_fuel: Bool, coin: Small }
-pub data Outing { on: Day, ashore: Fisher?, fuel: Small, cash: Small, awa: Small, fatou: Small }
+pub data Deal {
+  net: Gear,
+  engine: Gear,
+  canoe: Gear,
+  ninths: Small,
+  half_fuel: Bool,
+  coin: Small,
+  advance_ninths: Small?,
+}
+
+pub data Outing {
+  on: Day,
+  ashore: Fisher?,
+  fuel: Small,
+  cash: Small,
+  awa: Small,
+  fatou: Small,
+  away: List<Fisher>,
+}
 
 // A payment is of a fixed sum, or is measured against all that's due on its day.
 pub type Sum = fixed(Small) | all_but_a_franc | all | a_franc_too_much
@@ -39,10 +56,22 @@ pub type Target = trip(Small) | sheets_back(Small)
 pub type Step =
   | agree(Day, Deal)
   | sail(Outing)
-  | pay(Buyer, Sum, on: Day?, Target?)
+  | pay(Buyer, Sum, on: Day?, Target?, away: List<Fisher>)
   | write_off(Buyer, on: Day?, Target)
+  | advance(Fisher, Small, on: Day)
+  | repay(Fisher, Sum, on: Day)
+  | hand_over(Fisher, Sum, on: Day)
   | cancel_latest
   | cancel(Target)
+
+fn Sum.against(self, due: Int) -> Int {
+  match self {
+    :fixed(units) => units * 41
+    :all_but_a_franc => max(due - 1, 0)
+    :all => due
+    :a_franc_too_much => due + 1
+  }
+}
 
 data ModelTrip {
   sheet: Int,
@@ -115,7 +144,102 @@ fn ModelTrip.share_out(edit self, edit rows: List<Row>) {
   rows.push(("Remainder, kept in the box", @remainder()))
 }
 
-data Model { deals: List<(Int, Deal)> = [], trips: List<ModelTrip> = [] }
+// What became of one fisher's share of one trip's cash.
+data Share { fisher: Fisher, amount: Int, repaid: Int, held: Int }
+
+data Loan { fisher: Fisher, on: Int, amount: Int, unpaid: Int }
+
+data Model {
+  deals: List<(Int, Deal)> = [],
+  trips: List<ModelTrip> = [],
+  fishers: List<Fisher> = [],  // As they were first entered.
+  shares: List<Share> = [],
+  loans: List<Loan> = [],
+  handovers: List<(Fisher, Int)> = [],
+}
+
+fn Model.owed(self, fisher: Fisher, on: Int = 9) -> Int {
+  @loans.filter(loan => loan.fisher == fisher and loan.on <= on).sum(loan => loan.unpaid)
+}
+
+fn Model.held(self, fisher: Fisher) -> Int {
+  @shares.filter(share => share.fisher == fisher).sum(share => share.held)
+    - @handovers.filter(handover => handover.0 == fisher).sum(handover => handover.1)
+}
+
+fn Model.pay_back(edit self, fisher: Fisher, on: Int, amount: Int) {
+  var left = amount
+  for lent_on in 1..=on {
+    for edit loan in @loans {
+      if loan.fisher != fisher or loan.on != lent_on { continue }
+      paid = min(loan.unpaid, left)
+      (loan.unpaid, left) = (loan.unpaid - paid, left - paid)
+    }
+  }
+}
+
+// Settles the shares in the rows of one trip's receipt, on a sheet of this day.
+fn Model.settle(edit self, at: Int, rows: [Row], on: Int, away: [Fisher]) -> List<Share> {
+  (trip, first) = (copy @trips[at], @shares.size)
+  for fisher in trip.crew {
+    amount = total_of(rows, ["{fisher.name},"])
+    exact = if trip.deal.advance_ninths is some(ninths) { amount * ninths / 9 } else { amount / 2 }
+    repaid = min(exact - exact % (trip.deal.coin * 3 + 1), @owed(fisher, on))
+    @pay_back(fisher, on, repaid)
+    @shares.push(Share {
+      fisher,
+      amount,
+      repaid,
+      held: if away.has(fisher) { amount - repaid } else { 0 },
+    })
+  }
+
+  copy @shares[first..]
+}
+
+fn block(fisher: Fisher, amount: Int, repaid: Int, held: Int) -> List<Row> {
+  [
+    ("Shares of {fisher.name}", amount),
+    ("To repay advances", repaid),
+    ("Held in the box", held),
+    ("Handed over", amount - repaid - held),
+  ]
+}
+
+// What a sheet says of all the shares on it.
+fn blocks(shares: [Share]) -> List<Row> {
+  var rows = List<Row>()
+  for fisher, own in shares.group_by(share => share.fisher) {
+    (repaid, held) = (own.sum(share => share.repaid), own.sum(share => share.held))
+    if repaid + held > 0 {
+      rows.append(block(fisher, own.sum(share => share.amount), repaid, held))
+    }
+  }
+
+  rows + unless_zero([("Repaid to the owner", shares.sum(share => share.repaid))])
+}
+
+fn unless_zero(rows: List<Row>) -> List<Row> { rows.filter(row => row.1 != 0) }
+
+fn Model.open_account(self, fisher: Fisher) -> List<Row> {
+  unless_zero([
+    ("Held for {fisher.name}", @held(fisher)),
+    ("{fisher.name} has to repay", @owed(fisher)),
+  ])
+}
+
+fn Model.account(self, fisher: Fisher) -> List<Row> {
+  own = @shares.filter(share => share.fisher == fisher)
+  repaid = own.sum(share => share.repaid)
+  lent = @loans.filter(loan => loan.fisher == fisher).sum(loan => loan.amount)
+  loans: List<Row> = [
+    ("Advanced to {fisher.name}", lent),
+    ("Repaid from shares", repaid),
+    ("Repaid in cash", lent - repaid - @owed(fisher)),
+    ("Still to repay", @owed(fisher)),
+  ]
+  block(fisher, own.sum(share => share.amount), repaid, @held(fisher)) + loans
+}
 
 fn Model.oldest_first(self) -> List<Int> {
   List.filled_by(@trips.size, at => Int(at)).sorted_by(at => (@trips[at].on, at))
@@ -163,6 +287,7 @@ fn Model.agree(edit self, on: Int, deal: Deal) -> (Action, List<Row>?) {
     engine: stake(deal.engine.text),
     canoe: stake(deal.canoe.text),
     coin: deal.coin * 3 + 1,
+    advances: deal.advance_ninths.map(ninths => portion("{ninths}/9")),
   }
 
   (
@@ -182,7 +307,11 @@ fn Model.sail(edit self, sheet: Int, outing: Outing) -> (Action, List<Row>?) {
     other_costs: [item("ice", 9)],
     cash: [item("fatou", cash)],
     credit: [item("awa", outing.awa * 67), item("fatou", outing.fatou * 67)],
+    away: outing.away.map(fisher => name(fisher.name)),
   }
+
+  for fisher in crew { _ = @fishers.push_unique(fisher) }
+  if not outing.away.all(fisher => @fishers.has(fisher)) { return (:trip(landing), none) }
 
   var in_force: (Int, Deal)? = none
   for (from, deal) in @deals {
@@ -206,7 +335,8 @@ fn Model.sail(edit self, sheet: Int, outing: Outing) -> (Action, List<Row>?) {
     ("ice", 9),
   ]
   @receive(at, cash, edit rows)
-  (:trip(landing), some(rows + @trips[at].open_items()))
+  shares = @settle(at, rows, outing.on, outing.away)
+  (:trip(landing), some(rows + @trips[at].open_items() + blocks(shares)))
 }
 
 // `next` is the number that the book's next sheet will have.
@@ -222,22 +352,23 @@ fn ModelTrip.due(self, buyer: Buyer, on: Int, trip: Int?) -> Int {
   if is_meant and on >= @on { @owes(buyer) } else { 0 }
 }
 
-fn Model.pay(edit self, buyer: Buyer, sum: Sum, on: Int, trip: Int?) -> (Action, List<Row>?) {
+fn Model.pay(
+  edit self,
+  buyer: Buyer,
+  sum: Sum,
+  on: Int,
+  trip: Int?,
+  away: [Fisher],
+) -> (Action, List<Row>?) {
   due = @trips.sum(each_trip => each_trip.due(buyer, on, trip))
-  amount = match sum {
-    :fixed(units) => units * 41
-    :all_but_a_franc => max(due - 1, 0)
-    :all => due
-    :a_franc_too_much => due + 1
-  }
-
+  amount = sum.against(due)
   is_unclear = trip is none
     and @trips.any(
       each_trip => each_trip.owes(buyer) > 0
         and each_trip.on <= on < (each_trip.written_off.get(buyer) else 0)
     )
 
-  var receipts = List<(Int, List<Row>)>(), left = amount
+  var receipts = List<(Int, List<Row>)>(), shares = List<Share>(), left = amount
   for at in @oldest_first() {
     paid = min(@trips[at].due(buyer, on, trip), left)
     if paid == 0 { continue }
@@ -245,6 +376,7 @@ fn Model.pay(edit self, buyer: Buyer, sum: Sum, on: Int, trip: Int?) -> (Action,
     left -= paid
     var receipt: List<Row> = [@trips[at].heading("For the trip"), @trips[at].aboard()]
     @receive(at, paid, edit receipt)
+    shares.append(@settle(at, receipt, on, away))
     receipts.push((at, receipt))
   }
 
@@ -252,8 +384,11 @@ fn Model.pay(edit self, buyer: Buyer, sum: Sum, on: Int, trip: Int?) -> (Action,
   var rows: List<Row> = [("{buyer.name} paid", amount)]
   for (at, receipt) in receipts { rows.append(receipt + @trips[at].open_items()) }
 
-  payment = Payment { date: day(on), buyer: name(buyer.name), amount, trip }
-  (:payment(payment), if amount > 0 and left == 0 and not is_unclear { some(rows) } else { none })
+  names = away.map(fisher => name(fisher.name))
+  payment = Payment { date: day(on), buyer: name(buyer.name), amount, trip, away: names }
+  is_allowed =
+    amount > 0 and left == 0 and not is_unclear and away.all(fisher => @fishers.has(fisher))
+  (:payment(payment), if is_allowed { some(rows + blocks(shares)) } else { none })
 }
 
 fn Model.write_off(edit self, buyer: Buyer, on: Int, sheet: Int) -> (Action, List<Row>?) {
@@ -269,12 +404,47 @@ fn Model.write_off(edit self, buyer: Buyer, on: Int, sheet: Int) -> (Action, Lis
   (action, if is_allowed { some(rows + @trips[at].open_items()) } else { none })
 }
 
+fn transfer(fisher: Fisher, amount: Int, on: Int) -> Transfer {
+  Transfer { date: day(on), fisher: name(fisher.name), amount }
+}
+
+// The rows of a fisher's own sheet, unless its amount is nothing or above `most`.
+fn Model.own_sheet(self, words: Str, fisher: Fisher, amount: Int, most: Int) -> List<Row>? {
+  if not (0 < amount <= most) { return none }
+  unless_zero([("{words} {fisher.name}", amount)]) + @open_account(fisher)
+}
+
+fn Model.advance(edit self, fisher: Fisher, amount: Int, on: Int) -> (Action, List<Row>?) {
+  _ = @fishers.push_unique(fisher)
+  @loans.push(Loan { fisher, on, amount, unpaid: amount })
+  most = if @deals.is_empty() { 0 } else { amount }  // Only an agreement starts a boat.
+  (:advance(transfer(fisher, amount, on)), @own_sheet("Advanced to", fisher, amount, most))
+}
+
+fn Model.repay(edit self, fisher: Fisher, sum: Sum, on: Int) -> (Action, List<Row>?) {
+  most = @owed(fisher, on)
+  amount = sum.against(most)
+  @pay_back(fisher, on, amount)
+  (:repayment(transfer(fisher, amount, on)), @own_sheet("Repaid by", fisher, amount, most))
+}
+
+fn Model.hand_over(edit self, fisher: Fisher, sum: Sum, on: Int) -> (Action, List<Row>?) {
+  most = @held(fisher)
+  amount = sum.against(most)
+  @handovers.push((fisher, amount))
+  (:handover(transfer(fisher, amount, on)), @own_sheet("Handed over to", fisher, amount, most))
+}
+
 fn Model.totals(self) -> List<Row> {
-  [
+  of_trips: List<Row> = [
     ("Losses carried forward", @trips.sum(trip => trip.loss())),
     ("Expected from buyers", @trips.sum(trip => trip.expected())),
     ("Remainders in the box", @trips.sum(trip => trip.remainder())),
   ]
+  of_trips + unless_zero([
+    ("Held for fishers", @fishers.sum(fisher => @held(fisher))),
+    ("Advances to be repaid", @fishers.sum(fisher => @owed(fisher))),
+  ])
 }
 
 fn Model.status(self) -> List<Row> {
@@ -284,7 +454,7 @@ fn Model.status(self) -> List<Row> {
     if not open.is_empty() { rows.append([@trips[at].heading("Trip")] + open) }
   }
 
-  rows + @totals()
+  rows + @fishers.flat_map(fisher => @open_account(fisher)) + @totals()
 }
 
 // Reads back every amount on a sheet, and the lines that say which trip and crew it's for.
@@ -329,14 +499,18 @@ pub fn Cooperative.take_step(edit self, hull: Hull, step: Step) -> (Action, List
   (action, expected) = match step {
     :agree(on, deal) => next.agree(on, deal)
     :sail(outing) => next.sail(number, outing)
-    :pay(buyer, sum, on, target) => next.pay(
+    :pay(buyer, sum, on, target, away) => next.pay(
       buyer,
       sum,
       on.map(given => Int(given)) else 9,
       target.map(given => before.sheet_of(given, number)),
+      away,
     )
     :write_off(buyer, on, target) =>
       next.write_off(buyer, on.map(given => Int(given)) else 9, before.sheet_of(target, number))
+    :advance(fisher, size, on) => next.advance(fisher, size * 59, on)
+    :repay(fisher, sum, on) => next.repay(fisher, sum, on)
+    :hand_over(fisher, sum, on) => next.hand_over(fisher, sum, on)
     :cancel_latest => (Action.cancel(latest else 0), some(List<Row>()))
     :cancel(target) => (Action.cancel(before.sheet_of(target, number)), some(List<Row>()))
   }
@@ -362,9 +536,15 @@ pub fn Cooperative.status(self, hull: Hull) -> List<Row>? {
   if @standing.any(stands => stands.hull == hull) { @boats[Int(hull)].status() } else { none }
 }
 
+// What account should print, or none if he isn't one of the boat's fishers.
+pub fn Cooperative.account(self, hull: Hull, fisher: Fisher) -> List<Row>? {
+  boat = @boats[Int(hull)]
+  if boat.fishers.has(fisher) { boat.account(fisher) } else { none }
+}
+
 pub fn Cooperative.accounts_for_every_franc(self, hull: Hull) -> Bool {
   rows = @standing.filter(stands => stands.hull == hull).flat_map(stands => stands.rows)
-  spent = total_of(rows, ["To this", "To the loss", "The ", "moussa", "ibou", "pape"])
+  spent = total_of(rows, ["To this", "To the loss", "The ", "moussa,", "ibou,", "pape,"])
   total_of(rows, ["Cash received"]) == spent + @boats[Int(hull)].totals()[2].1
 }
 
@@ -379,6 +559,7 @@ pub fn long_season(seed: u64) -> List<(Hull, Step)> {
   for at in 0..60 {
     hull = if at < 2 { Hull.all[at] } else if rng.chance(0.75) { Hull.jamm } else { Hull.ndar }
     steps.push((hull, if at < 2 { :agree(1 + at, any_deal(edit rng)) } else { any_step(edit rng) }))
+    if at >= 2 and rng.chance(0.5) { steps.push((hull, any_extra_step(edit rng))) }
   }
 
   steps
@@ -392,6 +573,25 @@ fn any_deal(edit rng: Rng) -> Deal {
     ninths: rng.below(10),
     half_fuel: rng.chance(0.5),
     coin: rng.below(10),
+    advance_ninths: if rng.chance(0.7) { some(rng.below(10)) } else { none },
+  }
+}
+
+fn any_sum(edit rng: Rng) -> Sum {
+  sums: List<Sum> = [:fixed(rng.below(10)), :all_but_a_franc, :all, :a_franc_too_much]
+  pick(edit rng, sums)
+}
+
+fn any_away(edit rng: Rng) -> List<Fisher> { Fisher.all.filter(_ => rng.chance(0.2)) }
+
+// These have cancellations of their own, or they'd use up the few that a season has.
+fn any_extra_step(edit rng: Rng) -> Step {
+  (on, fisher) = (rng.between(1, 4), pick(edit rng, Fisher.all))
+  match rng.below(5) {
+    0 => :repay(fisher, any_sum(edit rng), on)
+    1 => :hand_over(fisher, any_sum(edit rng), on)
+    2 => :cancel_latest
+    else => :advance(fisher, rng.below(10), on)
   }
 }
 
@@ -405,8 +605,8 @@ fn any_step(edit rng: Rng) -> Step {
     3 => :write_off(buyer, some(on), target)
     4 => :write_off(buyer, none, target)
     5..=10 => {
-      sums: List<Sum> = [:fixed(rng.below(10)), :all_but_a_franc, :all, :a_franc_too_much]
-      :pay(buyer, pick(edit rng, sums), some(on), if rng.chance(0.3) { some(target) } else { none })
+      trip = if rng.chance(0.3) { some(target) } else { none }
+      :pay(buyer, any_sum(edit rng), some(on), trip, any_away(edit rng))
     }
     else => :sail(Outing {
       on,
@@ -415,6 +615,7 @@ fn any_step(edit rng: Rng) -> Step {
       cash: rng.below(10) * rng.below(2),
       awa: rng.below(10),
       fatou: rng.below(4),
+      away: any_away(edit rng),
     })
   }
 }

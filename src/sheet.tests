@@ -1,6 +1,6 @@
 // Compares the printed sheets with a plain model of the rules, over generated seasons.
 import ./book { Book }
-import ./model { Cooperative, Deal, Hull, Step, long_season, rows_of }
+import ./model { Cooperative, Deal, Fisher, Hull, Step, long_season, rows_of }
 import ./samples { name }
 
 // Enters the steps in a book, and returns the sheets that it printed.
@@ -25,6 +25,10 @@ fn check_season(steps: [(Hull, Step)]) -> List<Text> {
     expected = cooperative.status(hull) else continue
     final_book.each_boat(name(hull.name), found => {
       expect rows_of(status_text(found)) == expected
+      for fisher in Fisher.all {
+        rows = found.accounts.get(fisher.name).map(own => rows_of(account_text(found.name, own)))
+        expect rows == cooperative.account(hull, fisher)
+      }
     })
   }
 
@@ -43,7 +47,7 @@ test "the sheets match a plain model, and account for every franc" (
 test "long seasons match the model too" (seed: u64) { _ = check_season(long_season(seed)) }
 
 test "long seasons reach the cases that short ones miss" {
-  printed = List.filled_by(5, seed => u64(seed)).flat_map(seed => check_season(long_season(seed)))
+  printed = List.filled_by(12, seed => u64(seed)).flat_map(seed => check_season(long_season(seed)))
   expect printed.any(text => text.count("For the trip of") >= 4)
   expect printed.any(text => text.count("To the loss of") >= 2 and text.contains("payment of"))
   expect printed.any(
@@ -51,4 +55,9 @@ test "long seasons reach the cases that short ones miss" {
   )
   expect printed.any(text => text.contains("ndar, payment of"))
   expect printed.any(text => text.contains("That was the payment"))
+  expect printed.any(text => text.count("Shared out") >= 2 and text.contains("Repaid to the owner"))
+  expect printed.any(text => text.contains("payment of") and text.count("Shares of") >= 2)
+  for words in ["Repaid by", "Handed over to", "That was the advance"] {
+    expect printed.any(text => text.contains(words))
+  }
 }
