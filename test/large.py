@@ -20,17 +20,18 @@ def amount(printed, words):
     return int(line.split("..")[-1].strip(". F").replace(" ", ""))
 
 
+def enter(boat, **action):
+    global sheets
+    sheets += 1
+    print(json.dumps(dict(sheet=sheets, boat=f"Boat {boat}", action=action)), file=book)
+
+
 agreement = dict(fuel="100%", food="100%", recovery="25%", net="1/3", engine="1 part",
                  canoe="1 part", coin=25)
 crew = [dict(name=f"Fisher {n}", parts="1") for n in range(10)]
 first_day = datetime.date(2010, 1, 1)
 sheets = 0
 with open("catch.book", "w") as book:
-    def enter(boat, **action):
-        global sheets
-        sheets += 1
-        print(json.dumps(dict(sheet=sheets, boat=f"Boat {boat}", action=action)), file=book)
-
     for boat in range(BOATS):
         enter(boat, agreement=dict(date=str(first_day), agreement=agreement))
 
@@ -74,6 +75,21 @@ run("pay", "Boat 29", "Awa", "1", "--date", date,
     refusal=f"Awa's debt for sheet {sheets - 1} was written off after {date};"
             " give --trip to say which trip the payment is for")
 
+# Every one of those hands is away, and the last has an advance.
+share = 9 * 10**18 // 20000
+run("advance", "Boat 7", "Hànd (19999)", "1",
+    refusal=f"Hànd (19999) looks like Hand (19999); {advice}")
+run("advance", "Boat 7", "Hand (19999)", str(10**17))
+away = [word.replace("--crew", "--away") for word in crowd]
+landed = run("trip", "Boat 7", *crowd, *away, "--fuel", "0", "--food", "0",
+             "--cash", f"Fatou={10**17}")
+held = 10**17 // 20000 // 2
+assert landed.count("Shares of") == 20000 and amount(landed, "Held for fishers") == 10**17 - held
+assert run("status", "Boat 7").count("Held for Hand") == 20000
+run("hand-over", "Boat 7", "Hand (19999)", str(held))
+run("repay", "Boat 7", "Hand (19999)", str(10**17 - held))
+assert amount(run("account", "Boat 7", "Hand (19999)"), "Handed over") == share + held
+
 # With the finest portions, 92,234 people with 1000 parts each are one too many to add up.
 run("agree", "Ark", "--net", "0.1%", "--engine", "0.1%", "--canoe", "0.1%", "--recovery", "0%")
 hands = [f"h{n}:1000" for n in range(92234)]
@@ -81,3 +97,23 @@ lists = [word for n in range(1, len(hands), 5000) for word in ("--crew", ",".joi
 trip = ["trip", "Ark", "--fuel", "0", "--food", "0", "--cash", f"Fatou={10**18}", *lists]
 run(*trip, "--crew", hands[0], refusal="there are too many parts to add up")
 assert amount(run(*trip), "h1, 1000 parts") == 997 * 10**15 // 92233
+
+# In another book, each of one boat's fishers borrows every day, and more than his shares repay.
+sheets = 0
+with open("catch.book", "w") as book:
+    enter(0, agreement=dict(date=str(first_day), agreement=agreement))
+    for day in range(DAYS):
+        date = str(first_day + datetime.timedelta(day))
+        for hand in crew:
+            enter(0, advance=dict(date=date, fisher=hand["name"], amount=10000))
+        enter(0, trip=dict(date=date, crew=crew, fuel=0, food=0, other_costs=[], away=["Fisher 3"],
+                           cash=[dict(name="Fatou", amount=18000)],
+                           credit=[dict(name="Awa", amount=18000)]))
+
+# Each share is 1 000 F, on the day and late, and half of it repays advances.
+assert amount(run("pay", "Boat 0", "Awa", str(DAYS * 18000)), "Repaid to the owner") == DAYS * 5000
+handed = run("hand-over", "Boat 0", "Fisher 3", str(DAYS * 500))
+assert amount(handed, "Fisher 3 has to repay") == DAYS * 9000
+run("repay", "Boat 0", "Fisher 3", str(DAYS * 9000))
+assert amount(run("account", "Boat 0", "Fisher 3"), "Still to repay") == 0
+assert amount(run("status"), "Advances to be repaid") == 9 * DAYS * 9000
