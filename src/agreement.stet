@@ -49,8 +49,27 @@ pub fn Agreement.food_cost(self, spent: Francs) -> Francs { @food.of_francs(spen
 
 // The most that a fisher's new share repays of his advances.
 pub fn Agreement.repayment_limit(self, share: Francs) -> Francs {
+  claim result == @repayable(share) and result <= share
+
+  // No share gives up more than the agreed portion, or a whole coin less.
+  claim if @advances is some(agreed) {
+    result * agreed.denominator <= share * agreed.numerator < (result + @coin) * agreed.denominator
+  } else {
+    result * 2 <= share < (result + @coin) * 2
+  }
+
   portion = @advances else Portion { numerator: 1, denominator: 2 }
   portion.of_francs(share) / @coin * @coin
+}
+
+pub spec fn Agreement.repayable(self, share: Int) -> Int {
+  exact = if @advances is some(agreed) {
+    share * agreed.numerator / agreed.denominator
+  } else {
+    share / 2
+  }
+
+  exact / @coin * @coin
 }
 
 // Everyone who shares in a trip: the net, the engine, the canoe, and then the crew as it's listed.
