@@ -24,6 +24,12 @@ pub spec fn shares_in(receipts: [Receipt], key: Str) -> Int {
   receipts.sum(receipt => share_in(receipt, key, receipt.terms.crew.size))
 }
 
+pub spec fn was_aboard(receipts: [Receipt], key: Str) -> Bool {
+  any receipt in receipts {
+    any hand in receipt.terms.crew { hand.name.key() == key }
+  }
+}
+
 // Each share goes by its own trip's agreement, and is rounded by itself.
 pub spec fn repayable(receipts: [Receipt], key: Str) -> Int {
   receipts.sum(receipt => repayable_in(receipt, key, receipt.terms.crew.size))
@@ -36,10 +42,12 @@ pub fn earnings_from(receipts: [Receipt]) -> Map<Text, Earnings> {
     (result.get(key)?.repayment_limit else 0) == repayable(receipts, key)
   }
 
+  claim every key: Text { result.has(key) == was_aboard(receipts, key) }
   claim every _, earned in result { earned.repayment_limit <= earned.amount }
 
   var by_fisher = Map<Text, Earnings>()
   for done, receipt in receipts {
+    invariant every key: Text { by_fisher.has(key) == was_aboard(receipts[..done], key) }
     invariant every key: Text {
       (by_fisher.get(key)?.amount else 0) == shares_in(receipts[..done], key)
     }
@@ -49,6 +57,12 @@ pub fn earnings_from(receipts: [Receipt]) -> Map<Text, Earnings> {
     }
 
     for at, hand in receipt.terms.crew {
+      invariant every key: Text {
+        by_fisher.has(key)
+          == (was_aboard(receipts[..done], key)
+            or any i in 0..at { receipt.terms.crew[i].name.key() == key })
+      }
+
       invariant every key: Text {
         (by_fisher.get(key)?.amount else 0)
           == shares_in(receipts[..done], key) + share_in(receipt, key, at)

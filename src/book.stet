@@ -301,6 +301,19 @@ fn breaks_the_rules(line: Int) -> Damaged {
 }
 
 fn apply(edit boat: Boat, entry: Entry) -> Outcome fails Refusal | Unshareable {
+  // Whenever money is shared, on the day or late, the shares go into the fishers' accounts.
+  claim if succeeds and entry.action is :trip(landing) {
+    result is :landed(_, receipt, withheld) and every key: Text {
+      boat.has_settled(old boat, key, [receipt], landing.date, landing.away, withheld.get(key))
+    }
+  }
+
+  claim if succeeds and entry.action is :payment(payment) {
+    result is :paid(_, receipts, withheld) and every key: Text {
+      boat.has_settled(old boat, key, receipts, payment.date, payment.away, withheld.get(key))
+    }
+  }
+
   match entry.action {
     :agreement(dated) => {
       boat.agree(dated)
