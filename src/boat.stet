@@ -257,7 +257,6 @@ pub fn Boat.collect(edit self, payment: Payment) -> List<Receipt> {
 
     // Of all the debts, only this buyer's amounts change, and they fall by what's planned.
     invariant every at, trip in @trips { trip.has_debts_of((old @trips)[at], but_for: buyer) }
-    invariant every at, trip in @trips { trip.keeps_write_off_of((old @trips)[at], buyer) }
     invariant every at, trip in @trips {
       trip.owed_by(buyer) == (old @trips)[at].owed_by(buyer) - planned(plan[..done], at)
     }
@@ -267,6 +266,9 @@ pub fn Boat.collect(edit self, payment: Payment) -> List<Receipt> {
     }
 
     invariant owed(@trips, buyer) == owed(old @trips, buyer) - plan[..done].sum(paid => paid.amount)
+
+    // A debt that's paid in part stays written off, or expected, as it was.
+    invariant every at, trip in @trips { trip.keeps_write_off_of((old @trips)[at], buyer) }
 
     // The prover can find this one, but only by its longer search.
     invariant received(@trips) == received(old @trips) + plan[..done].sum(paid => paid.amount)
