@@ -1408,6 +1408,7 @@ test "every command uses the book that --book names, and only agree starts one" 
 }
 
 test "two commands at once act as if one ran after the other" with scenarios {
+  set_time_limit(120s)
   (first, second) =
     (each(Sample.all), each(Sample.pay, Sample.repay, Sample.hand_over, Sample.cancel))
   with_tool(() => {
