@@ -1,10 +1,11 @@
 # Notes
 
 ## Open questions for the owner
-- Can an older book's `Ibou 2` get an advance? For now he can't: an advance's name has to pass the rules for a crew name even if the boat has it, and the ticket leaves `advance` out of the commands that accept him.
+- May upkeep spend the remainder of a trip on which a buyer still owes? The ticket takes every trip's, but that clashes with rule 5, so for now that remainder waits until the trip is paid in full. Three equal hands with a 100 F coin and 250 F get nothing yet, and the buyer's last 50 F gives them 100 F each. Had the 250 F been spent, each would be a whole coin short.
+- Should a write-off free its trip's remainder for upkeep? For now it doesn't, since the debt can still be paid. So the remainder of a trip with a discount stays in the box for good. Freeing it means bending rule 5, or making a write-off final.
 
 ## Rules that must always hold
-1. Every franc received goes to an expense, a share or a recorded remainder.
+1. Every franc received goes to an expense, a share or a recorded remainder, which is in the box or was spent on upkeep.
 2. Late money is shared under the crew list and the agreement of the trip that earned it.
 3. Recovering old losses never takes more than the agreed portion of a good trip.
 4. No expense is paid twice, and no buyer pays more than was owed.
@@ -13,6 +14,7 @@
 7. A book that an earlier version could open still opens, prints the same sheets, and can have its debts paid. So a rule that's added later only judges new entries.
 8. Every franc of a fisher's shares is handed to him, is held for him, or repays his own advances.
 9. Nobody repays more than he was advanced, and no share gives up more than the agreed portion.
+10. The remainders in the box fall by exactly what an upkeep sheet says was spent.
 
 ## Other rules that a user would notice
 - Costs aren't a loss while a buyer still owes enough to cover them. Only what the trip's own sales can't cover is carried forward. If the debt is written off, those costs become a loss.
@@ -20,7 +22,8 @@
 - Late money pays old losses too, by the portion of the trip that earned it, and only for trips before that one.
 - A loss belongs to the boat. A new hand helps to pay for a bad trip that he wasn't on, and no boat pays for another.
 - A written-off debt that's paid after all goes to those who were aboard its trip, even if that trip lost money. Later crews who covered the loss aren't paid back.
-- Remainders stay recorded under their trip, and no command spends them.
+- Remainders stay recorded under their trip until an upkeep spends them. It takes those of the trips that are already entered, are dated on or before its day, and have no debt left, however small and even if it's written off. A debt counts as paid once the payment is entered, whatever its date. An upkeep with nothing to take is refused.
+- Upkeep is never a trip's cost or a loss, and doesn't touch money that's held for fishers.
 - The sheets are in English. All of their words are in src/sheet.stet.
 - A trip or a payment that's entered twice counts twice, since a boat can land twice in a day. The bookkeeper has to notice, and cancel the second.
 - An edit by hand is only noticed if it makes a line break a rule. A changed amount, or last lines that were cut off, change the figures with no warning.
@@ -38,12 +41,12 @@
 - What's left of an absent fisher's shares is held in the box, and never repays an advance. `--away` only counts for its own sheet, and may name a fisher twice, or one who gets nothing.
 - An advance, a repayment or a handover of 0 F is refused, and so is more than the fisher can repay on that day or has held. A handover's date changes no figure.
 - Accounts, and the sheets of advances, repayments and handovers, spell a name as on its first standing sheet. History and cancellations spell it as it was typed, as they do a buyer's.
-- Canceling an advance, a repayment or a handover says that its money has to come back, as for a payment.
+- Canceling an advance, a repayment, a handover or an upkeep says that its money has to come back, as for a payment. A canceled upkeep's remainders are back in the box.
 - Names match whatever their case and spacing, but accents count. They can't have a comma, a colon or an equals sign. A new boat, a new advance's fisher, and a new trip's crew, buyers and costs can't have an invisible character, such as a zero-width space.
 - Two different names are twins if they'd match with their accents and apostrophes (' and ’) left out, like N'Diaye, N’Diaye and Ndiaye. An accent is any visible mark that Unicode sets on a letter, which includes Arabic's vowel marks. Ŋ is a letter of its own.
 - A new trip or advance is refused if a name that's new to the boat is the twin of one on the boat's standing trips and advances, or on that trip. Fishers are compared with fishers, and buyers with buyers, whether cash or credit. Costs aren't compared. A name that the boat already has in that role is never refused as a twin.
 - A new boat is refused if it's the twin of a boat with a standing sheet.
-- A crew member's name begins with a letter, is on one line, and has only letters, digits, spaces, apostrophes, hyphens, points and parentheses. None of its words begins with a digit or a point. That goes for every new trip and advance, so an older book's `Ibou 2` needs a name such as `Ibou (2)` to sail again or to borrow, and still gets his late money. Nobody is in a crew twice.
+- A crew member's name begins with a letter, is on one line, and has only letters, digits, spaces, apostrophes, hyphens, points and parentheses. None of its words begins with a digit or a point. That goes for every new trip and advance, so an older book's `Ibou 2` needs a name such as `Ibou (2)` to sail again, borrows under that name, and still gets his late money. Nobody is in a crew twice.
 - The gear's portions have to leave something over, and somebody has to have a part.
 - Amounts are whole francs, and may have spaces between thousands. A boat's costs, sales and advances together have to fit in 63 bits.
 - A percentage has at most one decimal, and a fraction's denominator is at most 1000. Parts run from 0 to 1000, with at most two decimals. These keep the arithmetic exact.
