@@ -503,6 +503,8 @@ fn recover_losses(edit trips: List<Trip>, count: Size, limit: Francs) -> List<Re
 // The losses that the boat carries forward.
 pub fn Boat.losses(self) -> Francs { @trips.sum(trip => trip.loss()) }
 
+pub fn Boat.remainders(self) -> Francs { @trips.sum(trip => trip.remainder) }
+
 pub fn Boat.fishers(self) -> List<Name> { @accounts.map((_, account) => account.name) }
 
 pub fn Boat.account_of(self, fisher: Name) -> read Account {

@@ -307,7 +307,7 @@ fn Page.totals(edit self, boat: Boat) {
   @heading("{boat.name}, all trips together")
   @money("  Losses carried forward", boat.losses())
   @money("  Expected from buyers", boat.trips.sum(trip => trip.expected()))
-  @money("  Remainders in the box", boat.trips.sum(trip => trip.remainder()))
+  @money("  Remainders in the box", boat.remainders())
   accounts = boat.accounts.values()
   @money_if_any("  Held for fishers", accounts.sum(account => account.shares.held))
   @money_if_any("  Advances to be repaid", accounts.sum(account => account.owed()))

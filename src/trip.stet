@@ -79,10 +79,12 @@ pub type Trip {
   pub readonly to_costs: Francs = 0,
   pub readonly to_old_losses: Francs = 0,
   pub readonly pot: Francs = 0,
+  pub readonly remainder: Francs = 0,   // What's still in the box, of the pot.
   pub readonly recovered: Francs = 0,   // What later trips have paid of this one's costs.
   pub readonly debts: Map<Text, Debt>,  // By the key of the buyer's name.
 }
   claim @received == @to_costs + @to_old_losses + @pot
+  claim @remainder == @terms.split.remainder(@pot)
 
   // No cost is paid twice.
   claim @to_costs + @recovered <= @costs
@@ -155,7 +157,6 @@ spec fn bought_by(sales: [Item], buyer_key: Str) -> Int {
 }
 
 pub fn Trip.uncovered(self) -> Francs { @costs - @to_costs - @recovered }
-pub fn Trip.remainder(self) -> Francs { @terms.split.remainder(@pot) }
 
 // What buyers owe, and are expected to pay.
 pub fn Trip.expected(self) -> Francs {
@@ -278,7 +279,7 @@ pub fn Trip.receive(edit self, amount: Francs, take recoveries: List<Recovery>) 
   claim identical(result.terms, @terms) and result.amount == amount
   claim result.profit == max(@received - @costs, 0) - max(old @received - @costs, 0)
   claim result.to_costs == @to_costs - old @to_costs and result.recoveries == old recoveries
-  claim result.old_remainder == (old self).remainder() and result.remainder == @remainder()
+  claim result.old_remainder == old @remainder and result.remainder == @remainder
 
   // However late the cash is, it's shared by this trip's own weights.
   claim result.payouts == @terms.split.payouts(old @pot, @pot)
@@ -289,7 +290,7 @@ pub fn Trip.receive(edit self, amount: Francs, take recoveries: List<Recovery>) 
   receipt = Receipt {
     terms: @terms,
     amount,
-    old_remainder: @remainder(),
+    old_remainder: @remainder,
     to_costs,
     profit: @profit_from(amount),
     recoveries,
@@ -301,5 +302,6 @@ pub fn Trip.receive(edit self, amount: Francs, take recoveries: List<Recovery>) 
   @to_costs += to_costs
   @to_old_losses += to_old_losses
   @pot = pot
+  @remainder = receipt.remainder
   receipt
 }
