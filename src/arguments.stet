@@ -26,6 +26,7 @@ pub type Command =
   | advance(boat: Name, name: FisherName, francs: Amount, When)  // lend money to a fisher
   | repay(boat: Name, name: Name, francs: Amount, When)  // take cash back for a fisher's advances
   | hand_over(boat: Name, name: Name, francs: Amount, When)  // give out a fisher's held money
+  | upkeep(boat: Name, When)  // spend the remainders of paid-up trips, up to --date, on the boat
   | cancel(boat: Name, sheet: Int)  // take back a boat's latest sheet, if it was a mistake
   | status(boat: Name?)  // print the losses and debts that are open, for one boat or all
   | account(boat: Name, name: Name)  // print a fisher's shares and advances

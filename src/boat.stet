@@ -36,6 +36,7 @@ pub type Refusal =
   | empty_transfer
   | more_than_advanced(repayment: Transfer, owed: Francs)
   | more_than_held(handover: Transfer, held: Francs)
+  | no_remainders(date: time.Date, waiting: Francs)
 
 pub type Boat {
   pub readonly name: Name,
@@ -504,6 +505,22 @@ fn recover_losses(edit trips: List<Trip>, count: Size, limit: Francs) -> List<Re
 pub fn Boat.losses(self) -> Francs { @trips.sum(trip => trip.loss()) }
 
 pub fn Boat.remainders(self) -> Francs { @trips.sum(trip => trip.remainder) }
+pub fn Boat.spent_on_upkeep(self) -> Francs { @trips.sum(trip => trip.to_upkeep) }
+
+// Takes the spare remainders of the trips up to this day out of the box. Returns their total.
+pub fn Boat.spend_remainders(edit self, date: time.Date) -> Francs {
+  amount = @trips.sum(trip => if trip.terms.date <= date { trip.spare_remainder() } else { 0 })
+  if amount == 0 {
+    waiting = @trips.sum(trip => if trip.terms.date <= date { trip.remainder } else { 0 })
+    fail Refusal.no_remainders(date, waiting)
+  }
+
+  for edit trip in @trips {
+    if trip.terms.date <= date { trip.spend_remainder() }
+  }
+
+  amount
+}
 
 pub fn Boat.fishers(self) -> List<Name> { @accounts.map((_, account) => account.name) }
 

@@ -142,3 +142,26 @@ test "a debt that's written off is carried forward, and only paid by naming its 
   expect boat.collect(awa_pays(600)) fails Refusal.more_than_owed(_, 0)
   expect boat.collect(awa_pays(600, trip: 2))[0].to_costs == 600 and boat.losses() == 400
 }
+
+test "upkeep goes by the trips' dates, and one that's entered afterward waits for the next" {
+  var boat = jamm()
+  _ = boat.land(2, landing(9, fuel: 0, cash: 401))
+  _ = boat.land(3, landing(5, fuel: 0, cash: 402))
+  expect boat.spend_remainders(day(4)) fails Refusal.no_remainders(_, 0)
+  expect boat.spend_remainders(day(5)) == 2 and boat.remainders() == 1
+
+  _ = boat.land(5, landing(1, fuel: 0, cash: 403))
+  expect boat.remainders() == 4 and boat.spent_on_upkeep() == 2
+  expect boat.spend_remainders(day(9)) == 4
+  expect boat.remainders() == 0 and boat.spent_on_upkeep() == 6 and boat.losses() == 0
+}
+
+test "a remainder waits for the last franc of the last buyer" {
+  var boat = jamm()
+  _ = boat.land(2, Landing { ..landing(1, fuel: 0), credit: [item("Awa", 401), item("Fatou", 1)] })
+  _ = boat.collect(awa_pays(401))
+  expect boat.spend_remainders(day(28)) fails Refusal.no_remainders(_, 1)
+
+  _ = boat.collect(Payment { ..awa_pays(1), buyer: name("Fatou") })
+  expect boat.spend_remainders(day(28)) == 2
+}

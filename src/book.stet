@@ -10,9 +10,10 @@ import ./agreement { Unshareable }
 import ./boat { Boat, Dated, Payment, Refusal, Transfer }
 import ./trip { Debt, Landing, Receipt }
 import ./twins { Twins }
-import ./units { Name }
+import ./units { Francs, Name }
 
 pub data WriteOff { date: time.Date, buyer: Name, trip: Int }
+pub data Upkeep { date: time.Date }
 
 pub type Action =
   | agreement(Dated)
@@ -23,6 +24,7 @@ pub type Action =
   | advance(Transfer)
   | repayment(Transfer)
   | handover(Transfer)
+  | upkeep(Upkeep)
 
 // An entry has its sheet's number, so that a line that goes missing is noticed.
 pub data Entry { sheet: Int, boat: Name, action: Action }
@@ -39,6 +41,7 @@ pub type Outcome =
   | advanced(Transfer)
   | repaid(Transfer)
   | handed_over(Transfer)
+  | spent(Upkeep, Francs)
 
 // All that a sheet says. `boat` is as it stood just afterward.
 pub data Sheet { number: Int, boat: Boat, outcome: Outcome, canceled_by: Int? = none }
@@ -342,6 +345,7 @@ fn apply(edit boat: Boat, entry: Entry) -> Outcome fails Refusal | Unshareable {
       boat.hand_over(handover)
       :handed_over(handover)
     }
+    :upkeep(upkeep) => :spent(upkeep, boat.spend_remainders(upkeep.date))
     :cancel(_) => panic("a cancellation isn't replayed")
   }
 }

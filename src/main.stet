@@ -6,7 +6,7 @@ import time
 import ./agreement { Unshareable }
 import ./arguments { Amount, Arguments, When }
 import ./boat { Refusal, Transfer }
-import ./book { Action, Book, Damaged, Mistake }
+import ./book { Action, Book, Damaged, Mistake, Upkeep }
 import ./messages
 import ./sheet
 import ./trip
@@ -32,6 +32,7 @@ spec fn day_it_happened(action: Action) -> time.Date? {
     :payment(payment) => payment.date
     :write_off(asked) => asked.date
     :advance(cash) | :repayment(cash) | :handover(cash) => cash.date
+    :upkeep(upkeep) => upkeep.date
     :agreement(_) | :cancel(_) => none
   }
 }
@@ -118,6 +119,7 @@ fn run(given: Arguments) {
     :repay(boat, fisher, amount, when) => (boat, Action.repayment(transfer(fisher, amount, when)))
     :hand_over(boat, fisher, amount, when) =>
       (boat, Action.handover(transfer(fisher, amount, when)))
+    :upkeep(boat, when) => (boat, Action.upkeep(Upkeep { date: day_so_far(when.date) }))
     :cancel(boat, number) => (boat, Action.cancel(number))
     :status(boat) => {
       var pages = List<Text>()

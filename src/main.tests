@@ -366,11 +366,12 @@ fn enter_first_week() {
 }
 
 // The first week, and two more sheets, after which Ibou owes 6 000 F and Pape has 5 000 F held.
+// His trip is paid up, and leaves a remainder of 1 F.
 fn enter_open_accounts() {
   enter_first_week()
   _ = output_of("advance Jamm Ibou 6000 --date 2020-03-04")
   _ = output_of(
-    "trip Jamm --date 2020-03-04 --crew Pape --fuel 0 --food 0 --cash Fatou=40000 --away Pape"
+    "trip Jamm --date 2020-03-04 --crew Pape --fuel 0 --food 0 --cash Fatou=40001 --away Pape"
   )
 }
 
@@ -581,6 +582,7 @@ test "any entry but an agreement can be dated today, and no later" with scenario
     ("advance Jamm Ibou 5", "advance"),
     ("repay Jamm Ibou 5", "repayment"),
     ("hand-over Jamm Pape 5", "handover"),
+    ("upkeep Jamm", "upkeep"),
   )
   with_tool(() => {
     enter_open_accounts()
@@ -911,11 +913,13 @@ test "advances and crews are checked against each other for twins" with scenario
   })
 }
 
-test "a fisher's own sheet is listed, reprinted and canceled like a payment" with scenarios {
+test "a fisher's own sheet or an upkeep is listed, reprinted and canceled like a payment"
+    with scenarios {
   (command, described) = each(
     ("advance Jamm Ibou 5000", "advance of 2026-03-04, 5 000 F to Ibou"),
     ("repay Jamm Ibou 5000", "repayment of 2026-03-04, 5 000 F from Ibou"),
     ("hand-over Jamm Pape 5000", "handover of 2026-03-04, 5 000 F to Pape"),
+    ("upkeep Jamm", "upkeep of 2026-03-04"),
   )
   with_tool(() => {
     enter_open_accounts()
@@ -1313,6 +1317,55 @@ test "an older book goes on with advances, absences and a handover" with scenari
   })
 }
 
+fn no_remainders(on: Int) -> Text {
+  "there are no remainders to spend from trips up to {samples.day(on)}"
+}
+
+test "upkeep needs a boat, and remainders from its day or before" with scenarios {
+  with_tool(() => {
+    _ = output_of(agree_plainly)
+    expect_refused("upkeep Ndar", "the book has no boat named Ndar; a boat starts with agree")
+    expect_refused("upkeep Jamm --date 2026-03-02", no_remainders(2))
+
+    _ = output_of(plain_trip(3, "--crew Ibou,Pape --cash Fatou=101"))
+    expect_refused("upkeep Jamm --date 2026-03-02 --dry-run", no_remainders(2))
+    expect rows_of(output_of("upkeep Jamm --date 2026-03-03")) == [
+      ("Remainders spent on upkeep", 1),
+      ("Losses carried forward", 0),
+      ("Expected from buyers", 0),
+      ("Remainders in the box", 0),
+      ("Spent on upkeep", 1),
+    ]
+    expect_refused("upkeep Jamm --date 2026-03-03", no_remainders(3))
+  })
+}
+
+test "upkeep leaves a remainder that late money could turn into shares" with scenarios {
+  is_written_off = each(false, true)
+  with_tool(() => {
+    _ = output_of("{agree_plainly} --coin 100")
+    _ = output_of(plain_trip(2, "--crew Moussa,Ibou,Pape --cash Fatou=250 --credit Awa=60"))
+    _ = output_of(plain_trip(2, "--crew Samba --cash Fatou=130"))
+    if is_written_off { _ = output_of("write-off Jamm Awa --trip 2") }
+
+    upkeep = "upkeep Jamm --date 2026-03-03"
+    spent = rows_of(output_of(upkeep))
+    expect spent[0] == ("Remainders spent on upkeep", 30)
+    expect spent.has(("Remainders in the box", 250))
+    expect_refused(
+      upkeep,
+      "{no_remainders(3)}; 250 F is kept for trips that buyers still owe for, even if written off",
+    )
+
+    paid = rows_of(output_of("pay Jamm Awa 60 --trip 2 --date 2026-03-09"))
+    expect paid.has(("Remainder from before", 250))
+    for who in ["Moussa", "Ibou", "Pape"] { expect paid.has(("{who}, 1 part", 100)) }
+
+    // It goes by the remainders as they stand, though the payment is from after its day.
+    expect rows_of(output_of(upkeep))[0] == ("Remainders spent on upkeep", 10)
+  })
+}
+
 fn away_option(away: [Name]) -> Text {
   if away.is_empty() { "" } else { " --away {away.map(name => "{name}").join(",")}" }
 }
@@ -1344,6 +1397,7 @@ fn command_for(boat: Str, action: Action) -> Text {
     :advance(cash) => "advance {boat} {cash.fisher} {cash.amount} --date {cash.date}"
     :repayment(cash) => "repay {boat} {cash.fisher} {cash.amount} --date {cash.date}"
     :handover(cash) => "hand-over {boat} {cash.fisher} {cash.amount} --date {cash.date}"
+    :upkeep(upkeep) => "upkeep {boat} --date {upkeep.date}"
     :cancel(number) => "cancel {boat} {number}"
   }
 }
@@ -1376,6 +1430,7 @@ table Sample | arguments: Str {
   advance    | "advance Jamm Ibou 5000 --date 2020-03-05"
   repay      | "repay Jamm Ibou 4000 --date 2020-03-09"
   hand_over  | "hand-over Jamm Pape 4000 --date 2020-03-09"
+  upkeep     | "upkeep Jamm --date 2020-03-09"
   cancel     | "cancel Jamm 7"
   status     | "status"
 }
@@ -1409,8 +1464,10 @@ test "every command uses the book that --book names, and only agree starts one" 
 
 test "two commands at once act as if one ran after the other" with scenarios {
   set_time_limit(120s)
-  (first, second) =
-    (each(Sample.all), each(Sample.pay, Sample.repay, Sample.hand_over, Sample.cancel))
+  (first, second) = (
+    each(Sample.all),
+    each(Sample.pay, Sample.repay, Sample.hand_over, Sample.upkeep, Sample.cancel),
+  )
   with_tool(() => {
     enter_open_accounts()
     scenarios.check_concurrent(first.arguments, second.arguments, reads: ["history", "status"])

@@ -28,6 +28,11 @@ pub fn refusal(reason: Refusal) -> Text {
         + " for advances made by {cash.date}"
     :more_than_held(cash, held) =>
       "{cash.fisher} can't be handed {francs(cash.amount)}: {francs(held)} is held in the box"
+    :no_remainders(date, waiting) => {
+      refused = "there are no remainders to spend from trips up to {date}"
+      if waiting == 0 { return refused }
+      "{refused}; {francs(waiting)} is kept for trips that buyers still owe for, even if written off"
+    }
   }
 }
 

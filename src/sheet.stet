@@ -83,10 +83,15 @@ pub fn sheet_text(sheet: Sheet) -> Text {
       page.line("{title}, handover of {handover.date}")
       page.transfer("Handed over to", handover, sheet.boat)
     }
+    :spent(upkeep, amount) => {
+      page.line("{title}, upkeep of {upkeep.date}")
+      page.money("Remainders spent on upkeep", amount)
+      page.totals(sheet.boat)
+    }
     :canceled(entry) => {
       page.line("{title}, cancellation of sheet {entry.sheet}")
       page.line("That was the {describe(entry.action)}.")
-      if entry.action is :trip(_) | :payment(_) | :advance(_) | :repayment(_) | :handover(_) {
+      if moves_money(entry.action) {
         page.line("Any money that was handed out by it has to come back.")
       }
 
@@ -137,6 +142,10 @@ pub fn history_text(entries: [Entry]) -> Text {
   page.text
 }
 
+fn moves_money(action: Action) -> Bool {
+  action is :trip(_) | :payment(_) | :advance(_) | :repayment(_) | :handover(_) | :upkeep(_)
+}
+
 fn describe(action: Action) -> Text {
   match action {
     :agreement(dated) => "agreement from {dated.date}"
@@ -146,6 +155,7 @@ fn describe(action: Action) -> Text {
     :advance(cash) => "advance of {cash.date}, {francs(cash.amount)} to {cash.fisher}"
     :repayment(cash) => "repayment of {cash.date}, {francs(cash.amount)} from {cash.fisher}"
     :handover(cash) => "handover of {cash.date}, {francs(cash.amount)} to {cash.fisher}"
+    :upkeep(upkeep) => "upkeep of {upkeep.date}"
     :cancel(number) => "cancellation of sheet {number}"
   }
 }
@@ -308,6 +318,7 @@ fn Page.totals(edit self, boat: Boat) {
   @money("  Losses carried forward", boat.losses())
   @money("  Expected from buyers", boat.trips.sum(trip => trip.expected()))
   @money("  Remainders in the box", boat.remainders())
+  @money_if_any("  Spent on upkeep", boat.spent_on_upkeep())
   accounts = boat.accounts.values()
   @money_if_any("  Held for fishers", accounts.sum(account => account.shares.held))
   @money_if_any("  Advances to be repaid", accounts.sum(account => account.owed()))

@@ -80,11 +80,12 @@ pub type Trip {
   pub readonly to_old_losses: Francs = 0,
   pub readonly pot: Francs = 0,
   pub readonly remainder: Francs = 0,   // What's still in the box, of the pot.
+  pub readonly to_upkeep: Francs = 0,   // The remainder, once it's spent.
   pub readonly recovered: Francs = 0,   // What later trips have paid of this one's costs.
   pub readonly debts: Map<Text, Debt>,  // By the key of the buyer's name.
 }
   claim @received == @to_costs + @to_old_losses + @pot
-  claim @remainder == @terms.split.remainder(@pot)
+  claim @remainder + @to_upkeep == @terms.split.remainder(@pot)
 
   // No cost is paid twice.
   claim @to_costs + @recovered <= @costs
@@ -304,4 +305,16 @@ pub fn Trip.receive(edit self, amount: Francs, take recoveries: List<Recovery>) 
   @pot = pot
   @remainder = receipt.remainder
   receipt
+}
+
+// A remainder is shared again with the trip's next money, and without it somebody could fall a
+// whole coin short. So it waits while there's any debt, since even a written-off one may be paid.
+pub fn Trip.spare_remainder(self) -> Francs {
+  if @debts.is_empty() { @remainder } else { 0 }
+}
+
+pub fn Trip.spend_remainder(edit self) {
+  amount = @spare_remainder()
+  @remainder -= amount
+  @to_upkeep += amount
 }
