@@ -1366,6 +1366,128 @@ test "upkeep leaves a remainder that late money could turn into shares" with sce
   })
 }
 
+// Two boats from before upkeep. Jamm has 700 F of remainders, a loss, and money held for Pape.
+const book_before_upkeep: [u8] = embed "golden/before_upkeep.book"
+
+test "an older book goes on with upkeep, a cancellation and a trip that's entered late"
+    with scenarios {
+  with_tool(() => {
+    scenarios.write_file("catch.book", book_before_upkeep)
+    first = output_of("upkeep Jamm --date 2026-03-06")
+    expect first == """
+      Sheet 9: Jamm, upkeep of 2026-03-06
+      Remainders spent on upkeep ....................... 500 F
+
+      Jamm, all trips together
+        Losses carried forward ...................... 15 000 F
+        Expected from buyers ............................. 0 F
+        Remainders in the box .......................... 200 F
+        Spent on upkeep ................................ 500 F
+        Held for fishers ............................ 11 100 F
+
+      """
+    expect_refused("upkeep Jamm --date 2026-03-07", no_remainders(7))
+    expect output_of("upkeep jamm --date 2026-03-08") == """
+      Sheet 10: Jamm, upkeep of 2026-03-08
+      Remainders spent on upkeep ....................... 200 F
+
+      Jamm, all trips together
+        Losses carried forward ...................... 15 000 F
+        Expected from buyers ............................. 0 F
+        Remainders in the box ............................ 0 F
+        Spent on upkeep ................................ 700 F
+        Held for fishers ............................ 11 100 F
+
+      """
+    expect output_of("cancel Jamm 10") == """
+      Sheet 11: Jamm, cancellation of sheet 10
+      That was the upkeep of 2026-03-08.
+      Any money that was handed out by it has to come back.
+
+      Jamm, all trips together
+        Losses carried forward ...................... 15 000 F
+        Expected from buyers ............................. 0 F
+        Remainders in the box .......................... 200 F
+        Spent on upkeep ................................ 500 F
+        Held for fishers ............................ 11 100 F
+
+      """
+    late_trip = "trip Jamm --date 2026-03-03 --crew Moussa:2,Ibou,Cheikh"
+      + " --fuel 10000 --food 0 --cash Fatou=20000"
+    expect output_of(late_trip) == """
+      Sheet 12: Jamm, trip of 2026-03-03
+      Aboard: Moussa, Ibou, Cheikh
+
+      Sales
+        Fatou paid .................................. 20 000 F
+
+      Costs for the catch to pay
+        Fuel ........................................ 10 000 F
+        Food ............................................. 0 F
+
+      Cash received ................................. 20 000 F
+        To this trip's costs ........................ 10 000 F
+        To shares ................................... 10 000 F
+
+      Shared out .................................... 10 000 F
+        The net, 1/3 ................................. 3 300 F
+        The engine, 1 part ........................... 1 100 F
+        The canoe, 1 part ............................ 1 100 F
+        Moussa, 2 parts .............................. 2 200 F
+        Ibou, 1 part ................................. 1 100 F
+        Cheikh, 1 part ............................... 1 100 F
+        Remainder, kept in the box ..................... 100 F
+
+      Jamm, all trips together
+        Losses carried forward ...................... 15 000 F
+        Expected from buyers ............................. 0 F
+        Remainders in the box .......................... 300 F
+        Spent on upkeep ................................ 500 F
+        Held for fishers ............................ 11 100 F
+
+      """
+    expect output_of("sheet 9") == first
+    expect output_of("upkeep Jamm --date 2026-03-10 --dry-run") == """
+      TRIAL ONLY: nothing was saved.
+
+      Sheet 13: Jamm, upkeep of 2026-03-10
+      Remainders spent on upkeep ....................... 300 F
+
+      Jamm, all trips together
+        Losses carried forward ...................... 15 000 F
+        Expected from buyers ............................. 0 F
+        Remainders in the box ............................ 0 F
+        Spent on upkeep ................................ 800 F
+        Held for fishers ............................ 11 100 F
+
+      """
+    expect output_of("status") == """
+      Jamm: 5 trips
+
+      Trip of 2026-03-09, sheet 6
+        Loss carried forward ........................ 15 000 F
+
+      Open accounts
+        Held for Pape ............................... 11 100 F
+
+      Jamm, all trips together
+        Losses carried forward ...................... 15 000 F
+        Expected from buyers ............................. 0 F
+        Remainders in the box .......................... 300 F
+        Spent on upkeep ................................ 500 F
+        Held for fishers ............................ 11 100 F
+
+      Ndar: 1 trip
+
+      Ndar, all trips together
+        Losses carried forward ........................... 0 F
+        Expected from buyers ............................. 0 F
+        Remainders in the box ........................... 25 F
+
+      """
+  })
+}
+
 fn away_option(away: [Name]) -> Text {
   if away.is_empty() { "" } else { " --away {away.map(name => "{name}").join(",")}" }
 }
