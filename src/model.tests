@@ -3,7 +3,7 @@
 import random { Rng }
 import ./agreement { Agreement }
 import ./boat { Dated, Payment, Transfer }
-import ./book { Action, WriteOff }
+import ./book { Action, Upkeep, WriteOff }
 import ./samples { day, hand, item, name, portion, stake }
 import ./trip { Landing }
 
@@ -61,6 +61,7 @@ pub type Step =
   | advance(Fisher, Small, on: Day)
   | repay(Fisher, Sum, on: Day)
   | hand_over(Fisher, Sum, on: Day)
+  | upkeep(Day)
   | cancel_latest
   | cancel(Target)
 
@@ -156,6 +157,7 @@ data Model {
   shares: List<Share> = [],
   loans: List<Loan> = [],
   handovers: List<(Fisher, Int)> = [],
+  upkeeps: List<Int> = [],
 }
 
 fn Model.owed(self, fisher: Fisher, on: Int = 9) -> Int {
@@ -435,6 +437,21 @@ fn Model.hand_over(edit self, fisher: Fisher, sum: Sum, on: Int) -> (Action, Lis
   (:handover(transfer(fisher, amount, on)), @own_sheet("Handed over to", fisher, amount, most))
 }
 
+// A trip that can still be paid for keeps its remainder.
+fn Model.upkeep(edit self, on: Int) -> (Action, List<Row>?) {
+  var amount = 0
+  for edit trip in @trips {
+    if trip.on > on or Buyer.all.any(buyer => trip.owes(buyer) > 0) { continue }
+    taken = trip.remainder()
+    trip.handed.get_or_insert("upkeep", 0) += taken
+    amount += taken
+  }
+
+  @upkeeps.push(amount)
+  rows: List<Row> = [("Remainders spent on upkeep", amount)]
+  (:upkeep(Upkeep { date: day(on) }), if amount > 0 { some(rows) } else { none })
+}
+
 fn Model.totals(self) -> List<Row> {
   of_trips: List<Row> = [
     ("Losses carried forward", @trips.sum(trip => trip.loss())),
@@ -442,6 +459,7 @@ fn Model.totals(self) -> List<Row> {
     ("Remainders in the box", @trips.sum(trip => trip.remainder())),
   ]
   of_trips + unless_zero([
+    ("Spent on upkeep", @upkeeps.sum()),
     ("Held for fishers", @fishers.sum(fisher => @held(fisher))),
     ("Advances to be repaid", @fishers.sum(fisher => @owed(fisher))),
   ])
@@ -511,6 +529,7 @@ pub fn Cooperative.take_step(edit self, hull: Hull, step: Step) -> (Action, List
     :advance(fisher, size, on) => next.advance(fisher, size * 59, on)
     :repay(fisher, sum, on) => next.repay(fisher, sum, on)
     :hand_over(fisher, sum, on) => next.hand_over(fisher, sum, on)
+    :upkeep(on) => next.upkeep(on)
     :cancel_latest => (Action.cancel(latest else 0), some(List<Row>()))
     :cancel(target) => (Action.cancel(before.sheet_of(target, number)), some(List<Row>()))
   }
@@ -545,7 +564,8 @@ pub fn Cooperative.account(self, hull: Hull, fisher: Fisher) -> List<Row>? {
 pub fn Cooperative.accounts_for_every_franc(self, hull: Hull) -> Bool {
   rows = @standing.filter(stands => stands.hull == hull).flat_map(stands => stands.rows)
   spent = total_of(rows, ["To this", "To the loss", "The ", "moussa,", "ibou,", "pape,"])
-  total_of(rows, ["Cash received"]) == spent + @boats[Int(hull)].totals()[2].1
+  upkeep = total_of(rows, ["Remainders spent"])
+  total_of(rows, ["Cash received"]) == spent + upkeep + @boats[Int(hull)].totals()[2].1
 }
 
 fn pick<T: Copy>(edit rng: Rng, choices: [T]) -> T {
@@ -559,7 +579,7 @@ pub fn long_season(seed: u64) -> List<(Hull, Step)> {
   for at in 0..60 {
     hull = if at < 2 { Hull.all[at] } else if rng.chance(0.75) { Hull.jamm } else { Hull.ndar }
     steps.push((hull, if at < 2 { :agree(1 + at, any_deal(edit rng)) } else { any_step(edit rng) }))
-    if at >= 2 and rng.chance(0.5) { steps.push((hull, any_extra_step(edit rng))) }
+    if at >= 2 and rng.chance(0.7) { steps.push((hull, any_extra_step(edit rng))) }
   }
 
   steps
@@ -587,10 +607,11 @@ fn any_away(edit rng: Rng) -> List<Fisher> { Fisher.all.filter(_ => rng.chance(0
 // These have cancellations of their own, or they'd use up the few that a season has.
 fn any_extra_step(edit rng: Rng) -> Step {
   (on, fisher) = (rng.between(1, 4), pick(edit rng, Fisher.all))
-  match rng.below(5) {
+  match rng.below(7) {
     0 => :repay(fisher, any_sum(edit rng), on)
     1 => :hand_over(fisher, any_sum(edit rng), on)
     2 => :cancel_latest
+    3 | 4 => :upkeep(on)
     else => :advance(fisher, rng.below(10), on)
   }
 }
