@@ -55,6 +55,8 @@ assert len(run("history").splitlines()) == sheets
 paid = run("pay", "Boat 7", "Awa", str(owed))
 assert amount(paid, "Expected from buyers") == 0
 assert run("sheet", str(sheets + 1)) == paid
+spent = run("upkeep", "Boat 7", "--dry-run")
+assert amount(spent, "Spent on upkeep") == amount(paid, "Remainders in the box") > 0
 assert amount(run("cancel", "Boat 7", str(sheets + 1)), "Expected from buyers") == owed
 
 run("agree", "Boat 7", "--net", "0%", "--engine", "0%", "--canoe", "0%", "--recovery", "0%")
@@ -90,6 +92,15 @@ run("hand-over", "Boat 7", "Hand (19999)", str(held))
 run("repay", "Boat 7", "Hand (19999)", str(10**17 - held))
 assert amount(run("account", "Boat 7", "Hand (19999)"), "Handed over") == share + held
 
+# Awa has paid for the older trips, and the latest keep their remainders.
+in_box = amount(run("status", "Boat 8"), "Remainders in the box")
+spent = run("upkeep", "Boat 8")
+kept = amount(spent, "Remainders in the box")
+assert kept > 0 and amount(spent, "Remainders spent") == in_box - kept
+run("upkeep", "Boat 8", "--date", date,
+    refusal=f"there are no remainders to spend from trips up to {date};"
+            f" {kept} F is kept for trips that buyers still owe for, even if written off")
+
 # With the finest portions, 92,234 people with 1000 parts each are one too many to add up.
 run("agree", "Ark", "--net", "0.1%", "--engine", "0.1%", "--canoe", "0.1%", "--recovery", "0%")
 hands = [f"h{n}:1000" for n in range(92234)]
@@ -117,3 +128,23 @@ assert amount(handed, "Fisher 3 has to repay") == DAYS * 9000
 run("repay", "Boat 0", "Fisher 3", str(DAYS * 9000))
 assert amount(run("account", "Boat 0", "Fisher 3"), "Still to repay") == 0
 assert amount(run("status"), "Advances to be repaid") == 9 * DAYS * 9000
+
+# In a third book, every boat spends each day's remainder of 7 F, but for the last day's.
+sheets = 0
+with open("catch.book", "w") as book:
+    for boat in range(BOATS):
+        enter(boat, agreement=dict(date=str(first_day), agreement=agreement))
+    for day in range(DAYS):
+        date = str(first_day + datetime.timedelta(day))
+        for boat in range(BOATS):
+            enter(boat, trip=dict(date=date, crew=crew, fuel=0, food=0, other_costs=[], credit=[],
+                                  cash=[dict(name="Fatou", amount=18007)]))
+            if day < DAYS - 1:
+                enter(boat, upkeep=dict(date=date))
+
+spent = run("upkeep", "Boat 7")
+assert amount(spent, "Remainders spent") == 7 and amount(spent, "Spent on upkeep") == DAYS * 7
+assert run("sheet", str(sheets + 1)) == spent
+assert amount(run("cancel", "Boat 7", str(sheets + 1)), "Remainders in the box") == 7
+assert run("status").count("Spent on upkeep") == BOATS
+assert run("history").count("upkeep of") == BOATS * (DAYS - 1) + 1
