@@ -430,6 +430,7 @@ pub fn Boat.trip_of(self, sheet: Int) -> read Trip {
 // Divides cash that `trips[at]` earned. All cash goes through here, whether it's on time or late.
 fn divide(edit trips: List<Trip>, at: Size, amount: Francs) -> Receipt {
   require at < trips.size
+  proved require trips[at].to_upkeep == 0
 
   claim trips.size == old trips.size
   claim result.amount == amount and identical(result.terms, (old trips)[at].terms)
@@ -509,6 +510,25 @@ pub fn Boat.spent_on_upkeep(self) -> Francs { @trips.sum(trip => trip.to_upkeep)
 
 // Takes the spare remainders of the trips up to this day out of the box. Returns their total.
 pub fn Boat.spend_remainders(edit self, date: time.Date) -> Francs {
+  spec spare = (old @trips).sum(trip => spare_on(trip, date))
+  claim if fails { identical(self, old self) }
+  claim succeeds == (spare > 0)
+  claim if succeeds { result == spare }
+
+  // The box falls by exactly what's spent.
+  claim if succeeds {
+    @remainders() == (old self).remainders() - result
+      and @spent_on_upkeep() == (old self).spent_on_upkeep() + result
+  }
+
+  // No cost, loss, debt, share or account changes.
+  claim identical(self, Boat { ..old self, trips: @trips }) and @trips.size == (old @trips).size
+  claim if succeeds {
+    every at, trip in @trips {
+      trip.has_spent((old @trips)[at], spare_on((old @trips)[at], date))
+    }
+  }
+
   amount = @trips.sum(trip => if trip.terms.date <= date { trip.spare_remainder() } else { 0 })
   if amount == 0 {
     waiting = @trips.sum(trip => if trip.terms.date <= date { trip.remainder } else { 0 })
@@ -520,6 +540,11 @@ pub fn Boat.spend_remainders(edit self, date: time.Date) -> Francs {
   }
 
   amount
+}
+
+// What an upkeep of this day takes from a trip.
+spec fn spare_on(trip: Trip, date: time.Date) -> Int {
+  if trip.terms.date <= date and trip.debts.size == 0 { trip.remainder } else { 0 }
 }
 
 pub fn Boat.fishers(self) -> List<Name> { @accounts.map((_, account) => account.name) }

@@ -317,6 +317,13 @@ fn apply(edit boat: Boat, entry: Entry) -> Outcome fails Refusal | Unshareable {
     }
   }
 
+  // The remainders in the box fall by exactly what an upkeep's sheet says was spent.
+  claim if succeeds and entry.action is :upkeep(_) {
+    result is :spent(_, amount)
+      and boat.remainders() == (old boat).remainders() - amount
+      and boat.spent_on_upkeep() == (old boat).spent_on_upkeep() + amount
+  }
+
   match entry.action {
     :agreement(dated) => {
       boat.agree(dated)

@@ -19,6 +19,9 @@ claim never uses files except [files.read, enter]
 claim never uses trip.Trip.receive except [boat.divide]
 claim never uses trip.Trip.recover except [boat.divide]
 
+// Likewise, there's one way to spend a remainder.
+claim never uses trip.Trip.spend_remainder except [boat.Boat.spend_remainders]
+
 // Nothing but an agreement is entered with a date that's still to come.
 claim before enter(_, _, action, _) {
   if day_it_happened(action) is some(date) {

@@ -85,7 +85,12 @@ pub type Trip {
   pub readonly debts: Map<Text, Debt>,  // By the key of the buyer's name.
 }
   claim @received == @to_costs + @to_old_losses + @pot
+
+  // What hasn't been handed out of the pot is in the box, or was spent on upkeep.
   claim @remainder + @to_upkeep == @terms.split.remainder(@pot)
+
+  // Upkeep never has money that a buyer's payment could still turn into somebody's share.
+  claim @to_upkeep == 0 or @debts.is_empty()
 
   // No cost is paid twice.
   claim @to_costs + @recovered <= @costs
@@ -111,7 +116,9 @@ pub fn Trip.new(sheet: Int, agreement: Agreement, landing: Landing) -> Trip {
     result.terms.sheet == sheet and result.terms.date == landing.date
   }
 
-  claim if succeeds { result.received == 0 and result.recovered == 0 }
+  claim if succeeds {
+    result.received == 0 and result.recovered == 0 and result.to_upkeep == 0
+  }
 
   // The catch pays the agreed portions of the fuel and the food, and all of the other costs.
   claim if succeeds {
@@ -269,11 +276,12 @@ pub fn Trip.recovery_limit(self, amount: Francs) -> Francs {
 // Takes in cash that this trip earned, of which `recoveries` have gone to earlier trips.
 pub fn Trip.receive(edit self, amount: Francs, take recoveries: List<Recovery>) -> Receipt {
   proved require recoveries.sum(paid => paid.amount) <= @recovery_limit(amount)
+  proved require @to_upkeep == 0
 
   claim @received == old @received + amount and @recovered == old @recovered
   claim @to_costs == old @to_costs + min(amount, (old self).uncovered())
   claim @to_old_losses == old @to_old_losses + (old recoveries).sum(paid => paid.amount)
-  claim @pot >= old @pot and identical(@debts, old @debts)
+  claim @pot >= old @pot and identical(@debts, old @debts) and @to_upkeep == 0
 
   // The receipt says what happened.
   claim result.tells_of(old self, self)
@@ -313,7 +321,16 @@ pub fn Trip.spare_remainder(self) -> Francs {
   if @debts.is_empty() { @remainder } else { 0 }
 }
 
+// All that has changed is that this much of the remainder has gone to upkeep.
+pub spec fn Trip.has_spent(self, before: Trip, amount: Int) -> Bool {
+  identical(self, Trip { ..before, remainder: @remainder, to_upkeep: @to_upkeep })
+    and @remainder == before.remainder - amount
+    and @to_upkeep == before.to_upkeep + amount
+}
+
 pub fn Trip.spend_remainder(edit self) {
+  claim @has_spent(old self, (old self).spare_remainder())
+
   amount = @spare_remainder()
   @remainder -= amount
   @to_upkeep += amount
