@@ -31,7 +31,8 @@ pub fn refusal(reason: Refusal) -> Text {
     :no_remainders(date, waiting) => {
       refused = "there are no remainders to spend from trips up to {date}"
       if waiting == 0 { return refused }
-      "{refused}; {francs(waiting)} is kept for trips that buyers still owe for, even if written off"
+      "{refused}; {francs(waiting)} is kept for trips that buyers still owe for,"
+        + " even if written off"
     }
   }
 }
