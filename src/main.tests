@@ -15,6 +15,13 @@ fn output_of(command: Str) -> Text {
   result.stdout
 }
 
+// The same, for an entry that has to come with this warning.
+fn warned_output_of(command: Str, warning: Str) -> Text {
+  result = run_command(command)
+  expect result.exit_code == 0 and result.stderr == "catchshare: warning: {warning}\n"
+  result.stdout
+}
+
 // A command that's refused prints no sheet, and leaves the book as it was.
 fn expect_refused(command: Str, message: Str, exit_code: u8 = 1) {
   before = read_file("catch.book")
@@ -505,6 +512,29 @@ test "a refused payment is told of the oldest debt that's still owed and written
 
     _ = output_of("pay Jamm Awa 6000 --trip 2 --date 2026-03-20")
     expect output_of(payment).contains("sheet 5\nAboard: Samba\n")
+  })
+}
+
+fn still_owes(buyer: Str, amount: Int) -> Text {
+  "{buyer} still owes {sheet.francs(amount)} that was written off;"
+    + " paying a written-off debt needs --trip"
+}
+
+test "a payment that passes over a written-off debt says so, and goes where it did" with scenarios {
+  with_tool(() => {
+    enter_a_write_off()
+    (payment, warning) = ("pay Jamm Awa 6000 --date 2026-03-11", still_owes("Awa", 6000))
+    trial = warned_output_of("{payment} --dry-run", warning)
+    paid = warned_output_of(payment, warning)
+    expect paid.contains("sheet 3\nAboard: Pape, Cheikh\n") and not paid.contains("sheet 2")
+    expect trial.ends_with(paid) and output_of("sheet 5") == paid
+
+    // Naming any trip gives no warning, and only what's left of the debt is told of.
+    _ = output_of("pay Jamm Awa 1000 --trip 3")
+    _ = output_of("pay Jamm Awa 5999 --trip 2")
+    _ = warned_output_of("pay Jamm AWA 1000", still_owes("AWA", 1))
+    _ = output_of("pay Jamm Awa 1 --trip 2")
+    _ = output_of("pay Jamm Awa 1000")
   })
 }
 
