@@ -1,6 +1,6 @@
 // These tests run the real main on a simulated machine.
 import server/scenarios { CommandResult, read_file, run_command }
-import ./model { Cooperative, Hull, long_season, rows_of }
+import ./model { Cooperative, Hull, long_season, rows_of, still_owes }
 import ./samples
 
 const agree_jamm =
@@ -513,11 +513,6 @@ test "a refused payment is told of the oldest debt that's still owed and written
     _ = output_of("pay Jamm Awa 6000 --trip 2 --date 2026-03-20")
     expect output_of(payment).contains("sheet 5\nAboard: Samba\n")
   })
-}
-
-fn still_owes(buyer: Str, amount: Int) -> Text {
-  "{buyer} still owes {sheet.francs(amount)} that was written off;"
-    + " paying a written-off debt needs --trip"
 }
 
 test "a payment that passes over a written-off debt says so, and goes where it did" with scenarios {
@@ -1563,8 +1558,11 @@ test "a season that's typed as commands matches the model" (seed: u64) with scen
       result = run_command(command_for(hull.name, action))
       if expected is some(rows) {
         expect result.exit_code == 0 and rows_of(result.stdout) == rows
+        warning = cooperative.warning(hull, step).map(words => "catchshare: warning: {words}\n")
+        expect result.stderr == (warning else "")
       } else {
         expect result.exit_code == 1 and result.stdout == "" and read_file("catch.book") == before
+        expect not result.stderr.contains("warning")
       }
     }
 

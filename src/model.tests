@@ -550,6 +550,25 @@ pub fn Cooperative.take_step(edit self, hull: Hull, step: Step) -> (Action, List
 
 pub fn Cooperative.new() -> Cooperative { Cooperative {} }
 
+pub fn still_owes(buyer: Str, amount: Int) -> Text {
+  "{buyer} still owes {amount.with_commas().replace(",", " ")} F that was written off;"
+    + " paying a written-off debt needs --trip"
+}
+
+// What the bookkeeper should be told of the step that was just accepted, if anything.
+pub fn Cooperative.warning(self, hull: Hull, step: Step) -> Text? {
+  boat = @boats[Int(hull)]
+  match step {
+    // This is all that the buyer could have paid by naming a trip, and couldn't without.
+    :pay(buyer, _, given, none, _) => {
+      on = given.map(number => Int(number)) else 9
+      amount = boat.trips.sum(trip => trip.due(buyer, on, trip.sheet) - trip.due(buyer, on, none))
+      if amount > 0 { some(still_owes(buyer.name, amount)) } else { none }
+    }
+    else => none
+  }
+}
+
 // What status should print, or none if the boat has no sheet that stands.
 pub fn Cooperative.status(self, hull: Hull) -> List<Row>? {
   if @standing.any(stands => stands.hull == hull) { @boats[Int(hull)].status() } else { none }
