@@ -15,6 +15,7 @@
 8. Every franc of a fisher's shares is handed to him, is held for him, or repays his own advances.
 9. Nobody repays more than he was advanced, and no share gives up more than the agreed portion.
 10. The remainders in the box fall by exactly what an upkeep sheet says was spent.
+11. A warning never changes where money goes, or what's saved.
 
 ## Other rules that a user would notice
 - Costs aren't a loss while a buyer still owes enough to cover them. Only what the trip's own sales can't cover is carried forward. If the debt is written off, those costs become a loss.
@@ -33,6 +34,7 @@
 - Trips are earlier by date, and within a day by the order of entry. A trip or an agreement that's entered late changes no sheet that was already printed.
 - A payment is for one boat, and only for trips on or before its own date. A payment of nothing, or of more than is still owed when it's entered, is refused whole.
 - A new payment with no `--trip` is refused, whatever its amount, if the buyer still owes a debt whose trip is on or before the payment's day, and whose standing write-off is dated after that day. The message names the oldest such trip's sheet.
+- A warning names a buyer as the payment spelled it. An entry that was saved gets its warning even if its sheet couldn't be printed.
 - A write-off covers all that one buyer still owes for one trip. For a discount, enter the payment and write off the rest. It can't be dated before its trip, and its date changes no figure.
 - Each boat has an account for each of its fishers, and none for gear. Its fishers are those on its standing trips and advances, and on the trip being entered. `--away`, `repay`, `hand-over` and `account` take any of them, even an older book's `Ibou 2`, and refuse anyone else.
 - An advance is the owner's own money, and is never a cost or a loss. It can be dated before the boat's first agreement.

@@ -361,6 +361,25 @@ fn Payment.is_for(self, terms: Terms, debt: Debt) -> Bool {
   if @trip is some(sheet) { sheet == terms.sheet } else { not debt.is_written_off() }
 }
 
+// What the buyer owes for trips up to a payment's day, but could only have paid by naming the trip.
+pub fn Boat.passed_over_by(self, payment: Payment) -> Francs {
+  spec buyer = payment.buyer.key()
+  claim if payment.trip is not none { result == 0 }
+
+  // Every franc that's owed by that day is either open to the payment, or counted here.
+  claim if payment.trip is none {
+    payable(@trips, payment, buyer) + result
+      == @trips.sum(trip => if trip.terms.date <= payment.date { trip.owed_by(buyer) } else { 0 })
+  }
+
+  if payment.trip is not none { return 0 }
+  buyer_key = payment.buyer.key()
+  @trips.sum(trip => {
+    debt = trip.debts.get(buyer_key) else return 0
+    if debt.is_written_off() and trip.terms.date <= payment.date { debt.amount } else { 0 }
+  })
+}
+
 // A payment from before a write-off may have been for that debt, so it has to name its trip. An
 // older book may have one that doesn't, which is why `collect` takes it.
 pub fn Boat.check_new_payment(self, payment: Payment) {

@@ -46,6 +46,19 @@ pub type Outcome =
 // All that a sheet says. `boat` is as it stood just afterward.
 pub data Sheet { number: Int, boat: Boat, outcome: Outcome, canceled_by: Int? = none }
 
+// Why an entry that was accepted may not do what was meant. It's no part of the sheet or the book.
+pub type Warning = written_off_debts(buyer: Name, total: Francs)
+
+pub fn Sheet.warning(self) -> Warning? {
+  match @outcome {
+    :paid(payment, _, _) => {
+      total = @boat.passed_over_by(payment)
+      if total > 0 { some(:written_off_debts(payment.buyer, total)) } else { none }
+    }
+    else => none
+  }
+}
+
 pub type Mistake =
   | no_such_boat(Name)
   | no_such_sheet(Int)

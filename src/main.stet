@@ -6,7 +6,7 @@ import time
 import ./agreement { Unshareable }
 import ./arguments { Amount, Arguments, When }
 import ./boat { Refusal, Transfer }
-import ./book { Action, Book, Damaged, Mistake, Upkeep }
+import ./book { Action, Book, Damaged, Mistake, Upkeep, Warning }
 import ./messages
 import ./sheet
 import ./trip
@@ -54,6 +54,11 @@ fn today() -> time.Date { time.date(Clock.now()) }
 // For a command that saves nothing. It ends quietly if the reader goes away, as after `| head`.
 fn print(text: Str) { io.with_stdout(add => add(text)) }
 
+fn warn(warning: Warning?) {
+  reason = warning else return
+  Log.line("catchshare: warning: {system.unquoted_line(messages.warning(reason))}")
+}
+
 // Only an agreement may start a book. For anything else, a missing book means a wrong folder.
 fn saved_or_new(saved: [u8]?, path: Path, action: Action) -> [u8] {
   saved else if action is :agreement(_) { [] } else { fail io.error(path, :missing) }
@@ -71,14 +76,16 @@ fn enter(path: Path, boat: Name, action: Action, is_dry_run: Bool) {
   claim never uses Stdout except [print, io.write_stdout]
   claim before print(_) { is_dry_run }
   claim before io.write_stdout(_) { io.update returned _ }
+  claim before warn(_) { is_dry_run or io.update returned _ }
 
   if is_dry_run {
     saved: List<u8>? = io.read(path) catch io.Error { reason: :missing, .. } { none }
     (_, trial) = book.add_entry(saved_or_new(saved, path, action), boat, action)
-    return print("TRIAL ONLY: nothing was saved.\n\n{sheet.sheet_text(trial)}")
+    print("TRIAL ONLY: nothing was saved.\n\n{sheet.sheet_text(trial)}")
+    return warn(trial.warning())
   }
 
-  var number = 0, text = ""
+  var number = 0, text = "", warning: Warning? = none
   io.update(path, saved => {
     claim if succeeds and saved is some(before) { result.starts_with(before) }
     claim if succeeds {
@@ -86,14 +93,20 @@ fn enter(path: Path, boat: Name, action: Action, is_dry_run: Bool) {
     }
 
     (longer, entered) = book.add_entry(saved_or_new(saved, path, action), boat, action)
-    (number, text) = (entered.number, sheet.sheet_text(entered))
+    (number, text, warning) = (entered.number, sheet.sheet_text(entered), entered.warning())
     longer
   }) catch io.Error(cause) {
     if cause.reason is :missing { fail cause }
     fail SaveFailed { cause }
   }
 
-  io.write_stdout(text) catch cause { fail SheetLost { number, cause } }
+  // A lost sheet can be printed again, but its warning can't.
+  io.write_stdout(text) catch cause {
+    warn(warning)
+    fail SheetLost { number, cause }
+  }
+
+  warn(warning)
 }
 
 // A mistyped year would put a trip after all the others, where none of them could pay its loss.

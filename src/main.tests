@@ -493,7 +493,7 @@ test "a payment is taken if it names its trip, or is from the write-off's day" w
     named = output_of("pay Jamm Awa 2000 --date 2026-03-05 --trip 2")
     expect named.contains("sheet 2\nAboard: Moussa, Ibou\n")
     expect named.contains("  Awa owes, written off ........................ 4 000 F\n")
-    later = output_of("pay Jamm Awa 9000 --date 2026-03-10")
+    later = warned_output_of("pay Jamm Awa 9000 --date 2026-03-10", still_owes("Awa", 4000))
     expect later.contains("sheet 3\nAboard: Pape, Cheikh\n") and not later.contains("sheet 2")
   })
 }
@@ -740,7 +740,8 @@ test "a book that has slips in it can have all of its debts paid" with scenarios
 
       """
     expect output_of(`pay Jamm "N'Diaye" 9000`).contains("sheet 6\nAboard: Moussa, Sérigne\n")
-    expect output_of("pay Jamm Awa 3000").contains("sheet 3\nAboard: Pape, Cheikh\n")
+    expect warned_output_of("pay Jamm Awa 3000", still_owes("Awa", 6000))
+      .contains("sheet 3\nAboard: Pape, Cheikh\n")
     expect output_of("pay Jamm Awa 6000 --trip 2").contains("sheet 2\nAboard: Moussa, Ibou\n")
     expect not output_of("status").contains("owes")
   })

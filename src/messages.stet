@@ -1,7 +1,7 @@
-// Says why an entry was refused, and what to do about it.
+// Says why an entry was refused or may be a slip, and what to do about it.
 import ./agreement { Unshareable }
 import ./boat { Refusal }
-import ./book { Damaged, Mistake }
+import ./book { Damaged, Mistake, Warning }
 import ./sheet { francs }
 
 pub fn refusal(reason: Refusal) -> Text {
@@ -53,6 +53,13 @@ pub fn mistake(reason: Mistake) -> Text {
     :twins(twins) => "{twins.typed} looks like {twins.other};"
       + " spell them the same, or tell them apart by another name"
     :before_its_trip(landed) => "a write-off can't be dated before its trip, which was on {landed}"
+  }
+}
+
+pub fn warning(reason: Warning) -> Text {
+  match reason {
+    :written_off_debts(buyer, total) => "{buyer} still owes {francs(total)} that was written off;"
+      + " paying a written-off debt needs --trip"
   }
 }
 

@@ -37,6 +37,21 @@ wait
 expect_exit 0 "$PROGRAM" history
 [ "$(grep -c payment out)" = 6 ]
 
+# A warning comes after its sheet, and even if that's lost. A lost warning changes no exit code.
+for n in 1 2; do
+  expect_exit 0 "$PROGRAM" trip Jamm --crew Ibou --fuel 0 --food 0 --credit Awa=700
+done
+expect_exit 0 "$PROGRAM" write-off Jamm Awa --trip 9
+for option in --dry-run ""; do
+  "$PROGRAM" pay Jamm Awa 1 $option 2>&1 | tail -n 1 > last
+  expect_text last 'warning: Awa still owes 700 F'
+  if [ -e /dev/full ]; then "$PROGRAM" pay Jamm Awa 1 $option > out 2> /dev/full; fi
+done
+if [ -e /dev/full ]; then
+  expect_exit 4 sh -c '"$0" pay Jamm Awa 1 > /dev/full' "$PROGRAM"
+  expect_text err 'warning: Awa still owes 700 F'
+fi
+
 mkdir folder
 expect_exit 3 "$PROGRAM" pay Jamm Awa 1 --book folder
 expect_text err 'look at the history before entering it again'
