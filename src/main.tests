@@ -1003,6 +1003,39 @@ test "a sheet only repays advances up to its own day, oldest first" with scenari
   })
 }
 
+fn asks_for_advances(portion: Str) -> Text {
+  "the agreement in force on that day lets advances take at most {portion};"
+    + " give --advances to keep that portion or to change it"
+}
+
+test "a new agreement can't change what advances take by leaving it out" with scenarios {
+  with_tool(() => {
+    _ = output_of("{agree_plainly} --advances 10%")
+    _ = output_of("advance Jamm Ibou 15000 --date 2026-03-01")
+    agree = agree_plainly.replace("25%", "30%").replace("03-01", each("03-01", "03-02"))
+    expect_refused("{agree} {each("", "--dry-run")}", asks_for_advances("10%"))
+
+    _ = output_of("{agree} --advances 10%")
+    expect repaid_by(plain_trip(3, "--crew Ibou --cash Fatou=20000")) == 2000
+  })
+}
+
+test "an agreement can leave out --advances only after a half, however that's written"
+    with scenarios {
+  with_tool(() => {
+    _ = output_of("{agree_plainly} --advances 10%")
+    _ = output_of("{agree_plainly} --advances {each("1/2", "2/4", "50%", "50.0%", "500/1000")}")
+    for _ in 0..2 { expect not output_of(agree_plainly).contains("Advances") }
+
+    for number in [4, 3, 2] { _ = output_of("cancel Jamm {number}") }
+    expect_refused(agree_plainly, asks_for_advances("10%"))
+    for portion in ["0%", "49.9%", "50.1%", "1/3", "499/999", "100%"] {
+      _ = output_of("{agree_plainly} --advances {portion}")
+      expect_refused(agree_plainly, asks_for_advances(portion))
+    }
+  })
+}
+
 // Pape is named first, though his only share comes after Ibou's.
 test "a payment's blocks add up its trips, each by its own agreement" with scenarios {
   with_tool(() => {
