@@ -62,14 +62,11 @@ pub fn Agreement.repayment_limit(self, share: Francs) -> Francs {
   portion.of_francs(share) / @coin * @coin
 }
 
-pub spec fn Agreement.repayable(self, share: Int) -> Int {
-  exact = if @advances is some(agreed) {
-    share * agreed.numerator / agreed.denominator
-  } else {
-    share / 2
-  }
+pub spec fn Agreement.repayable(self, share: Int) -> Int { @for_advances(share) / @coin * @coin }
 
-  exact / @coin * @coin
+// The agreed portion of a share, before it's rounded to the coin.
+pub spec fn Agreement.for_advances(self, share: Int) -> Int {
+  if @advances is some(agreed) { share * agreed.numerator / agreed.denominator } else { share / 2 }
 }
 
 // Everyone who shares in a trip: the net, the engine, the canoe, and then the crew as it's listed.

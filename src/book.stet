@@ -121,6 +121,16 @@ pub fn add_entry(saved: [u8], boat: Name, action: Action) -> (List<u8>, Sheet) {
     }
   }
 
+  // An agreement that says nothing of advances leaves them the portion that they had on its day.
+  claim if succeeds and action is :agreement(dated) and dated.agreement.advances is none {
+    earlier = Book.read(saved).boat_before(Entry { sheet: result.1.number, boat, action })
+    if earlier.agreement_on(dated.date) is some(in_force) {
+      every share: Francs {
+        dated.agreement.for_advances(share) == in_force.agreement.for_advances(share)
+      }
+    }
+  }
+
   book = Book.read(saved)
   entry = Entry { sheet: book.entries.size + 1, boat, action }
   before = book.boat_before(entry)

@@ -278,8 +278,19 @@ fn Model.receive(edit self, at: Int, amount: Int, edit rows: List<Row>) {
   }
 }
 
+fn Model.deal_on(self, on: Int) -> Deal? {
+  var in_force: (Int, Deal)? = none
+  for (from, deal) in @deals {
+    if (in_force?.0 else 0) <= from <= on { in_force = (from, deal) }
+  }
+
+  in_force?.1
+}
+
 // These return the action to enter, and the rows that it should print, or none if it's refused.
 fn Model.agree(edit self, on: Int, deal: Deal) -> (Action, List<Row>?) {
+  // No number of ninths is a half.
+  is_allowed = deal.advance_ninths is not none or @deal_on(on)?.advance_ninths is none
   @deals.push((on, deal))
   agreement = Agreement {
     fuel: portion(if deal.half_fuel { "50%" } else { "100%" }),
@@ -292,10 +303,8 @@ fn Model.agree(edit self, on: Int, deal: Deal) -> (Action, List<Row>?) {
     advances: deal.advance_ninths.map(ninths => portion("{ninths}/9")),
   }
 
-  (
-    :agreement(Dated { date: day(on), agreement }),
-    some([("Shares are paid in steps of", Int(agreement.coin))]),
-  )
+  rows: List<Row> = [("Shares are paid in steps of", Int(agreement.coin))]
+  (:agreement(Dated { date: day(on), agreement }), if is_allowed { some(rows) } else { none })
 }
 
 fn Model.sail(edit self, sheet: Int, outing: Outing) -> (Action, List<Row>?) {
@@ -315,12 +324,7 @@ fn Model.sail(edit self, sheet: Int, outing: Outing) -> (Action, List<Row>?) {
   for fisher in crew { _ = @fishers.push_unique(fisher) }
   if not outing.away.all(fisher => @fishers.has(fisher)) { return (:trip(landing), none) }
 
-  var in_force: (Int, Deal)? = none
-  for (from, deal) in @deals {
-    if (in_force?.0 else 0) <= from <= outing.on { in_force = (from, deal) }
-  }
-
-  (_, deal) = in_force else return (:trip(landing), none)
+  deal = @deal_on(outing.on) else return (:trip(landing), none)
   fuel_row: Row = if deal.half_fuel { ("Fuel, 50% of {fuel} F", fuel / 2) } else { ("Fuel", fuel) }
   costs = fuel_row.1 + 70 + 9
   owed = Map.of_pairs([(Buyer.awa, outing.awa * 67), (Buyer.fatou, outing.fatou * 67)])
