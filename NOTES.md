@@ -30,7 +30,7 @@
 - An edit by hand is only noticed if it makes a line break a rule. A changed amount, or last lines that were cut off, change the figures with no warning.
 - Today is the date in UTC, which is Senegal's. Only an agreement can be dated after it.
 - A trip goes by the agreement that began most recently on or before its day. Of two from one day, the later entry counts. A trip from before the first agreement is refused.
-- A new agreement takes nothing from the last one. Unless they're given again, the catch pays all of the fuel and food, the coin is 1 F, and advances take at most 1/2.
+- A new agreement takes nothing from the last one. Unless they're given again, the catch pays all of the fuel and food, the coin is 1 F, and advances take at most 1/2. But it's refused if it has no `--advances` and the agreement in force on its day, which may be from that same day, has any portion but a half. One that's dated before all the others never needs it.
 - Trips are earlier by date, and within a day by the order of entry. A trip or an agreement that's entered late changes no sheet that was already printed.
 - A payment is for one boat, and only for trips on or before its own date. A payment of nothing, or of more than is still owed when it's entered, is refused whole.
 - A new payment with no `--trip` is refused, whatever its amount, if the buyer still owes a debt whose trip is on or before the payment's day, and whose standing write-off is dated after that day. The message names the oldest such trip's sheet.

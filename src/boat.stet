@@ -5,7 +5,7 @@ import ./account {
 }
 import ./agreement { Agreement }
 import ./trip { Debt, Landing, Receipt, Recovery, Terms, Trip }
-import ./units { Francs, Name }
+import ./units { Francs, Name, Portion }
 
 // An agreement, and the first day whose trips it governs.
 pub data Dated { date: time.Date, agreement: Agreement }
@@ -24,6 +24,7 @@ pub data Transfer { date: time.Date, fisher: Name, amount: Francs }
 
 pub type Refusal =
   | no_agreement_yet(time.Date)
+  | advances_left_out(in_force: Portion)
   | no_crew
   | aboard_twice(Name)
   | too_much_money
@@ -78,6 +79,34 @@ pub fn Boat.agree(edit self, dated: Dated) {
   }
 
   @agreements.push(dated)
+}
+
+// With no portion for advances, an agreement gives them a half, and its sheet doesn't say so. An
+// older book may have one that changed the portion that way, which is why `agree` takes it.
+pub fn Boat.check_new_agreement(self, dated: Dated) {
+  // It's only refused if it would change what some share repays.
+  claim succeeds
+    == (dated.agreement.advances is not none
+      or if @agreement_on(dated.date) is some(in_force) {
+        every share: Francs {
+          dated.agreement.for_advances(share) == in_force.agreement.for_advances(share)
+        }
+      })
+
+  claim if fails Refusal.advances_left_out(told) {
+    @agreement_on(dated.date)?.agreement.advances == told
+  }
+
+  if dated.agreement.advances is not none { return }
+  portion = @agreement_on(dated.date)?.agreement.advances else return
+  if portion.numerator * 2 == portion.denominator { return }
+
+  // Both portions of this share are whole francs, so rounding can't hide the difference.
+  spec share = 2 * portion.denominator
+  prove @agreement_on(dated.date) is some(in_force)
+    and dated.agreement.for_advances(share) != in_force.agreement.for_advances(share)
+
+  fail Refusal.advances_left_out(portion)
 }
 
 // The agreement that began most recently. Of two from the same day, the later entry counts.

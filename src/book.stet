@@ -134,6 +134,7 @@ pub fn add_entry(saved: [u8], boat: Name, action: Action) -> (List<u8>, Sheet) {
   book = Book.read(saved)
   entry = Entry { sheet: book.entries.size + 1, boat, action }
   before = book.boat_before(entry)
+  if action is :agreement(dated) { before.check_new_agreement(dated) }
 
   // This comes before the payment is tried, so that the answer is the same whatever its amount.
   if action is :payment(payment) { before.check_new_payment(payment) }

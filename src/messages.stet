@@ -7,6 +7,9 @@ import ./sheet { francs }
 pub fn refusal(reason: Refusal) -> Text {
   match reason {
     :no_agreement_yet(date) => "the boat had no agreement on {date}; enter one with agree --date"
+    :advances_left_out(in_force) =>
+      "the agreement in force on that day lets advances take at most {in_force};"
+        + " give --advances to keep that portion or to change it"
     :no_crew => "a trip needs a crew; list it with --crew"
     :aboard_twice(name) => "{name} is in the crew twice; tell two people apart by their names"
     :too_much_money => "the boat's amounts are too large to add up"
