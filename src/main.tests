@@ -635,6 +635,43 @@ test "an agreement can be dated ahead, and waits for its day" with scenarios {
   })
 }
 
+fn takes_over(number: Int, date: Str) -> Text {
+  "the agreement on sheet {number} takes over from this one on {date};"
+    + " if that's a slip, enter the right agreement for that date too"
+}
+
+fn agree_on(date: Str, net: Str) -> Text {
+  "agree Jamm --net {net} --engine 0% --canoe 0% --recovery 0% --date {date}"
+}
+
+test "an agreement says when a mistyped one will take over, and can replace it" with scenarios {
+  with_tool(() => {
+    _ = output_of(agree_on("2026-12-04", "50%"))
+    (meant, warning) = (agree_on("2026-04-12", "20%"), takes_over(1, "2026-12-04"))
+    trial = warned_output_of("{meant} --dry-run", warning)
+    agreed = warned_output_of(meant, warning)
+    expect trial.ends_with(agreed) and output_of("sheet 2") == agreed
+
+    trip = "trip Jamm --date 2026-12-05 --crew Ibou --fuel 0 --food 0 --cash Awa=10 --credit Awa=10"
+    expect output_of(trip).contains("The net, 50%")
+    _ = output_of(agree_on("2026-12-04", "20%"))
+    expect output_of(trip).contains("The net, 20%")
+    expect output_of("pay Jamm Awa 10").contains("The net, 50%")
+  })
+}
+
+test "an agreement is told of its boat's next one that stands, and of a day's last" with scenarios {
+  with_tool(() => {
+    for date in ["2026-05-01", "2026-05-01", "2920-01-01"] { _ = output_of(agree_on(date, "0%")) }
+    _ = output_of(agree_on("2026-04-02", "0%").replace("Jamm", "Ndar"))
+    _ = warned_output_of(agree_on("2026-05-01", "0%"), takes_over(3, "2920-01-01"))
+    earlier = "{agree_on("2026-04-01", "0%")} --dry-run"
+    _ = warned_output_of(earlier, takes_over(5, "2026-05-01"))
+    _ = output_of("cancel Jamm 5")
+    _ = warned_output_of(earlier, takes_over(2, "2026-05-01"))
+  })
+}
+
 test "status lists each boat's open losses and debts" with scenarios {
   with_tool(() => {
     enter_first_week()
