@@ -1,6 +1,6 @@
 // These tests run the real main on a simulated machine.
 import server/scenarios { CommandResult, read_file, run_command }
-import ./model { Cooperative, Hull, long_season, rows_of, still_owes }
+import ./model { Cooperative, Hull, long_season, rows_of, still_owes, takes_over }
 import ./samples
 
 const agree_jamm =
@@ -633,11 +633,6 @@ test "an agreement can be dated ahead, and waits for its day" with scenarios {
     scenarios.wait(24h)
     expect output_of(trip).contains("The net, 20%")
   })
-}
-
-fn takes_over(number: Int, date: Str) -> Text {
-  "the agreement on sheet {number} takes over from this one on {date};"
-    + " if that's a slip, enter the right agreement for that date too"
 }
 
 fn agree_on(date: Str, net: Str) -> Text {

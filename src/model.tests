@@ -150,8 +150,10 @@ data Share { fisher: Fisher, amount: Int, repaid: Int, held: Int }
 
 data Loan { fisher: Fisher, on: Int, amount: Int, unpaid: Int }
 
+data ModelDeal { sheet: Int, from: Int, deal: Deal }
+
 data Model {
-  deals: List<(Int, Deal)> = [],
+  deals: List<ModelDeal> = [],
   trips: List<ModelTrip> = [],
   fishers: List<Fisher> = [],  // As they were first entered.
   shares: List<Share> = [],
@@ -278,20 +280,20 @@ fn Model.receive(edit self, at: Int, amount: Int, edit rows: List<Row>) {
   }
 }
 
-fn Model.deal_on(self, on: Int) -> Deal? {
-  var in_force: (Int, Deal)? = none
-  for (from, deal) in @deals {
-    if (in_force?.0 else 0) <= from <= on { in_force = (from, deal) }
+fn Model.deal_on(self, on: Int) -> ModelDeal? {
+  var in_force: ModelDeal? = none
+  for agreed in @deals {
+    if (in_force?.from else 0) <= agreed.from <= on { in_force = agreed }
   }
 
-  in_force?.1
+  in_force
 }
 
 // These return the action to enter, and the rows that it should print, or none if it's refused.
-fn Model.agree(edit self, on: Int, deal: Deal) -> (Action, List<Row>?) {
+fn Model.agree(edit self, sheet: Int, on: Int, deal: Deal) -> (Action, List<Row>?) {
   // No number of ninths is a half.
-  is_allowed = deal.advance_ninths is not none or @deal_on(on)?.advance_ninths is none
-  @deals.push((on, deal))
+  is_allowed = deal.advance_ninths is not none or @deal_on(on)?.deal.advance_ninths is none
+  @deals.push(ModelDeal { sheet, from: on, deal })
   agreement = Agreement {
     fuel: portion(if deal.half_fuel { "50%" } else { "100%" }),
     food: portion("100%"),
@@ -324,7 +326,7 @@ fn Model.sail(edit self, sheet: Int, outing: Outing) -> (Action, List<Row>?) {
   for fisher in crew { _ = @fishers.push_unique(fisher) }
   if not outing.away.all(fisher => @fishers.has(fisher)) { return (:trip(landing), none) }
 
-  deal = @deal_on(outing.on) else return (:trip(landing), none)
+  deal = @deal_on(outing.on)?.deal else return (:trip(landing), none)
   fuel_row: Row = if deal.half_fuel { ("Fuel, 50% of {fuel} F", fuel / 2) } else { ("Fuel", fuel) }
   costs = fuel_row.1 + 70 + 9
   owed = Map.of_pairs([(Buyer.awa, outing.awa * 67), (Buyer.fatou, outing.fatou * 67)])
@@ -519,7 +521,7 @@ pub fn Cooperative.take_step(edit self, hull: Hull, step: Step) -> (Action, List
   latest = @standing.last_where(stands => stands.hull == hull)?.number
   var next = copy before
   (action, expected) = match step {
-    :agree(on, deal) => next.agree(on, deal)
+    :agree(on, deal) => next.agree(number, on, deal)
     :sail(outing) => next.sail(number, outing)
     :pay(buyer, sum, on, target, away) => next.pay(
       buyer,
@@ -559,6 +561,11 @@ pub fn still_owes(buyer: Str, amount: Int) -> Text {
     + " paying a written-off debt needs --trip"
 }
 
+pub fn takes_over(number: Int, date: Str) -> Text {
+  "the agreement on sheet {number} takes over from this one on {date};"
+    + " if that's a slip, enter the right agreement for that date too"
+}
+
 // What the bookkeeper should be told of the step that was just accepted, if anything.
 pub fn Cooperative.warning(self, hull: Hull, step: Step) -> Text? {
   boat = @boats[Int(hull)]
@@ -568,6 +575,16 @@ pub fn Cooperative.warning(self, hull: Hull, step: Step) -> Text? {
       on = given.map(number => Int(number)) else 9
       amount = boat.trips.sum(trip => trip.due(buyer, on, trip.sheet) - trip.due(buyer, on, none))
       if amount > 0 { some(still_owes(buyer.name, amount)) } else { none }
+    }
+
+    // This is the first day on which a trip would go by another agreement.
+    :agree(on, _) => {
+      for later in Int(on)..=9 {
+        in_force = boat.deal_on(later) else panic("the new one has begun")
+        if in_force.sheet != @sheets { return takes_over(in_force.sheet, "{day(later)}") }
+      }
+
+      none
     }
     else => none
   }
