@@ -10,6 +10,9 @@ import ./units { Francs, Name, Portion }
 // An agreement, and the first day whose trips it governs.
 pub data Dated { date: time.Date, agreement: Agreement }
 
+// The same, with the number of its sheet.
+pub data Agreed { sheet: Int, date: time.Date, agreement: Agreement }
+
 // A buyer's late money. With no `trip`, it goes to the buyer's oldest debts first.
 pub data Payment {
   date: time.Date,
@@ -41,7 +44,7 @@ pub type Refusal =
 
 pub type Boat {
   pub readonly name: Name,
-  pub readonly agreements: List<Dated> = [],  // In the order they were entered.
+  pub readonly agreements: List<Agreed> = [],  // In the order they were entered.
   pub readonly trips: List<Trip> = [],  // By date, and within a day in the order they were entered.
 
   // By the key of each fisher's name, in the order they were first entered.
@@ -70,15 +73,16 @@ pub type Boat {
 pub fn Boat.new(name: Name) -> Boat { Boat { name } }
 
 // A new agreement leaves the trips that were already entered as they are.
-pub fn Boat.agree(edit self, dated: Dated) {
+pub fn Boat.agree(edit self, sheet: Int, dated: Dated) {
+  spec agreed = Agreed { sheet, date: dated.date, agreement: dated.agreement }
   claim identical(@trips, old @trips)
-  claim @agreements == if succeeds { old @agreements + [dated] } else { old @agreements }
+  claim @agreements == if succeeds { old @agreements + [agreed] } else { old @agreements }
 
   if not dated.agreement.leaves_something_for_the_crew() {
     fail agreement.Unshareable.nothing_for_the_crew
   }
 
-  @agreements.push(dated)
+  @agreements.push(Agreed { sheet, date: dated.date, agreement: dated.agreement })
 }
 
 // With no portion for advances, an agreement gives them a half, and its sheet doesn't say so. An
@@ -110,7 +114,7 @@ pub fn Boat.check_new_agreement(self, dated: Dated) {
 }
 
 // The agreement that began most recently. Of two from the same day, the later entry counts.
-pub fn Boat.agreement_on(self, date: time.Date) -> Dated? {
+pub fn Boat.agreement_on(self, date: time.Date) -> Agreed? {
   claim (result is none) == every dated in @agreements { dated.date > date }
   claim if result is some(found) {
     found.date <= date and any at, dated in @agreements {
@@ -130,6 +134,22 @@ pub fn Boat.agreement_on(self, date: time.Date) -> Dated? {
   }
 
   @agreements[try latest]
+}
+
+// The agreement that will take over from the one in force on this day.
+pub fn Boat.agreement_after(self, date: time.Date) -> Agreed? {
+  claim (result is none) == every agreed in @agreements { agreed.date <= date }
+  claim if result is some(next) { next.date > date and @agreement_on(next.date) == next }
+
+  // No other takes over before it.
+  claim every day: time.Date {
+    if date <= day and (if result is some(next) { day < next.date }) {
+      @agreement_on(day) == @agreement_on(date)
+    }
+  }
+
+  later = @agreements.filter(agreed => agreed.date > date)
+  @agreement_on((try later.min_by(agreed => agreed.date)).date)
 }
 
 // Enters a trip, and divides the cash that it brought in.

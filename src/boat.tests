@@ -3,7 +3,7 @@ import ./samples { day, hand, item, landing, name, terms }
 // The net has nothing, and the engine, the canoe, Moussa and Ibou each have a part.
 fn jamm(recovery: Str = "25%") -> Boat {
   var boat = Boat(name("Jamm"))
-  boat.agree(Dated { date: day(1), agreement: terms("0%", "1part", "1part", recovery) })
+  boat.agree(1, Dated { date: day(1), agreement: terms("0%", "1part", "1part", recovery) })
   boat
 }
 
@@ -40,9 +40,9 @@ test "a trip that's entered late pays no loss from after its day" {
 
 test "a trip goes by the agreement of its day" {
   var boat = jamm()
-  boat.agree(Dated { date: day(20), agreement: terms("20%", "0%", "0%") })
-  boat.agree(Dated { date: day(10), agreement: terms("90%", "0%", "0%") })
-  boat.agree(Dated { date: day(10), agreement: terms("10%", "0%", "0%") })
+  boat.agree(2, Dated { date: day(20), agreement: terms("20%", "0%", "0%") })
+  boat.agree(3, Dated { date: day(10), agreement: terms("90%", "0%", "0%") })
+  boat.agree(4, Dated { date: day(10), agreement: terms("10%", "0%", "0%") })
   expect boat.land(5, landing(9, fuel: 0, cash: 100)).payouts == [0, 25, 25, 25, 25]
   expect boat.land(6, landing(10, fuel: 0, cash: 100)).payouts == [10, 0, 0, 45, 45]
   expect boat.land(7, landing(20, fuel: 0, cash: 100)).payouts == [20, 0, 0, 40, 40]
@@ -74,7 +74,7 @@ fn awa_pays(amount: Francs, on: Int = 28, trip: Int? = none) -> Payment {
 test "late money goes to those who were aboard, under the agreement they had" {
   var boat = jamm()
   _ = boat.land(2, landing(1, fuel: 0, credit: 400))
-  boat.agree(Dated { date: day(1), agreement: terms("50%", "0%", "0%") })
+  boat.agree(3, Dated { date: day(1), agreement: terms("50%", "0%", "0%") })
   _ = boat.land(4, Landing { ..landing(2, fuel: 0, credit: 400), crew: [hand("Pape")] })
 
   [first, second] = boat.collect(awa_pays(600)) else panic("it pays for two trips")
@@ -96,7 +96,7 @@ test "late money pays earlier losses by its own trip's portion, and never later 
   var boat = jamm("10%")
   _ = boat.land(2, landing(1, fuel: 500))
   _ = boat.land(3, landing(2, fuel: 0, credit: 9000))
-  boat.agree(Dated { date: day(3), agreement: terms("0%", "1part", "1part", "100%") })
+  boat.agree(4, Dated { date: day(3), agreement: terms("0%", "1part", "1part", "100%") })
   _ = boat.land(5, landing(3, fuel: 700))
   expect recovered(boat.collect(awa_pays(1000))[0]) == [(2, 100)]
   expect recovered(boat.collect(awa_pays(8000))[0]) == [(2, 400)]

@@ -7,7 +7,7 @@ import json { Json }
 import time
 import ./account { Shares }
 import ./agreement { Unshareable }
-import ./boat { Boat, Dated, Payment, Refusal, Transfer }
+import ./boat { Agreed, Boat, Dated, Payment, Refusal, Transfer }
 import ./trip { Debt, Landing, Receipt }
 import ./twins { Twins }
 import ./units { Francs, Name }
@@ -47,10 +47,11 @@ pub type Outcome =
 pub data Sheet { number: Int, boat: Boat, outcome: Outcome, canceled_by: Int? = none }
 
 // Why an entry that was accepted may not do what was meant. It's no part of the sheet or the book.
-pub type Warning = written_off_debts(buyer: Name, total: Francs)
+pub type Warning = written_off_debts(buyer: Name, total: Francs) | later_agreement(Agreed)
 
 pub fn Sheet.warning(self) -> Warning? {
   match @outcome {
+    :agreed(dated) => some(:later_agreement(try @boat.agreement_after(dated.date)))
     :paid(payment, _, _) => {
       total = @boat.passed_over_by(payment)
       if total > 0 { some(:written_off_debts(payment.buyer, total)) } else { none }
@@ -350,7 +351,7 @@ fn apply(edit boat: Boat, entry: Entry) -> Outcome fails Refusal | Unshareable {
 
   match entry.action {
     :agreement(dated) => {
-      boat.agree(dated)
+      boat.agree(entry.sheet, dated)
       :agreed(dated)
     }
     :trip(landing) => {

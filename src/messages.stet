@@ -63,6 +63,9 @@ pub fn warning(reason: Warning) -> Text {
   match reason {
     :written_off_debts(buyer, total) => "{buyer} still owes {francs(total)} that was written off;"
       + " paying a written-off debt needs --trip"
+    :later_agreement(next) =>
+      "the agreement on sheet {next.sheet} takes over from this one on {next.date};"
+        + " if that's a slip, enter the right agreement for that date too"
   }
 }
 

@@ -1,5 +1,6 @@
 // Compares the printed sheets with a plain model of the rules, over generated seasons.
 import ./book { Book }
+import ./messages
 import ./model { Cooperative, Deal, Fisher, Hull, Step, long_season, rows_of }
 import ./samples { name }
 
@@ -16,6 +17,8 @@ fn check_season(steps: [(Hull, Step)]) -> List<Text> {
     saved = longer
     printed.push(sheet_text(sheet))
     expect expected == rows_of(printed[printed.size - 1])
+    warning = sheet.warning().map(reason => messages.warning(reason))
+    expect warning == cooperative.warning(hull, step)
     expect cooperative.accounts_for_every_franc(hull)
   }
 
