@@ -735,8 +735,17 @@ const old_sheets: [u8] = embed "golden/sheets.txt"
 const book_with_slips: [u8] = embed "golden/slips.book"
 const sheets_with_slips: [u8] = embed "golden/slips.txt"
 
+// And for these, from the last version with no warnings. The book has a payment that passed over a
+// written-off debt, an agreement that put advances back to a half, and a canceled repayment.
+const book_with_later_slips: [u8] = embed "golden/later_slips.book"
+const sheets_with_later_slips: [u8] = embed "golden/later_slips.txt"
+
 test "a book from an earlier version prints the sheets that it always did" with scenarios {
-  (saved, sheets) = each((old_book, old_sheets), (book_with_slips, sheets_with_slips))
+  (saved, sheets) = each(
+    (old_book, old_sheets),
+    (book_with_slips, sheets_with_slips),
+    (book_with_later_slips, sheets_with_later_slips),
+  )
   with_tool(() => {
     scenarios.write_file("catch.book", saved)
     var printed = ""
@@ -775,6 +784,43 @@ test "a book that has slips in it can have all of its debts paid" with scenarios
     expect warned_output_of("pay Jamm Awa 3000", still_owes("Awa", 6000))
       .contains("sheet 3\nAboard: Pape, Cheikh\n")
     expect output_of("pay Jamm Awa 6000 --trip 2").contains("sheet 2\nAboard: Moussa, Ibou\n")
+    expect not output_of("status").contains("owes")
+  })
+}
+
+test "a book that has later slips in it can have its debts paid too" with scenarios {
+  with_tool(() => {
+    scenarios.write_file("catch.book", book_with_later_slips)
+    expect output_of("pay Jamm Awa 6000 --trip 2 --date 2026-03-06") == """
+      Sheet 10: Jamm, payment of 2026-03-06
+      Awa paid ....................................... 6 000 F
+
+      For the trip of 2026-03-02, sheet 2
+      Aboard: Ibou
+
+      Cash received .................................. 6 000 F
+        To this trip's costs ............................. 0 F
+        To shares .................................... 6 000 F
+
+      Shared out ..................................... 6 000 F
+        Ibou, 1 part ................................. 6 000 F
+        Remainder, kept in the box ....................... 0 F
+
+      Shares of Ibou ................................. 6 000 F
+        To repay advances .............................. 600 F
+        Held in the box .................................. 0 F
+        Handed over .................................. 5 400 F
+
+      Repaid to the owner .............................. 600 F
+
+      Jamm, all trips together
+        Losses carried forward ........................... 0 F
+        Expected from buyers ......................... 3 000 F
+        Remainders in the box ............................ 0 F
+        Advances to be repaid ........................ 7 400 F
+
+      """
+    expect output_of("pay Jamm Awa 3000").contains("sheet 4\nAboard: Pape\n")
     expect not output_of("status").contains("owes")
   })
 }
