@@ -1039,6 +1039,29 @@ test "a fisher's own sheet or an upkeep is listed, reprinted and canceled like a
   })
 }
 
+test "canceling a repayment gives the fisher his cash back" with scenarios {
+  with_tool(() => {
+    _ = output_of(agree_plainly)
+    _ = output_of("advance Jamm Ibou 8000 --date 2026-03-04")
+    _ = output_of("repay Jamm IBOU 5000 --date 2026-03-05")
+    trial = output_of("cancel Jamm 3 --dry-run")
+    canceled = output_of("cancel Jamm 3")
+    expect canceled == """
+      Sheet 4: Jamm, cancellation of sheet 3
+      That was the repayment of 2026-03-05, 5 000 F from IBOU.
+      The 5 000 F has to go back to IBOU.
+
+      Jamm, all trips together
+        Losses carried forward ........................... 0 F
+        Expected from buyers ............................. 0 F
+        Remainders in the box ............................ 0 F
+        Advances to be repaid ........................ 8 000 F
+
+      """
+    expect trial.ends_with(canceled) and output_of("sheet 4") == canceled
+  })
+}
+
 test "a share repays advances up to its portion, or what's owed to the franc" with scenarios {
   with_tool(() => {
     _ = output_of("{agree_plainly} --coin 100")
