@@ -481,13 +481,16 @@ fn Model.status(self) -> List<Row> {
   rows + @fishers.flat_map(fisher => @open_account(fisher)) + @totals()
 }
 
-// Reads back every amount on a sheet, and the lines that say which trip and crew it's for.
+// Reads back every amount on a sheet, and the lines that say which trip and crew it's for, and
+// which way money has to go back.
 pub fn rows_of(printed: Str) -> List<Row> {
   var rows = List<Row>()
   for line in printed.lines() {
     if ["Aboard:", "For the trip", "Trip of"].any(start => line.starts_with(start)) {
       rows.push((line, 0))
     }
+
+    if ["come back", "go back"].any(words => line.contains(words)) { rows.push((line, 0)) }
 
     (words, some(value)) =
       line.cut_text(if line.starts_with("Old losses could") { " of " } else { " .." }) else continue
@@ -507,6 +510,19 @@ fn total_of(rows: [Row], starts: [Str]) -> Int {
 
 // A sheet that hasn't been canceled, with its boat's model from just before it.
 data Standing { number: Int, hull: Hull, rows: List<Row>, before: Model }
+
+// What its cancellation has to say, so that cash goes the other way than its own rows sent it.
+fn Standing.undoing(self) -> List<Row> {
+  if @rows[0].0.strip_prefix("Repaid by ") is some(fisher) {
+    return [("The {francs(@rows[0].1)} has to go back to {fisher}.", 0)]
+  }
+
+  given_out = ["Cash received", "Advanced to", "Handed over to", "Remainders spent"]
+  if not @rows.any(row => given_out.any(start => row.0.starts_with(start))) { return [] }
+  [("Any money that was handed out by it has to come back.", 0)]
+}
+
+fn francs(amount: Int) -> Text { "{amount.with_commas().replace(",", " ")} F" }
 
 // Each boat has a model to itself, so that nothing of one can reach the other.
 pub type Cooperative {
@@ -540,11 +556,12 @@ pub fn Cooperative.take_step(edit self, hull: Hull, step: Step) -> (Action, List
     :cancel(target) => (Action.cancel(before.sheet_of(target, number)), some(List<Row>()))
   }
 
-  rows = expected else return (action, none)
+  var rows = expected else return (action, none)
   if action is :cancel(canceled) {
     if canceled != latest { return (action, none) }
     at = @standing.find_where(stands => stands.number == canceled) else panic("the latest stands")
-    next = @standing.remove(at).before
+    undone = @standing.remove(at)
+    (next, rows) = (undone.before, undone.undoing())
   } else {
     @standing.push(Standing { number, hull, rows, before })
   }
@@ -557,7 +574,7 @@ pub fn Cooperative.take_step(edit self, hull: Hull, step: Step) -> (Action, List
 pub fn Cooperative.new() -> Cooperative { Cooperative {} }
 
 pub fn still_owes(buyer: Str, amount: Int) -> Text {
-  "{buyer} still owes {amount.with_commas().replace(",", " ")} F that was written off;"
+  "{buyer} still owes {francs(amount)} that was written off;"
     + " paying a written-off debt needs --trip"
 }
 

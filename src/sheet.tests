@@ -61,6 +61,7 @@ test "long seasons reach the cases that short ones miss" {
   expect printed.any(text => text.count("Shared out") >= 2 and text.contains("Repaid to the owner"))
   expect printed.any(text => text.contains("payment of") and text.count("Shares of") >= 2)
   expect printed.any(text => text.contains("Remainder from before") and text.contains("on upkeep"))
+  expect printed.any(text => text.contains("That was the repayment"))
   for words in ["Repaid by", "Handed over to", "That was the advance", "That was the upkeep"] {
     expect printed.any(text => text.contains(words))
   }
