@@ -43,7 +43,8 @@
 - What's left of an absent fisher's shares is held in the box, and never repays an advance. `--away` only counts for its own sheet, and may name a fisher twice, or one who gets nothing.
 - An advance, a repayment or a handover of 0 F is refused, and so is more than the fisher can repay on that day or has held. A handover's date changes no figure.
 - Accounts, and the sheets of advances, repayments and handovers, spell a name as on its first standing sheet. History and cancellations spell it as it was typed, as they do a buyer's.
-- Canceling an advance, a repayment, a handover or an upkeep says that its money has to come back, as for a payment. A canceled upkeep's remainders are back in the box.
+- Canceling an advance, a handover or an upkeep says that its money has to come back, as for a payment. A canceled upkeep's remainders are back in the box.
+- Canceling a repayment says that its amount has to go back to the fisher. Such a cancellation that an earlier version saved still says that money has to come back, as it did when it was read aloud.
 - Names match whatever their case and spacing, but accents count. They can't have a comma, a colon or an equals sign. A new boat, a new advance's fisher, and a new trip's crew, buyers and costs can't have an invisible character, such as a zero-width space.
 - Two different names are twins if they'd match with their accents and apostrophes (' and ’) left out, like N'Diaye, N’Diaye and Ndiaye. An accent is any visible mark that Unicode sets on a letter, which includes Arabic's vowel marks. Ŋ is a letter of its own.
 - A new trip or advance is refused if a name that's new to the boat is the twin of one on the boat's standing trips and advances, or on that trip. Fishers are compared with fishers, and buyers with buyers, whether cash or credit. Costs aren't compared. A name that the boat already has in that role is never refused as a twin.

@@ -27,9 +27,20 @@ pub type Action =
   | upkeep(Upkeep)
 
 // An entry has its sheet's number, so that a line that goes missing is noticed.
-pub data Entry { sheet: Int, boat: Name, action: Action }
+pub data Entry {
+  sheet: Int,
+  boat: Name,
+  action: Action,
 
-Entry is Json { is_saved = true }
+  // It cancels a repayment, and its sheet says that the cash goes back to the fisher. An older
+  // book's sheet didn't say so, and has to stay as it was read aloud.
+  says_refund: Bool = false,
+}
+
+Entry is Json {
+  is_saved = true
+  omits_defaults = true
+}
 
 // An action, and what came of it.
 pub type Outcome =
@@ -37,7 +48,7 @@ pub type Outcome =
   | landed(Landing, Receipt, withheld: Map<Text, Shares>)
   | paid(Payment, List<Receipt>, withheld: Map<Text, Shares>)
   | written_off(WriteOff, Debt)
-  | canceled(Entry)
+  | canceled(Entry, says_refund: Bool)
   | advanced(Transfer)
   | repaid(Transfer)
   | handed_over(Transfer)
@@ -96,9 +107,11 @@ pub fn add_entry(saved: [u8], boat: Name, action: Action) -> (List<u8>, Sheet) {
   // What's already in the book is never changed.
   claim if succeeds { result.0.starts_with(saved) }
 
-  // It ends with this entry's line, under the number that's on the sheet.
+  // It ends with this entry's line, under the number and with the wording that are on the sheet.
   claim if succeeds {
-    result.0.ends_with("{json.encode(Entry { sheet: result.1.number, boat, action })}\n")
+    says_refund = result.1.outcome is :canceled(_, true)
+    line = json.encode(Entry { sheet: result.1.number, boat, action, says_refund })
+    result.0.ends_with("{line}\n")
   }
 
   // Only a boat's latest sheet is ever canceled.
@@ -133,7 +146,8 @@ pub fn add_entry(saved: [u8], boat: Name, action: Action) -> (List<u8>, Sheet) {
   }
 
   book = Book.read(saved)
-  entry = Entry { sheet: book.entries.size + 1, boat, action }
+  is_refund = action is :cancel(number) and book.is_repayment(number)
+  entry = Entry { sheet: book.entries.size + 1, boat, action, says_refund: is_refund }
   before = book.boat_before(entry)
   if action is :agreement(dated) { before.check_new_agreement(dated) }
 
@@ -147,6 +161,10 @@ pub fn add_entry(saved: [u8], boat: Name, action: Action) -> (List<u8>, Sheet) {
   if not saved.is_empty() and not saved.ends_with("\n") { longer.push('\n') }
   longer.extend("{json.encode(entry)}\n")
   (longer, sheet)
+}
+
+fn Book.is_repayment(self, number: Int) -> Bool {
+  1 <= number <= @entries.size and @entries[number - 1].action is :repayment(_)
 }
 
 // The rules that only a new entry has to meet. An older book may break them, and is still read.
@@ -262,7 +280,7 @@ fn Book.sheet_for(self, entry: Entry, take boat: Boat) -> Sheet {
   claim if succeeds { result.number == entry.sheet }
 
   outcome: Outcome = if entry.action is :cancel(number) {
-    :canceled(@entries[number - 1])
+    :canceled(@entries[number - 1], entry.says_refund)
   } else {
     apply(edit boat, entry)
   }

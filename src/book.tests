@@ -71,6 +71,11 @@ test "any name and any terms that can be typed are read back from the book" (
   }
 }
 
+test "a sheet that the book doesn't have can't be canceled" {
+  action = Action.cancel(each(Int.min_value(), 0, 4, Int.max_value()))
+  expect add_entry(sample_book(), name("Jamm"), action) fails Mistake.not_the_latest(3)
+}
+
 test "only an agreement starts a boat" {
   expect add_entry(sample_book(), name("Jam"), payment_action(1)) fails Mistake.no_such_boat(_)
 }

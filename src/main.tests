@@ -1031,9 +1031,13 @@ test "a fisher's own sheet or an upkeep is listed, reprinted and canceled like a
     before = questions.map(question => output_of(question))
     printed = output_of("{command} --date 2026-03-04")
     expect output_of("history").ends_with("Sheet 8: Jamm, {described}\n")
-    expect output_of("cancel Jamm 8").contains(
-      "That was the {described}.\nAny money that was handed out by it has to come back.\n"
-    )
+    undoing = if command.starts_with("repay") {
+      "The 5 000 F has to go back to Ibou."
+    } else {
+      "Any money that was handed out by it has to come back."
+    }
+
+    expect output_of("cancel Jamm 8").contains("That was the {described}.\n{undoing}\n")
     expect output_of("sheet 8") == "CANCELED by sheet 9.\n\n{printed}"
     expect questions.map(question => output_of(question)) == before
   })

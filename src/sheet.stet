@@ -88,10 +88,12 @@ pub fn sheet_text(sheet: Sheet) -> Text {
       page.money("Remainders spent on upkeep", amount)
       page.totals(sheet.boat)
     }
-    :canceled(entry) => {
+    :canceled(entry, says_refund) => {
       page.line("{title}, cancellation of sheet {entry.sheet}")
       page.line("That was the {describe(entry.action)}.")
-      if moves_money(entry.action) {
+      if says_refund and entry.action is :repayment(cash) {
+        page.line("The {francs(cash.amount)} has to go back to {cash.fisher}.")
+      } else if moves_money(entry.action) {
         page.line("Any money that was handed out by it has to come back.")
       }
 
