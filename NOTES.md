@@ -1,8 +1,7 @@
 # Notes
 
 ## Open questions for the owner
-- May upkeep spend the remainder of a trip on which a buyer still owes? The ticket takes every trip's, but that clashes with rule 5, so for now that remainder waits until the trip is paid in full. Three equal hands with a 100 F coin and 250 F get nothing yet, and the buyer's last 50 F gives them 100 F each. Had the 250 F been spent, each would be a whole coin short.
-- Should a write-off free its trip's remainder for upkeep? For now it doesn't, since the debt can still be paid. So the remainder of a trip with a discount stays in the box for good. Freeing it means bending rule 5, or making a write-off final.
+None.
 
 ## Rules that must always hold
 1. Every franc received goes to an expense, a share or a recorded remainder, which is in the box or was spent on upkeep.
@@ -23,7 +22,8 @@
 - Late money pays old losses too, by the portion of the trip that earned it, and only for trips before that one.
 - A loss belongs to the boat. A new hand helps to pay for a bad trip that he wasn't on, and no boat pays for another.
 - A written-off debt that's paid after all goes to those who were aboard its trip, even if that trip lost money. Later crews who covered the loss aren't paid back.
-- Remainders stay recorded under their trip until an upkeep spends them. It takes those of the trips that are already entered, are dated on or before its day, and have no debt left, however small and even if it's written off. A debt counts as paid once the payment is entered, whatever its date. An upkeep with nothing to take is refused.
+- Remainders stay recorded under their trip until an upkeep spends them. It takes those of the trips that are already entered, are dated on or before its day, and have no debt left. A debt counts as paid once the payment is entered, whatever its date. An upkeep with nothing to take is refused.
+- A trip with any debt, however small, keeps its remainder, since late money may turn it into shares (rule 5). A write-off doesn't free it, so the remainder of a trip with a discount stays in the box for good.
 - Upkeep is never a trip's cost or a loss, and doesn't touch money that's held for fishers.
 - The sheets are in English. All of their words are in src/sheet.stet.
 - A trip or a payment that's entered twice counts twice, since a boat can land twice in a day. The bookkeeper has to notice, and cancel the second.

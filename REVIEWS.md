@@ -1,5 +1,7 @@
 # Reviews
 
+The owner has answered every question in the two reviews of 2027-01-09. The bug in the one at 1cb2d4f is mended, with its questions 1, 2 and 5, and so is question 4 of the one at e9792dd. For all the others, the program stays as it is.
+
 ## 2027-01-09, at 1cb2d4f: one small bug, and no wrong figure
 
 ### What was tried
