@@ -1652,6 +1652,103 @@ test "an older book goes on with upkeep, a cancellation and a trip that's entere
   })
 }
 
+// Awa's debt for sheet 2 is written off, sheet 5 is an agreement from December, advances take 10%,
+// and sheet 7 is a repayment.
+const book_before_warnings: [u8] = embed "golden/before_warnings.book"
+
+test "an older book goes on with a refund, both warnings and a refused agreement" with scenarios {
+  with_tool(() => {
+    scenarios.write_file("catch.book", book_before_warnings)
+    canceled = output_of("cancel Jamm 7")
+    expect canceled == """
+      Sheet 8: Jamm, cancellation of sheet 7
+      That was the repayment of 2026-03-05, 5 000 F from Ibou.
+      The 5 000 F has to go back to Ibou.
+
+      Jamm, all trips together
+        Losses carried forward ........................... 0 F
+        Expected from buyers ......................... 9 000 F
+        Remainders in the box ............................ 0 F
+        Advances to be repaid ........................ 8 000 F
+
+      """
+    paid = warned_output_of("pay Jamm Awa 4000 --date 2026-03-06", still_owes("Awa", 6000))
+    expect paid == """
+      Sheet 9: Jamm, payment of 2026-03-06
+      Awa paid ....................................... 4 000 F
+
+      For the trip of 2026-03-04, sheet 4
+      Aboard: Pape
+
+      Cash received .................................. 4 000 F
+        To this trip's costs ............................. 0 F
+        To shares .................................... 4 000 F
+
+      Shared out ..................................... 4 000 F
+        Pape, 1 part ................................. 4 000 F
+        Remainder, kept in the box ....................... 0 F
+
+      Still open on this trip
+        Awa owes ..................................... 5 000 F
+
+      Jamm, all trips together
+        Losses carried forward ........................... 0 F
+        Expected from buyers ......................... 5 000 F
+        Remainders in the box ............................ 0 F
+        Advances to be repaid ........................ 8 000 F
+
+      """
+    agree = "agree Jamm --net 20% --engine 0% --canoe 0%"
+    expect_refused("{agree} --date 2026-04-12 --recovery 30%", asks_for_advances("10%"))
+
+    warning = takes_over(5, "2026-12-04")
+    agreed = warned_output_of("{agree} --date 2026-04-12 --recovery 30% --advances 50%", warning)
+    expect agreed == """
+      Sheet 10: Jamm, agreement from 2026-04-12
+
+      First the catch pays
+        Of the fuel ..................................... 100%
+        Of the food ..................................... 100%
+        Of other costs .................................. 100%
+
+      Of what's left
+        Old losses take at most .......................... 30%
+
+      The rest is shared
+        The net, off the top ............................. 20%
+        The engine, off the top ........................... 0%
+        The canoe, off the top ............................ 0%
+        The crew .............................. by their parts
+        Shares are paid in steps of ...................... 1 F
+        Advances take at most ............................ 50%
+
+      """
+    trial = warned_output_of("{agree} --date 2026-05-01 --recovery 25% --dry-run", warning)
+    expect trial == """
+      TRIAL ONLY: nothing was saved.
+
+      Sheet 11: Jamm, agreement from 2026-05-01
+
+      First the catch pays
+        Of the fuel ..................................... 100%
+        Of the food ..................................... 100%
+        Of other costs .................................. 100%
+
+      Of what's left
+        Old losses take at most .......................... 25%
+
+      The rest is shared
+        The net, off the top ............................. 20%
+        The engine, off the top ........................... 0%
+        The canoe, off the top ............................ 0%
+        The crew .............................. by their parts
+        Shares are paid in steps of ...................... 1 F
+
+      """
+    expect output_of("sheet 8") == canceled
+  })
+}
+
 fn away_option(away: [Name]) -> Text {
   if away.is_empty() { "" } else { " --away {away.map(name => "{name}").join(",")}" }
 }
