@@ -6,10 +6,11 @@ import datetime, json, os, subprocess, time
 BOATS, DAYS = 30, 3000
 
 
-def run(*arguments, refusal=None):
+def run(*arguments, refusal=None, warning=None):
     start = time.monotonic()
     done = subprocess.run([os.environ["PROGRAM"], *arguments], capture_output=True, text=True)
-    expected = (1, f"catchshare: {refusal}\n") if refusal else (0, "")
+    warned = f"catchshare: warning: {warning}\n" if warning else ""
+    expected = (1, f"catchshare: {refusal}\n") if refusal else (0, warned)
     assert (done.returncode, done.stderr) == expected, (arguments[:2], done.stderr)
     print(f"{' '.join(arguments[:2])}: {time.monotonic() - start:.2f} s")
     return done.stdout
@@ -148,3 +149,29 @@ assert run("sheet", str(sheets + 1)) == spent
 assert amount(run("cancel", "Boat 7", str(sheets + 1)), "Remainders in the box") == 7
 assert run("status").count("Spent on upkeep") == BOATS
 assert run("history").count("upkeep of") == BOATS * (DAYS - 1) + 1
+
+# In a fourth book, one boat has a new agreement every day, and a trip whose debt is written off,
+# but for the last day's. The debts come to nearly the most that a boat can add up.
+sheets, debt = 0, 3 * 10**15
+with open("catch.book", "w") as book:
+    for day in range(DAYS):
+        date = str(first_day + datetime.timedelta(day))
+        enter(0, agreement=dict(date=date, agreement=dict(agreement, advances="10%")))
+        enter(0, trip=dict(date=date, crew=crew, fuel=0, food=0, other_costs=[], cash=[],
+                           credit=[dict(name="Awa", amount=debt)]))
+        if day < DAYS - 1:
+            enter(0, write_off=dict(date=date, buyer="Awa", trip=sheets))
+    enter(0, advance=dict(date=date, fisher="Fisher 3", amount=5000))
+    enter(0, repayment=dict(date=date, fisher="Fisher 3", amount=5000))
+
+assert "The 5 000 F has to go back to Fisher 3.\n" in run("cancel", "Boat 0", str(sheets))
+run("pay", "Boat 0", "Awa", str(debt),
+    warning="Awa still owes 8 997 000 000 000 000 000 F that was written off;"
+            " paying a written-off debt needs --trip")
+agree = ["agree", "Boat 0", "--net", "0%", "--engine", "0%", "--canoe", "0%", "--recovery", "0%",
+         "--date", str(first_day)]
+run(*agree, refusal="the agreement in force on that day lets advances take at most 10%;"
+                    " give --advances to keep that portion or to change it")
+run(*agree, "--advances", "10%",
+    warning="the agreement on sheet 4 takes over from this one on 2010-01-02;"
+            " if that's a slip, enter the right agreement for that date too")
