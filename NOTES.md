@@ -21,7 +21,7 @@ None.
 - "The agreed portion of a good trip" is a portion of the cash that the trip has received above its own costs, and not of its sales.
 - Late money pays old losses too, by the portion of the trip that earned it, and only for trips before that one.
 - A loss belongs to the boat. A new hand helps to pay for a bad trip that he wasn't on, and no boat pays for another.
-- A written-off debt that's paid after all goes to those who were aboard its trip, even if that trip lost money. Later crews who covered the loss aren't paid back.
+- A written-off debt that's paid after all, with `--trip`, goes to those who were aboard its trip, even if that trip lost money. Later crews who covered the loss aren't paid back.
 - Remainders stay recorded under their trip until an upkeep spends them. It takes those of the trips that are already entered, are dated on or before its day, and have no debt left. A debt counts as paid once the payment is entered, whatever its date. An upkeep with nothing to take is refused.
 - A trip with any debt, however small, keeps its remainder, since late money may turn it into shares (rule 5). A write-off doesn't free it, so the remainder of a trip with a discount stays in the box for good.
 - Upkeep is never a trip's cost or a loss, and doesn't touch money that's held for fishers.
