@@ -1749,6 +1749,151 @@ test "an older book goes on with a refund, both warnings and a refused agreement
   })
 }
 
+// Sheet 2 is a trip that lost money, and for which Awa owes 10 000 F. Ibou has an advance, and
+// advances take 10%.
+const book_with_loss_debt_and_advance: [u8] = embed "golden/loss_debt_and_advance.book"
+
+test "a book goes on with a write-off, a good trip and a repayment" with scenarios {
+  with_tool(() => {
+    scenarios.write_file("catch.book", book_with_loss_debt_and_advance)
+    expect output_of("write-off Jamm awa --trip 2 --date 2026-03-04") == """
+      Sheet 4: Jamm, write-off of 2026-03-04
+      No longer expected from Awa ................... 10 000 F
+      For the trip of 2026-03-02, sheet 2
+
+      Still open on this trip
+        Loss carried forward ........................ 16 000 F
+        Awa owes, written off ....................... 10 000 F
+
+      Jamm, all trips together
+        Losses carried forward ...................... 16 000 F
+        Expected from buyers ............................. 0 F
+        Remainders in the box ............................ 0 F
+        Advances to be repaid ........................ 5 000 F
+
+      """
+    trip = "trip Jamm --date 2026-03-05 --crew Moussa:2,Ibou,Pape:0.5 --fuel 10000 --food 3001"
+      + " --cost Ice=1500 --cash Fatou=53010"
+    expect output_of(trip) == """
+      Sheet 5: Jamm, trip of 2026-03-05
+      Aboard: Moussa, Ibou, Pape
+
+      Sales
+        Fatou paid .................................. 53 010 F
+
+      Costs for the catch to pay
+        Fuel ........................................ 10 000 F
+        Food, 50% of 3 001 F ......................... 1 500 F
+        Ice .......................................... 1 500 F
+
+      Cash received ................................. 53 010 F
+        To this trip's costs ........................ 13 000 F
+        To the loss of 2026-03-02, sheet 2 .......... 10 002 F
+        To shares ................................... 30 008 F
+      Old losses could take up to 25% of 40 010 F.
+
+      Shared out .................................... 30 008 F
+        The net, 20% ................................. 6 000 F
+        The engine, 1 part ........................... 5 325 F
+        Moussa, 2 parts ............................. 10 650 F
+        Ibou, 1 part ................................. 5 325 F
+        Pape, 0.5 parts .............................. 2 650 F
+        Remainder, kept in the box ...................... 58 F
+
+      Shares of Ibou ................................. 5 325 F
+        To repay advances .............................. 525 F
+        Held in the box .................................. 0 F
+        Handed over .................................. 4 800 F
+
+      Repaid to the owner .............................. 525 F
+
+      Jamm, all trips together
+        Losses carried forward ....................... 5 998 F
+        Expected from buyers ............................. 0 F
+        Remainders in the box ........................... 58 F
+        Advances to be repaid ........................ 4 475 F
+
+      """
+    expect output_of("repay Jamm ibou 1000 --date 2026-03-06") == """
+      Sheet 6: Jamm, repayment of 2026-03-06
+      Repaid by Ibou ................................. 1 000 F
+
+      Open accounts
+        Ibou has to repay ............................ 3 475 F
+
+      Jamm, all trips together
+        Losses carried forward ....................... 5 998 F
+        Expected from buyers ............................. 0 F
+        Remainders in the box ........................... 58 F
+        Advances to be repaid ........................ 3 475 F
+
+      """
+    expect_refused("cancel Jamm 5", "only the boat's latest sheet can be canceled, which is 6")
+
+    // This also leaves nothing for the crew.
+    expect_refused(
+      "agree Jamm --date 2026-03-07 --net 50% --engine 25% --canoe 25% --recovery 25%",
+      asks_for_advances("10%"),
+    )
+
+    // This also has a twin of Pape.
+    expect_refused(
+      plain_trip(7, "--crew Moussa,Pàpe --cash Fatou=1000 --away Samba"),
+      "Samba isn't one of this boat's fishers",
+    )
+
+    expect output_of("history JAMM") == """
+      Sheet 1: Jamm, agreement from 2026-03-01
+      Sheet 2: Jamm, trip of 2026-03-02, with 2 aboard
+      Sheet 3: Jamm, advance of 2026-03-03, 5 000 F to Ibou
+      Sheet 4: Jamm, write-off of 2026-03-04, awa's debt for sheet 2
+      Sheet 5: Jamm, trip of 2026-03-05, with 3 aboard
+      Sheet 6: Jamm, repayment of 2026-03-06, 1 000 F from ibou
+
+      """
+  })
+}
+
+test "a book with a line missing is damaged" with scenarios {
+  lines = book_with_loss_debt_and_advance.utf8_lossy().lines().map(line => "{line}\n")
+  with_tool(() => {
+    scenarios.write_file("catch.book", lines[0] + lines[2])
+    expect_refused("status", "line 2 of the book is damaged: it's numbered 3", exit_code: 3)
+  })
+}
+
+// Each of these has two things wrong. The first is the one that's reported.
+test "an entry that breaks two rules is always refused for the same one" with scenarios {
+  (command, message) = each(
+    // The gear takes everything, and the boat is a twin.
+    (
+      "agree Jàmm --net 100% --engine 0% --canoe 0% --recovery 0%",
+      "the net, the engine and the canoe would leave nothing for the crew",
+    ),
+    // The amount is nothing, and the fisher is a twin.
+    ("advance Jamm Ìbou 0", "the amount can't be 0 F"),
+    // The buyer owes nothing, and it's dated before its trip.
+    (
+      "write-off Jamm Fatou --trip 2 --date 2026-03-01",
+      "nothing is expected from Fatou for sheet 2",
+    ),
+    // A buyer has an invisible character, and a fisher is a twin.
+    (
+      plain_trip(3, "--crew Ìbou --cash \u{feff}Awa=5"),
+      "the name Awa has an invisible character in it; type it again",
+    ),
+    // A fisher is a twin, and so is a buyer.
+    (
+      plain_trip(3, "--cash Àwa=5 --crew Ìbou"),
+      "Ìbou looks like Ibou; spell them the same, or tell them apart by another name",
+    ),
+  )
+  with_tool(() => {
+    scenarios.write_file("catch.book", book_with_loss_debt_and_advance)
+    expect_refused(command, message)
+  })
+}
+
 fn away_option(away: [Name]) -> Text {
   if away.is_empty() { "" } else { " --away {away.map(name => "{name}").join(",")}" }
 }
