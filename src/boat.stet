@@ -5,7 +5,7 @@ import ./account {
 }
 import ./agreement { Agreement }
 import ./trip { Debt, Landing, Receipt, Recovery, Terms, Trip }
-import ./units { Francs, Name, Portion }
+import ./units { Francs, Name }
 
 // An agreement, and the first day whose trips it governs.
 pub data Dated { date: time.Date, agreement: Agreement }
@@ -25,16 +25,16 @@ pub data Payment {
 // Cash that's given to one fisher, or that he pays back.
 pub data Transfer { date: time.Date, fisher: Name, amount: Francs }
 
+// Why a boat can't take an entry. These rules judge saved entries too, whenever they're replayed,
+// so making one stricter could stop an older book. A new rule belongs in src/book/new_entry.stet.
 pub type Refusal =
   | no_agreement_yet(time.Date)
-  | advances_left_out(in_force: Portion)
   | no_crew
   | aboard_twice(Name)
   | too_much_money
   | no_such_trip(Int)
   | empty_payment
   | more_than_owed(payment: Payment, owed: Francs)
-  | written_off_later(payment: Payment, trip: Int)
   | nothing_to_write_off(buyer: Name, trip: Int)
   | no_such_fisher(Name)
   | empty_transfer
@@ -72,6 +72,9 @@ pub type Boat {
 
 pub fn Boat.new(name: Name) -> Boat { Boat { name } }
 
+// It's an agreement that starts a boat.
+pub fn Boat.is_new(self) -> Bool { @agreements.is_empty() }
+
 // A new agreement leaves the trips that were already entered as they are.
 pub fn Boat.agree(edit self, sheet: Int, dated: Dated) {
   spec agreed = Agreed { sheet, date: dated.date, agreement: dated.agreement }
@@ -83,34 +86,6 @@ pub fn Boat.agree(edit self, sheet: Int, dated: Dated) {
   }
 
   @agreements.push(Agreed { sheet, date: dated.date, agreement: dated.agreement })
-}
-
-// With no portion for advances, an agreement gives them a half, and its sheet doesn't say so. An
-// older book may have one that changed the portion that way, which is why `agree` takes it.
-pub fn Boat.check_new_agreement(self, dated: Dated) {
-  // It's only refused if it would change what some share repays.
-  claim succeeds
-    == (dated.agreement.advances is not none
-      or if @agreement_on(dated.date) is some(in_force) {
-        every share: Francs {
-          dated.agreement.for_advances(share) == in_force.agreement.for_advances(share)
-        }
-      })
-
-  claim if fails Refusal.advances_left_out(told) {
-    @agreement_on(dated.date)?.agreement.advances == told
-  }
-
-  if dated.agreement.advances is not none { return }
-  portion = @agreement_on(dated.date)?.agreement.advances else return
-  if portion.numerator * 2 == portion.denominator { return }
-
-  // Both portions of this share are whole francs, so rounding can't hide the difference.
-  spec share = 2 * portion.denominator
-  prove @agreement_on(dated.date) is some(in_force)
-    and dated.agreement.for_advances(share) != in_force.agreement.for_advances(share)
-
-  fail Refusal.advances_left_out(portion)
 }
 
 // The agreement that began most recently. Of two from the same day, the later entry counts.
@@ -427,36 +402,6 @@ pub fn Boat.passed_over_by(self, payment: Payment) -> Francs {
     debt = trip.debts.get(buyer_key) else return 0
     if debt.is_written_off() and trip.terms.date <= payment.date { debt.amount } else { 0 }
   })
-}
-
-// A payment from before a write-off may have been for that debt, so it has to name its trip. An
-// older book may have one that doesn't, which is why `collect` takes it.
-pub fn Boat.check_new_payment(self, payment: Payment) {
-  claim fails == (payment.trip is none and any trip in @trips { was_expected(trip, payment) })
-
-  // The refusal names the oldest such trip.
-  claim if fails Refusal.written_off_later(_, sheet) {
-    any at, trip in @trips {
-      trip.terms.sheet == sheet
-        and was_expected(trip, payment)
-        and every older in 0..at { not was_expected(@trips[older], payment) }
-    }
-  }
-
-  if payment.trip is not none { return }
-  buyer_key = payment.buyer.key()
-  for trip in @trips {
-    written_off_on = trip.debts.get(buyer_key)?.written_off_on else continue
-    if trip.terms.date <= payment.date < written_off_on {
-      fail Refusal.written_off_later(payment, trip.terms.sheet)
-    }
-  }
-}
-
-// The buyer still has a debt for this trip, which is written off but wasn't on the payment's day.
-spec fn was_expected(trip: Trip, payment: Payment) -> Bool {
-  debt = trip.debts.get(payment.buyer.key()) else return false
-  debt.written_off_on is some(day) and day > payment.date and trip.terms.date <= payment.date
 }
 
 // Stops expecting what a buyer owes for one trip, and returns that debt.

@@ -3,14 +3,18 @@
 // Only what was entered is saved. Every figure is worked out again by replaying a boat's entries,
 // so a change to the rules would change old sheets too, and has to come as a new kind of entry or a
 // new term of the agreement.
+//
+// This file reads and replays the book. Adding to it is in book/new_entry.stet.
+part book/new_entry
+
 import json { Json }
 import time
 import ./account { Shares }
 import ./agreement { Unshareable }
 import ./boat { Agreed, Boat, Dated, Payment, Refusal, Transfer }
-import ./trip { Debt, Landing, Receipt }
+import ./trip { Debt, Landing, Receipt, Trip }
 import ./twins { Twins }
-import ./units { Francs, Name }
+import ./units { Francs, Name, Portion }
 
 pub data WriteOff { date: time.Date, buyer: Name, trip: Int }
 pub data Upkeep { date: time.Date }
@@ -57,27 +61,8 @@ pub type Outcome =
 // All that a sheet says. `boat` is as it stood just afterward.
 pub data Sheet { number: Int, boat: Boat, outcome: Outcome, canceled_by: Int? = none }
 
-// Why an entry that was accepted may not do what was meant. It's no part of the sheet or the book.
-pub type Warning = written_off_debts(buyer: Name, total: Francs) | later_agreement(Agreed)
-
-pub fn Sheet.warning(self) -> Warning? {
-  match @outcome {
-    :agreed(dated) => some(:later_agreement(try @boat.agreement_after(dated.date)))
-    :paid(payment, _, _) => {
-      total = @boat.passed_over_by(payment)
-      if total > 0 { some(:written_off_debts(payment.buyer, total)) } else { none }
-    }
-    else => none
-  }
-}
-
-pub type Mistake =
-  | no_such_boat(Name)
-  | no_such_sheet(Int)
-  | not_the_latest(latest: Int)
-  | invisible_character(Name)
-  | twins(Twins)
-  | before_its_trip(landed: time.Date)
+// A command names a boat or a sheet that the book doesn't have, or that can't be canceled.
+pub type BadReference = no_such_boat(Name) | no_such_sheet(Int) | not_the_latest(latest: Int)
 
 // The saved book has a line that this program wouldn't have written.
 pub data Damaged { line: Int, why: Text }
@@ -102,124 +87,9 @@ pub fn Book.read(saved: [u8]) -> Book {
   Book { entries }
 }
 
-// Returns the saved book with one more entry, and that entry's sheet.
-pub fn add_entry(saved: [u8], boat: Name, action: Action) -> (List<u8>, Sheet) {
-  // What's already in the book is never changed.
-  claim if succeeds { result.0.starts_with(saved) }
-
-  // It ends with this entry's line, under the number and with the wording that are on the sheet.
-  claim if succeeds {
-    says_refund = result.1.outcome is :canceled(_, true)
-    line = json.encode(Entry { sheet: result.1.number, boat, action, says_refund })
-    result.0.ends_with("{line}\n")
-  }
-
-  // Only a boat's latest sheet is ever canceled.
-  claim if succeeds and action is :cancel(number) {
-    standing(Book.read(saved).entries, boat.key()).last() == number
-  }
-
-  // No debt is given up before the day of the trip that made it.
-  claim if succeeds and result.1.outcome is :written_off(asked, _) {
-    any trip in result.1.boat.trips {
-      trip.terms.sheet == asked.trip and trip.terms.date <= asked.date
-    }
-  }
-
-  // A payment that names no trip never passes over a debt that was still expected on its day.
-  claim if succeeds and action is :payment(payment) and payment.trip is none {
-    every trip in result.1.boat.trips {
-      if trip.debts.get(payment.buyer.key())?.written_off_on is some(given_up) {
-        payment.date < trip.terms.date or given_up <= payment.date
-      }
-    }
-  }
-
-  // An agreement that says nothing of advances leaves them the portion that they had on its day.
-  claim if succeeds and action is :agreement(dated) and dated.agreement.advances is none {
-    earlier = Book.read(saved).boat_before(Entry { sheet: result.1.number, boat, action })
-    if earlier.agreement_on(dated.date) is some(in_force) {
-      every share: Francs {
-        dated.agreement.for_advances(share) == in_force.agreement.for_advances(share)
-      }
-    }
-  }
-
-  book = Book.read(saved)
-  is_refund = action is :cancel(number) and book.is_repayment(number)
-  entry = Entry { sheet: book.entries.size + 1, boat, action, says_refund: is_refund }
-  before = book.boat_before(entry)
-  if action is :agreement(dated) { before.check_new_agreement(dated) }
-
-  // This comes before the payment is tried, so that the answer is the same whatever its amount.
-  if action is :payment(payment) { before.check_new_payment(payment) }
-  known_fishers = before.fishers()
-  sheet = book.sheet_for(entry, before)
-  book.check_new(sheet, known_fishers)
-
-  var longer = copy saved
-  if not saved.is_empty() and not saved.ends_with("\n") { longer.push('\n') }
-  longer.extend("{json.encode(entry)}\n")
-  (longer, sheet)
-}
-
-fn Book.is_repayment(self, number: Int) -> Bool {
-  1 <= number <= @entries.size and @entries[number - 1].action is :repayment(_)
-}
-
-// The rules that only a new entry has to meet. An older book may break them, and is still read.
-fn Book.check_new(self, sheet: Sheet, known_fishers: [Name]) {
-  match sheet.outcome {
-    :agreed(_) if sheet.boat.agreements.size == 1 => {
-      check_visible(sheet.boat.name)
-      check_twins(@boat_names(), [sheet.boat.name])
-    }
-    :landed(landing, _, _) => {
-      for hand in landing.crew { check_visible(hand.name) }
-      for item in landing.other_costs + landing.cash + landing.credit { check_visible(item.name) }
-      check_twins(known_fishers, landing.crew_names())
-      check_twins(@landings(sheet.boat.name).flat_map(trip => trip.buyers()), landing.buyers())
-    }
-    :advanced(advance) => {
-      check_visible(advance.fisher)
-      check_twins(known_fishers, [advance.fisher])
-    }
-    :written_off(asked, _) => {
-      landed = sheet.boat.trip_of(asked.trip).terms.date
-      if asked.date < landed { fail Mistake.before_its_trip(landed) }
-    }
-    else => {}
-  }
-}
-
-// Otherwise the name wouldn't match the one that it looks like.
-fn check_visible(name: Name) {
-  if name.as_it_looks() != name.spelling { fail Mistake.invisible_character(name) }
-}
-
-fn check_twins(known: [Name], typed: [Name]) {
-  if twins.find(known, typed) is some(found) { fail Mistake.twins(found) }
-}
-
-// The boats that have a standing sheet. None is replayed, so one's damage doesn't stop another.
-fn Book.boat_names(self) -> List<Name> {
-  sheets_by_boat(@entries).filter_map((_, sheets) => @entries[(try sheets.first()) - 1].boat)
-}
-
-// What was entered for each of a boat's standing trips.
-fn Book.landings(self, boat: Name) -> List<Landing> {
-  boats = sheets_by_boat(@entries)
-  sheets: [Int] = boats.get(boat.key()) else []
-  sheets.filter_map(number => if @entries[number - 1].action is :trip(landing) {
-    some(landing)
-  } else {
-    none
-  })
-}
-
 // A saved sheet, as it was when it was entered.
 pub fn Book.sheet(self, number: Int) -> Sheet {
-  if not (1 <= number <= @entries.size) { fail Mistake.no_such_sheet(number) }
+  if not (1 <= number <= @entries.size) { fail BadReference.no_such_sheet(number) }
   saved = @entries[number - 1]
   sheet = @sheet_for(saved, @boat_before(saved)) catch e {
     match e {
@@ -237,7 +107,7 @@ pub fn Book.sheet(self, number: Int) -> Sheet {
 // A boat as it stands now.
 pub fn Book.boat(self, name: Name) -> Boat {
   boats = sheets_by_boat(@entries)
-  @replay(boats.get(name.key()) else []) else fail Mistake.no_such_boat(name)
+  @replay(boats.get(name.key()) else []) else fail BadReference.no_such_boat(name)
 }
 
 // Visits the named boat, or else every boat.
@@ -253,7 +123,7 @@ pub fn Book.history(self, only: Name?) -> List<Entry> {
   name = only else return @entries
   key = name.key()
   entries = @entries.filter(entry => entry.boat.key() == key)
-  if entries.is_empty() { fail Mistake.no_such_boat(name) }
+  if entries.is_empty() { fail BadReference.no_such_boat(name) }
   entries
 }
 
@@ -262,13 +132,13 @@ fn Book.boat_before(self, entry: Entry) -> Boat {
   boats = sheets_by_boat(@entries[..entry.sheet - 1])
   earlier: [Int] = boats.get(entry.boat.key()) else []
   if earlier.is_empty() and entry.action is not :agreement(_) {
-    fail Mistake.no_such_boat(entry.boat)
+    fail BadReference.no_such_boat(entry.boat)
   }
 
   // Later sheets were worked out from earlier ones, so only a boat's latest can be taken back.
   if entry.action is :cancel(number) {
     latest = earlier[earlier.size - 1]
-    if number != latest { fail Mistake.not_the_latest(latest) }
+    if number != latest { fail BadReference.not_the_latest(latest) }
     return @replay(earlier[..earlier.size - 1]) else Boat(entry.boat)
   }
 

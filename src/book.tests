@@ -41,7 +41,7 @@ test "an old sheet shows the boat as it stood then" {
   _ = enter(edit saved, "Jamm", :write_off(WriteOff { date: day(9), buyer: name("Awa"), trip: 2 }))
   book = Book.read(saved)
   expect book.sheet(3).boat.losses() == 300 and book.sheet(4).boat.losses() == 400
-  expect book.sheet(each(Int.min_value(), 0, 5)) fails Mistake.no_such_sheet(_)
+  expect book.sheet(each(Int.min_value(), 0, 5)) fails BadReference.no_such_sheet(_)
 }
 
 test "an older book's write-off from before its trip still stands" {
@@ -64,7 +64,7 @@ test "any name and any terms that can be typed are read back from the book" (
   entry = Entry { sheet: 1, boat, action }
   if spelling.chars.any(c => unicode.is_default_ignorable(c)) {
     // Only an older book has such a name.
-    expect add_entry([], boat, action) fails Mistake.invisible_character(_)
+    expect add_entry([], boat, action) fails Slip.invisible_character(_)
     expect Book.read(json.encode(entry)).entries == [entry]
   } else {
     expect Book.read(add_entry([], boat, action).0).entries == [entry]
@@ -73,11 +73,11 @@ test "any name and any terms that can be typed are read back from the book" (
 
 test "a sheet that the book doesn't have can't be canceled" {
   action = Action.cancel(each(Int.min_value(), 0, 4, Int.max_value()))
-  expect add_entry(sample_book(), name("Jamm"), action) fails Mistake.not_the_latest(3)
+  expect add_entry(sample_book(), name("Jamm"), action) fails BadReference.not_the_latest(3)
 }
 
 test "only an agreement starts a boat" {
-  expect add_entry(sample_book(), name("Jam"), payment_action(1)) fails Mistake.no_such_boat(_)
+  expect add_entry(sample_book(), name("Jam"), payment_action(1)) fails BadReference.no_such_boat(_)
 }
 
 test "a book whose last line has lost its newline can be added to" {
@@ -135,7 +135,7 @@ test "no name gets into the book that only looks like another" (role: Role, plac
   typed.insert(Int(place) % 5, "{each(invisible_chars())}")
   twin = Name.read(typed) else return
   entry = entry_naming(role, twin)
-  expect add_entry(sample_book(), entry.boat, entry.action) fails Mistake.invisible_character(twin)
+  expect add_entry(sample_book(), entry.boat, entry.action) fails Slip.invisible_character(twin)
 }
 
 test "names that can be seen get in, in any script" {
@@ -258,7 +258,7 @@ test "a sheet is refused just when it brings in a twin, whatever the book has" (
 
     pairs = names.twins(stand.map(((_, sheet)) => sheet))
     (longer, _) = add_entry(saved, boat.as_name(), names.action()) catch refusal {
-      expect refusal is Mistake(reason) and names_one_of(messages.mistake(reason), pairs)
+      expect refusal is Slip(reason) and names_one_of(messages.slip(reason), pairs)
       if rng.chance(0.8) { continue }
       add_old_line(edit saved, boat.as_name(), names.action())
       stand.push((Book.read(saved).entries.size, names))

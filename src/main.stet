@@ -6,7 +6,7 @@ import time
 import ./agreement { Unshareable }
 import ./arguments { Amount, Arguments, When }
 import ./boat { Refusal, Transfer }
-import ./book { Action, Book, Damaged, Mistake, Upkeep, Warning }
+import ./book { Action, BadReference, Book, Damaged, Slip, Upkeep, Warning }
 import ./messages
 import ./sheet
 import ./trip
@@ -163,7 +163,8 @@ fn main() -> u8 {
     return match failure {
       Refusal(reason) => report(1, messages.refusal(reason))
       Unshareable(reason) => report(1, messages.unshareable(reason))
-      Mistake(reason) => report(1, messages.mistake(reason))
+      BadReference(reason) => report(1, messages.bad_reference(reason))
+      Slip(reason) => report(1, messages.slip(reason))
       FutureDate(future) => report(1, "{future.date} is still to come; today is {today()}")
       Damaged(damage) => report(3, messages.damaged(damage))
       io.Error(cause) => report(3, "{cause}")

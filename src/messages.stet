@@ -1,15 +1,12 @@
 // Says why an entry was refused or may be a slip, and what to do about it.
 import ./agreement { Unshareable }
 import ./boat { Refusal }
-import ./book { Damaged, Mistake, Warning }
+import ./book { BadReference, Damaged, Slip, Warning }
 import ./sheet { francs }
 
 pub fn refusal(reason: Refusal) -> Text {
   match reason {
     :no_agreement_yet(date) => "the boat had no agreement on {date}; enter one with agree --date"
-    :advances_left_out(in_force) =>
-      "the agreement in force on that day lets advances take at most {in_force};"
-        + " give --advances to keep that portion or to change it"
     :no_crew => "a trip needs a crew; list it with --crew"
     :aboard_twice(name) => "{name} is in the crew twice; tell two people apart by their names"
     :too_much_money => "the boat's amounts are too large to add up"
@@ -20,9 +17,6 @@ pub fn refusal(reason: Refusal) -> Text {
       "{payment.buyer} can't pay {francs(payment.amount)}: {francs(owed)} is still owed"
         + " for fish sold by {payment.date}, on {which}"
     }
-    :written_off_later(payment, number) =>
-      "{payment.buyer}'s debt for sheet {number} was written off after {payment.date};"
-        + " give --trip to say which trip the payment is for"
     :nothing_to_write_off(buyer, number) => "nothing is expected from {buyer} for sheet {number}"
     :no_such_fisher(name) => "{name} isn't one of this boat's fishers"
     :empty_transfer => "the amount can't be 0 F"
@@ -46,11 +40,22 @@ pub table unshareable(reason: Unshareable) -> Str {
   :too_many_parts       => "there are too many parts to add up"
 }
 
-pub fn mistake(reason: Mistake) -> Text {
+pub fn bad_reference(reason: BadReference) -> Text {
   match reason {
     :no_such_boat(name) => "the book has no boat named {name}; a boat starts with agree"
     :no_such_sheet(number) => "the book has no sheet {number}"
     :not_the_latest(latest) => "only the boat's latest sheet can be canceled, which is {latest}"
+  }
+}
+
+pub fn slip(reason: Slip) -> Text {
+  match reason {
+    :advances_left_out(in_force) =>
+      "the agreement in force on that day lets advances take at most {in_force};"
+        + " give --advances to keep that portion or to change it"
+    :written_off_later(payment, number) =>
+      "{payment.buyer}'s debt for sheet {number} was written off after {payment.date};"
+        + " give --trip to say which trip the payment is for"
     :invisible_character(name) =>
       "the name {name.as_it_looks()} has an invisible character in it; type it again"
     :twins(twins) => "{twins.typed} looks like {twins.other};"
