@@ -3,53 +3,29 @@ part of boat
 
 // Takes a buyer's late money. There's a receipt for each trip that it pays for.
 pub fn Boat.collect(edit self, payment: Payment) -> List<Receipt> {
-  claim if fails { identical(self, old self) }
   spec buyer = payment.buyer.key()
   claim succeeds == (0 < payment.amount <= payable(old @trips, payment, buyer))
-  claim if succeeds { result.sum(receipt => receipt.amount) == payment.amount }
-
-  // The buyer's debts fall by exactly the payment, and nobody else's change.
-  claim @trips.size == (old @trips).size
-  claim if succeeds {
-    owed(@trips, buyer) == owed(old @trips, buyer) - payment.amount
-  }
-
-  claim every at, trip in @trips { trip.has_debts_of((old @trips)[at], but_for: buyer) }
+  claim if fails { identical(self, old self) }
   claim never uses Trip.write_off
-  claim every at, trip in @trips { trip.keeps_write_off_of((old @trips)[at], buyer) }
 
-  // Each trip receives what comes off its debt, and the oldest debts are paid first.
+  // Each trip is paid its part, oldest first.
   claim if succeeds {
-    every at, trip in @trips {
-      before = (old @trips)[at]
-      part = part_for(old @trips, at, payment, buyer)
-      trip.owed_by(buyer) == before.owed_by(buyer) - part
-        and trip.received == before.received + part
+    @trips.size == (old @trips).size and every at, trip in @trips {
+      was_paid(trip, (old @trips)[at], buyer, part_for(old @trips, at, payment, buyer))
     }
   }
 
-  claim if succeeds { received(@trips) == received(old @trips) + payment.amount }
-
-  // A trip that isn't paid for has nothing more to share.
-  claim every at, trip in @trips {
-    before = (old @trips)[at]
-    identical(trip.terms, before.terms)
-      and 0 <= trip.pot - before.pot <= trip.received - before.received
+  // Just the payment comes off the buyer's debts, reaches the trips, and is on the receipts.
+  claim if succeeds {
+    owed(@trips, buyer) == owed(old @trips, buyer) - payment.amount
+      and received(@trips) == received(old @trips) + payment.amount
+      and result.sum(receipt => receipt.amount) == payment.amount
   }
 
-  // Each receipt tells of what happened to one trip's account.
+  // Each receipt tells of what happened to one trip.
   claim if succeeds {
     every receipt in result {
       any at in 0..@trips.size { receipt.tells_of((old @trips)[at], @trips[at]) }
-    }
-  }
-
-  // Each receipt is shared on the terms of a trip whose fish the buyer hadn't paid for.
-  claim if succeeds {
-    every receipt in result {
-      any trip in old @trips {
-        identical(receipt.terms, trip.terms) and receipt.amount <= trip.owed_by(payment.buyer.key())
-      }
     }
   }
 
@@ -62,9 +38,7 @@ pub fn Boat.collect(edit self, payment: Payment) -> List<Receipt> {
   for done, step in plan {
     invariant @trips.size == (old @trips).size and receipts.size == done
     invariant every at, trip in @trips {
-      before = (old @trips)[at]
-      identical(trip.terms, before.terms)
-        and 0 <= trip.pot - before.pot <= trip.received - before.received
+      was_paid(trip, (old @trips)[at], buyer, planned(plan[..done], at))
     }
 
     invariant every i in done..plan.size { identical(@trips[plan[i].at], (old @trips)[plan[i].at]) }
@@ -72,20 +46,7 @@ pub fn Boat.collect(edit self, payment: Payment) -> List<Receipt> {
       receipt.tells_of((old @trips)[plan[i].at], @trips[plan[i].at])
     }
 
-    // Of all the debts, only this buyer's amounts change, and they fall by what's planned.
-    invariant every at, trip in @trips { trip.has_debts_of((old @trips)[at], but_for: buyer) }
-    invariant every at, trip in @trips {
-      trip.owed_by(buyer) == (old @trips)[at].owed_by(buyer) - planned(plan[..done], at)
-    }
-
-    invariant every at, trip in @trips {
-      trip.received == (old @trips)[at].received + planned(plan[..done], at)
-    }
-
     invariant owed(@trips, buyer) == owed(old @trips, buyer) - plan[..done].sum(paid => paid.amount)
-
-    // A debt that's paid in part stays written off, or expected, as it was.
-    invariant every at, trip in @trips { trip.keeps_write_off_of((old @trips)[at], buyer) }
 
     // The prover can find this one, but only by its longer search.
     invariant received(@trips) == received(old @trips) + plan[..done].sum(paid => paid.amount)
@@ -95,6 +56,17 @@ pub fn Boat.collect(edit self, payment: Payment) -> List<Receipt> {
   }
 
   receipts
+}
+
+// This much has come off one buyer's debt and been received, and no more than that was shared. What
+// they still owe stays written off, or expected, as it was. No other debt has changed.
+spec fn was_paid(trip: Trip, before: Trip, buyer_key: Str, amount: Int) -> Bool {
+  identical(trip.terms, before.terms)
+    and trip.owed_by(buyer_key) == before.owed_by(buyer_key) - amount
+    and trip.received == before.received + amount
+    and 0 <= trip.pot - before.pot <= amount
+    and trip.keeps_write_off_of(before, buyer_key)
+    and trip.has_debts_of(before, but_for: buyer_key)
 }
 
 spec fn owed(trips: [Trip], buyer_key: Str) -> Int { trips.sum(trip => trip.owed_by(buyer_key)) }

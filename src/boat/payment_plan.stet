@@ -40,7 +40,7 @@ fn plan_payment(trips: [Trip], payment: Payment) -> List<Instalment> {
 
   claim if succeeds {
     every step in result {
-      step.at < trips.size and 0 < step.amount <= trips[step.at].owed_by(payment.buyer.key())
+      step.at < trips.size and 0 < step.amount <= trips[step.at].owed_by(buyer)
     }
   }
 
