@@ -1,4 +1,4 @@
-// One trip's account: what it cost, what it has received, and where that went.
+// One trip's figures: what it cost, what it has received, and where that went.
 import time
 import ./agreement { Agreement, Hand }
 import ./split { Split }
@@ -57,7 +57,7 @@ pub type Receipt {
 // What it gives to `terms.crew[at]`, who comes after the net, the engine and the canoe.
 pub fn Receipt.crew_share(self, at: Size) -> Francs { @payouts[3 + at] }
 
-// The receipt is for the cash that took a trip's account from `before` to `after`, and hands each
+// The receipt is for the cash that took a trip from `before` to `after`, and hands each
 // holder what their share has grown by, on that trip's own terms.
 pub spec fn Receipt.tells_of(self, before: Trip, after: Trip) -> Bool {
   split = before.terms.split
@@ -104,7 +104,7 @@ pub type Trip {
 
   claim every method { identical(@terms, old @terms) and @costs == old @costs }
 
-// Opens a trip's account. Its cash is still to be received.
+// A trip that has just landed. Its cash is still to be received.
 pub fn Trip.new(sheet: Int, agreement: Agreement, landing: Landing) -> Trip {
   claim if succeeds {
     result.terms.agreement == agreement
@@ -280,18 +280,15 @@ pub fn Trip.receive(edit self, amount: Francs, take recoveries: List<Recovery>) 
 
   claim @received == old @received + amount and @recovered == old @recovered
   claim @to_costs == old @to_costs + min(amount, (old self).uncovered())
-  claim @to_old_losses == old @to_old_losses + (old recoveries).sum(paid => paid.amount)
-  claim @pot >= old @pot and identical(@debts, old @debts) and @to_upkeep == 0
+  claim identical(@debts, old @debts) and @to_upkeep == 0
 
-  // The receipt says what happened.
+  // The receipt says what happened. So however late the cash is, it's shared on this trip's terms.
   claim result.tells_of(old self, self)
-  claim identical(result.terms, @terms) and result.amount == amount
-  claim result.profit == max(@received - @costs, 0) - max(old @received - @costs, 0)
-  claim result.to_costs == @to_costs - old @to_costs and result.recoveries == old recoveries
-  claim result.old_remainder == old @remainder and result.remainder == @remainder
 
-  // However late the cash is, it's shared by this trip's own weights.
-  claim result.payouts == @terms.split.payouts(old @pot, @pot)
+  // These are the receipt's other figures.
+  claim result.recoveries == old recoveries
+  claim result.profit == max(@received - @costs, 0) - max(old @received - @costs, 0)
+  claim result.old_remainder == old @remainder and result.remainder == @remainder
 
   to_costs = min(amount, @uncovered())
   to_old_losses = recoveries.sum(paid => paid.amount)

@@ -18,7 +18,7 @@ pub fn Boat.land(edit self, sheet: Int, landing: Landing) -> Receipt {
   claim if succeeds { received(@trips) == received(old @trips) + result.amount }
   claim if succeeds { @turnover == old @turnover + all_amounts(landing) }
 
-  // The trip gets a new account, after those of its day or before, and only they are paid by it.
+  // The new trip goes after those of its day or before, and only they are paid by it.
   claim if succeeds {
     opened = Trip(sheet, result.terms.agreement, landing)
     @trips.size == (old @trips).size + 1 and any at, trip in @trips {
