@@ -1,5 +1,6 @@
 // These tests run the real main on a simulated machine.
 import server/scenarios { CommandResult, read_file, run_command }
+import ./golden
 import ./model { Cooperative, Hull, long_season, rows_of, still_owes, takes_over }
 import ./samples
 
@@ -724,27 +725,11 @@ test "a sheet says the same when it's printed again" with scenarios {
   })
 }
 
-// The first version of the program saved this book, and printed these sheets from it. Figures are
-// replayed, so a change to a rule would rewrite what was read aloud. If this test fails, mend the
-// code and leave both files alone.
-const old_book: [u8] = embed "golden/catch.book"
-const old_sheets: [u8] = embed "golden/sheets.txt"
-
-// The same goes for these, from the last version that took twins, parts with no colon and a payment
-// from before a write-off. The book has all three.
-const book_with_slips: [u8] = embed "golden/slips.book"
-const sheets_with_slips: [u8] = embed "golden/slips.txt"
-
-// And for these, from the last version with no warnings. The book has a payment that passed over a
-// written-off debt, an agreement that put advances back to a half, and a canceled repayment.
-const book_with_later_slips: [u8] = embed "golden/later_slips.book"
-const sheets_with_later_slips: [u8] = embed "golden/later_slips.txt"
-
 test "a book from an earlier version prints the sheets that it always did" with scenarios {
   (saved, sheets) = each(
-    (old_book, old_sheets),
-    (book_with_slips, sheets_with_slips),
-    (book_with_later_slips, sheets_with_later_slips),
+    (golden.first_version, golden.first_version_sheets),
+    (golden.with_twins, golden.with_twins_sheets),
+    (golden.with_skipped_debt, golden.with_skipped_debt_sheets),
   )
   with_tool(() => {
     scenarios.write_file("catch.book", saved)
@@ -755,9 +740,10 @@ test "a book from an earlier version prints the sheets that it always did" with 
   })
 }
 
-test "a book that has slips in it can have all of its debts paid" with scenarios {
+test "a book with twins, bare parts and an early payment can have all of its debts paid"
+    with scenarios {
   with_tool(() => {
-    scenarios.write_file("catch.book", book_with_slips)
+    scenarios.write_file("catch.book", golden.with_twins)
     expect output_of("pay Jamm N’Diaye 8000 --date 2026-03-15") == """
       Sheet 8: Jamm, payment of 2026-03-15
       N’Diaye paid ................................... 8 000 F
@@ -788,9 +774,9 @@ test "a book that has slips in it can have all of its debts paid" with scenarios
   })
 }
 
-test "a book that has later slips in it can have its debts paid too" with scenarios {
+test "a book with a skipped debt and reset advances can have its debts paid too" with scenarios {
   with_tool(() => {
-    scenarios.write_file("catch.book", book_with_later_slips)
+    scenarios.write_file("catch.book", golden.with_skipped_debt)
     expect output_of("pay Jamm Awa 6000 --trip 2 --date 2026-03-06") == """
       Sheet 10: Jamm, payment of 2026-03-06
       Awa paid ....................................... 6 000 F
@@ -827,7 +813,7 @@ test "a book that has later slips in it can have its debts paid too" with scenar
 
 test "the twins that a book already has can sail and buy again" with scenarios {
   with_tool(() => {
-    scenarios.write_file("catch.book", book_with_slips)
+    scenarios.write_file("catch.book", golden.with_twins)
     printed = output_of(plain_trip(16, "--crew 'Sérigne,Serigne,Pape (2)' --cash N’Diaye=9000"))
     expect printed.contains("""
         Sérigne, 1 part .............................. 3 000 F
@@ -986,7 +972,7 @@ test "an advance is more than nothing, and counts toward the boat's amounts" wit
 
 test "an advance's name has to pass for a crew member's" with scenarios {
   with_tool(() => {
-    scenarios.write_file("catch.book", book_with_slips)
+    scenarios.write_file("catch.book", golden.with_twins)
     for who in ["Pape 0.5", "Ibou 2", "Ibou:2", "Ibou,Pape", "Ibou;Pape", "2", "Ibou\u{200b}"] {
       expect run_command("advance Jamm '{who}' 5").exit_code == 2
     }
@@ -1240,7 +1226,7 @@ test "any of the boat's fishers can be away, even twice or with nothing, and nob
     "trip Jamm --crew Samba --fuel 0 --food 0 --cash Awa=4000 --dry-run",
   )
   with_tool(() => {
-    scenarios.write_file("catch.book", book_with_slips)
+    scenarios.write_file("catch.book", golden.with_twins)
     expect output_of("{command} --away Moussa,Sérigne") == output_of(command)
 
     who = if command.starts_with("pay") { "Pape 0.5" } else { "Samba" }
@@ -1255,7 +1241,7 @@ test "any of the boat's fishers can be away, even twice or with nothing, and nob
 
 test "held money is handed over on any day, to an older book's fisher too" with scenarios {
   with_tool(() => {
-    scenarios.write_file("catch.book", book_with_slips)
+    scenarios.write_file("catch.book", golden.with_twins)
     _ = output_of("pay Jamm N’Diaye 8000 --date 2026-03-15 --away 'Pape 0.5'")
     expect_refused(
       "hand-over Jamm 'Pape 0.5' 4001",
@@ -1280,12 +1266,9 @@ test "held money is handed over on any day, to an older book's fisher too" with 
   })
 }
 
-// An agreement and a trip from before fishers had accounts. Awa still owes 20 500 F.
-const book_before_accounts: [u8] = embed "golden/before_accounts.book"
-
 test "an older book goes on with advances, absences and a handover" with scenarios {
   with_tool(() => {
-    scenarios.write_file("catch.book", book_before_accounts)
+    scenarios.write_file("catch.book", golden.before_accounts)
     agree = "agree Jamm --date 2026-03-03 --net 1/3 --engine 1part --canoe 0%"
       + " --recovery 25% --coin 25 --advances 25%"
     expect output_of(agree) == """
@@ -1530,13 +1513,10 @@ test "upkeep leaves a remainder that late money could turn into shares" with sce
   })
 }
 
-// Two boats from before upkeep. Jamm has 700 F of remainders, a loss, and money held for Pape.
-const book_before_upkeep: [u8] = embed "golden/before_upkeep.book"
-
 test "an older book goes on with upkeep, a cancellation and a trip that's entered late"
     with scenarios {
   with_tool(() => {
-    scenarios.write_file("catch.book", book_before_upkeep)
+    scenarios.write_file("catch.book", golden.before_upkeep)
     first = output_of("upkeep Jamm --date 2026-03-06")
     expect first == """
       Sheet 9: Jamm, upkeep of 2026-03-06
@@ -1652,13 +1632,9 @@ test "an older book goes on with upkeep, a cancellation and a trip that's entere
   })
 }
 
-// Awa's debt for sheet 2 is written off, sheet 5 is an agreement from December, advances take 10%,
-// and sheet 7 is a repayment.
-const book_before_warnings: [u8] = embed "golden/before_warnings.book"
-
 test "an older book goes on with a refund, both warnings and a refused agreement" with scenarios {
   with_tool(() => {
-    scenarios.write_file("catch.book", book_before_warnings)
+    scenarios.write_file("catch.book", golden.before_warnings)
     canceled = output_of("cancel Jamm 7")
     expect canceled == """
       Sheet 8: Jamm, cancellation of sheet 7
@@ -1749,13 +1725,9 @@ test "an older book goes on with a refund, both warnings and a refused agreement
   })
 }
 
-// Sheet 2 is a trip that lost money, and for which Awa owes 10 000 F. Ibou has an advance, and
-// advances take 10%.
-const book_with_loss_debt_and_advance: [u8] = embed "golden/loss_debt_and_advance.book"
-
 test "a book goes on with a write-off, a good trip and a repayment" with scenarios {
   with_tool(() => {
-    scenarios.write_file("catch.book", book_with_loss_debt_and_advance)
+    scenarios.write_file("catch.book", golden.with_loss_debt_and_advance)
     expect output_of("write-off Jamm awa --trip 2 --date 2026-03-04") == """
       Sheet 4: Jamm, write-off of 2026-03-04
       No longer expected from Awa ................... 10 000 F
@@ -1855,7 +1827,7 @@ test "a book goes on with a write-off, a good trip and a repayment" with scenari
 }
 
 test "a book with a line missing is damaged" with scenarios {
-  lines = book_with_loss_debt_and_advance.utf8_lossy().lines().map(line => "{line}\n")
+  lines = golden.with_loss_debt_and_advance.utf8_lossy().lines().map(line => "{line}\n")
   with_tool(() => {
     scenarios.write_file("catch.book", lines[0] + lines[2])
     expect_refused("status", "line 2 of the book is damaged: it's numbered 3", exit_code: 3)
@@ -1889,7 +1861,7 @@ test "an entry that breaks two rules is always refused for the same one" with sc
     ),
   )
   with_tool(() => {
-    scenarios.write_file("catch.book", book_with_loss_debt_and_advance)
+    scenarios.write_file("catch.book", golden.with_loss_debt_and_advance)
     expect_refused(command, message)
   })
 }
