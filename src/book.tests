@@ -3,6 +3,7 @@ import tasks
 import unicode
 import ./messages
 import ./samples { day, landing, name, terms }
+import ./says
 
 fn agreement_action() -> Action {
   :agreement(Dated { date: day(1), agreement: terms("1/3", "1part", "1part") })
@@ -275,7 +276,7 @@ test "a sheet is refused just when it brings in a twin, whatever the book has" (
 }
 
 fn names_one_of(message: Str, pairs: [(Name, Name)]) -> Bool {
-  pairs.any(((typed, other)) => message.starts_with("{typed} looks like {other};"))
+  pairs.any(((typed, other)) => message == says.twins("{typed}", "{other}"))
 }
 
 // That name can't be on a new trip, so as a twin it would leave no way to spell Awa.

@@ -1,8 +1,9 @@
 // These tests run the real main on a simulated machine.
 import server/scenarios { CommandResult, read_file, run_command }
 import ./golden
-import ./model { Cooperative, Hull, long_season, rows_of, still_owes, takes_over }
+import ./model { Cooperative, Hull, long_season, rows_of }
 import ./samples
+import ./says
 
 const agree_jamm =
   "agree Jamm --net 1/3 --engine 1part --canoe 1part --recovery 25% --coin 25 --date 2020-03-01"
@@ -59,7 +60,7 @@ test "an agreement that leaves the crew nothing is refused" with scenarios {
   with_tool(
     () => expect_refused(
       "agree Jamm --net 50% --engine 1/4 --canoe 1/4 --recovery 0%",
-      "the net, the engine and the canoe would leave nothing for the crew",
+      says.nothing_for_the_crew,
     )
   )
 }
@@ -75,7 +76,7 @@ test "a dry run saves nothing, and --book chooses another book" with scenarios {
 test "a damaged book is left as it is" with scenarios {
   with_tool(() => {
     scenarios.write_file("catch.book", "[]\n")
-    expect_refused(agree_jamm, "line 1 of the book is damaged: must be an object", exit_code: 3)
+    expect_refused(agree_jamm, says.damaged(1, "must be an object"), exit_code: 3)
   })
 }
 
@@ -249,12 +250,9 @@ test "a trip whose money can't be shared or added up is refused" with scenarios 
   with_tool(() => {
     _ = output_of("agree Jamm --net 1/3 --engine 0% --canoe 0% --recovery 0%")
     trip = "trip Jamm --fuel 1 --food 0 --crew Ibou"
-    expect_refused("{trip}:0", "nobody has a part, so the money can't be shared")
+    expect_refused("{trip}:0", says.no_parts)
     for option in ["--cost", "--cash", "--credit"] {
-      expect_refused(
-        "{trip} {option} Awa={Int.max_value()}",
-        "the boat's amounts are too large to add up",
-      )
+      expect_refused("{trip} {option} Awa={Int.max_value()}", says.too_much_money)
     }
   })
 }
@@ -269,26 +267,16 @@ test "a long crew list is wrapped" with scenarios {
 
 test "a trip with a mistake in it is refused" with scenarios {
   with_tool(() => {
-    expect_refused(bad_trip, "\"catch.book\": no such file or folder", exit_code: 3)
+    expect_refused(bad_trip, says.no_book("catch.book"), exit_code: 3)
     _ = output_of(agree_jamm)
-    expect_refused(
-      bad_trip.replace("Jamm", "Jam"),
-      "the book has no boat named Jam; a boat starts with agree",
-    )
+    expect_refused(bad_trip.replace("Jamm", "Jam"), says.no_boat("Jam"))
 
-    expect_refused(
-      bad_trip.replace("03-02", "02-02"),
-      "the boat had no agreement on 2020-02-02; enter one with agree --date",
-    )
+    expect_refused(bad_trip.replace("03-02", "02-02"), says.no_agreement("2020-02-02"))
 
-    expect_refused(
-      "{bad_trip} --crew ibou",
-      "ibou is in the crew twice; tell two people apart by their names",
-    )
+    expect_refused("{bad_trip} --crew ibou", says.aboard_twice("ibou"))
 
-    expect_refused("trip Jamm --fuel 0 --food 0", "a trip needs a crew; list it with --crew")
-    future = run_command(bad_trip.replace("2020", "2920"))
-    expect future.exit_code == 1 and future.stderr.contains("2920-03-02 is still to come")
+    expect_refused("trip Jamm --fuel 0 --food 0", says.no_crew)
+    expect_refused(bad_trip.replace("2020", "2920"), says.still_to_come("2920-03-02", "2027-03-01"))
   })
 }
 
@@ -333,10 +321,7 @@ test "parts with no colon aren't taken for the end of a name" with scenarios {
 test "a buyer's name with an invisible character is refused" with scenarios {
   with_tool(() => {
     _ = output_of(agree_jamm)
-    expect_refused(
-      good_trip.replace("Awa", "\u{feff}Awa"),
-      "the name Awa has an invisible character in it; type it again",
-    )
+    expect_refused(good_trip.replace("Awa", "\u{feff}Awa"), says.invisible_character("Awa"))
   })
 }
 
@@ -356,10 +341,7 @@ test "a name that's spelled a second way is refused, even in a dry run" with sce
   with_tool(() => {
     _ = output_of(agree_plainly)
     _ = output_of(plain_trip(2, `--crew Moussa,Sérigne --credit "N'Diaye=9000"`))
-    expect_refused(
-      "{command} {each("", "--dry-run")}",
-      "{typed} looks like {other}; spell them the same, or tell them apart by another name",
-    )
+    expect_refused("{command} {each("", "--dry-run")}", says.twins(typed, other))
   })
 }
 
@@ -447,7 +429,7 @@ test "a write-off turns waiting costs into a loss" with scenarios {
         Remainders in the box .......................... 100 F
 
       """
-    expect_refused("write-off Jamm Awa --trip 5", "nothing is expected from Awa for sheet 5")
+    expect_refused("write-off Jamm Awa --trip 5", says.nothing_to_write_off("Awa", 5))
     expect output_of("pay Jamm Awa 50000 --trip 5 --date 2020-05-01").contains("Samba, 1 part")
   })
 }
@@ -457,7 +439,7 @@ test "a write-off can be dated on its trip's day, and no earlier" with scenarios
     enter_first_week()
     expect_refused(
       "write-off Jamm Awa --trip 5 --date 2020-03-03",
-      "a write-off can't be dated before its trip, which was on 2020-03-04",
+      says.before_its_trip("2020-03-04"),
     )
 
     expect output_of("write-off Jamm Awa --trip 5 --date 2020-03-04").starts_with("Sheet 6")
@@ -472,18 +454,13 @@ fn enter_a_write_off() {
   _ = output_of("write-off Jamm Awa --trip 2 --date 2026-03-10")
 }
 
-fn asks_for_the_trip(sheet: Int, paid_on: Str) -> Text {
-  "Awa's debt for sheet {sheet} was written off after {paid_on};"
-    + " give --trip to say which trip the payment is for"
-}
-
 test "a payment from before a write-off is refused, whatever its amount" with scenarios {
   (amount, options) = (each(6000, 0, 1, 9001, 15001), each("", "--dry-run"))
   with_tool(() => {
     enter_a_write_off()
     expect_refused(
       "pay Jamm Awa {amount} --date 2026-03-05 {options}",
-      asks_for_the_trip(2, "2026-03-05"),
+      says.asks_for_the_trip("Awa", 2, "2026-03-05"),
     )
   })
 }
@@ -494,7 +471,7 @@ test "a payment is taken if it names its trip, or is from the write-off's day" w
     named = output_of("pay Jamm Awa 2000 --date 2026-03-05 --trip 2")
     expect named.contains("sheet 2\nAboard: Moussa, Ibou\n")
     expect named.contains("  Awa owes, written off ........................ 4 000 F\n")
-    later = warned_output_of("pay Jamm Awa 9000 --date 2026-03-10", still_owes("Awa", 4000))
+    later = warned_output_of("pay Jamm Awa 9000 --date 2026-03-10", says.still_owes("Awa", 4000))
     expect later.contains("sheet 3\nAboard: Pape, Cheikh\n") and not later.contains("sheet 2")
   })
 }
@@ -506,10 +483,10 @@ test "a refused payment is told of the oldest debt that's still owed and written
     _ = output_of(plain_trip(1, "--crew Samba --credit AWA=500"))
     _ = output_of("write-off Jamm Awa --trip 5 --date 2026-03-09")
     payment = "pay Jamm Awa 100 --date 2026-03-05"
-    expect_refused(payment, asks_for_the_trip(5, "2026-03-05"))
+    expect_refused(payment, says.asks_for_the_trip("Awa", 5, "2026-03-05"))
 
     _ = output_of("cancel Jamm 6")
-    expect_refused(payment, asks_for_the_trip(2, "2026-03-05"))
+    expect_refused(payment, says.asks_for_the_trip("Awa", 2, "2026-03-05"))
 
     _ = output_of("pay Jamm Awa 6000 --trip 2 --date 2026-03-20")
     expect output_of(payment).contains("sheet 5\nAboard: Samba\n")
@@ -519,7 +496,7 @@ test "a refused payment is told of the oldest debt that's still owed and written
 test "a payment that passes over a written-off debt says so, and goes where it did" with scenarios {
   with_tool(() => {
     enter_a_write_off()
-    (payment, warning) = ("pay Jamm Awa 6000 --date 2026-03-11", still_owes("Awa", 6000))
+    (payment, warning) = ("pay Jamm Awa 6000 --date 2026-03-11", says.still_owes("Awa", 6000))
     trial = warned_output_of("{payment} --dry-run", warning)
     paid = warned_output_of(payment, warning)
     expect paid.contains("sheet 3\nAboard: Pape, Cheikh\n") and not paid.contains("sheet 2")
@@ -528,7 +505,7 @@ test "a payment that passes over a written-off debt says so, and goes where it d
     // Naming any trip gives no warning, and only what's left of the debt is told of.
     _ = output_of("pay Jamm Awa 1000 --trip 3")
     _ = output_of("pay Jamm Awa 5999 --trip 2")
-    _ = warned_output_of("pay Jamm AWA 1000", still_owes("AWA", 1))
+    _ = warned_output_of("pay Jamm AWA 1000", says.still_owes("AWA", 1))
     _ = output_of("pay Jamm Awa 1 --trip 2")
     _ = output_of("pay Jamm Awa 1000")
   })
@@ -539,17 +516,16 @@ test "a payment that wasn't owed is refused" with scenarios {
     enter_first_week()
     expect_refused(
       "pay Jamm Awa 140001 --date 2020-03-09",
-      "Awa can't pay 140 001 F: 140 000 F is still owed"
-        + " for fish sold by 2020-03-09, on trips not written off",
+      says.more_than_owed("Awa", 140_001, owed: 140_000, date: "2020-03-09"),
     )
 
     expect_refused(
       "pay Jamm Fatou 5 --trip 3 --date 2020-03-09",
-      "Fatou can't pay 5 F: 0 F is still owed for fish sold by 2020-03-09, on sheet 3",
+      says.more_than_owed("Fatou", 5, owed: 0, date: "2020-03-09", trip: 3),
     )
 
-    expect_refused("pay Jamm Awa 5 --trip 4", "sheet 4 isn't one of this boat's trips")
-    expect_refused("pay Jamm Awa 0", "a payment can't be 0 F")
+    expect_refused("pay Jamm Awa 5 --trip 4", says.no_trip(4))
+    expect_refused("pay Jamm Awa 0", says.empty_payment)
   })
 }
 
@@ -559,7 +535,7 @@ test "a refusal doesn't say that a debt which was paid later was never due" with
     _ = output_of("pay Jamm Awa 140000 --date 2020-03-20")
     expect_refused(
       "pay Jamm Awa 500 --date 2020-03-09",
-      "Awa can't pay 500 F: 0 F is still owed for fish sold by 2020-03-09, on trips not written off",
+      says.more_than_owed("Awa", 500, owed: 0, date: "2020-03-09"),
     )
   })
 }
@@ -580,21 +556,15 @@ test "a refusal says what's still owed, whatever came after the payment's day" (
 
     older = if on >= 3 and not names_the_trip { 90_000 - Int(paid_later) } else { 0 }
     newer = if on >= 4 { 50_000 } else { 0 }
-    (option, trips) = if names_the_trip {
-      ("--trip 5", "sheet 5")
-    } else {
-      ("", "trips not written off")
-    }
-
+    (option, trip) = if names_the_trip { ("--trip 5", some(5)) } else { ("", none) }
     command = "pay Jamm Awa 200000 --date 2020-03-0{on} {option}"
     if is_written_off and on >= 4 and not names_the_trip {
-      return expect_refused(command, asks_for_the_trip(5, "2020-03-0{on}"))
+      return expect_refused(command, says.asks_for_the_trip("Awa", 5, "2020-03-0{on}"))
     }
 
     expect_refused(
       command,
-      "Awa can't pay 200 000 F: {sheet.francs(older + newer)} is still owed"
-        + " for fish sold by 2020-03-0{on}, on {trips}",
+      says.more_than_owed("Awa", 200_000, older + newer, "2020-03-0{on}", trip),
     )
   })
 }
@@ -614,7 +584,7 @@ test "any entry but an agreement can be dated today, and no later" with scenario
     enter_open_accounts()
     scenarios.wait(14h + 55m)
     for options in ["--date 2027-03-02", "--date 2027-03-02 --dry-run"] {
-      expect_refused("{command} {options}", "2027-03-02 is still to come; today is 2027-03-01")
+      expect_refused("{command} {options}", says.still_to_come("2027-03-02", "2027-03-01"))
     }
 
     expect output_of("{command} --dry-run").contains("Sheet 8: Jamm, {title} of 2027-03-01\n")
@@ -643,7 +613,7 @@ fn agree_on(date: Str, net: Str) -> Text {
 test "an agreement says when a mistyped one will take over, and can replace it" with scenarios {
   with_tool(() => {
     _ = output_of(agree_on("2026-12-04", "50%"))
-    (meant, warning) = (agree_on("2026-04-12", "20%"), takes_over(1, "2026-12-04"))
+    (meant, warning) = (agree_on("2026-04-12", "20%"), says.takes_over(1, "2026-12-04"))
     trial = warned_output_of("{meant} --dry-run", warning)
     agreed = warned_output_of(meant, warning)
     expect trial.ends_with(agreed) and output_of("sheet 2") == agreed
@@ -660,11 +630,11 @@ test "an agreement is told of its boat's next one that stands, and of a day's la
   with_tool(() => {
     for date in ["2026-05-01", "2026-05-01", "2920-01-01"] { _ = output_of(agree_on(date, "0%")) }
     _ = output_of(agree_on("2026-04-02", "0%").replace("Jamm", "Ndar"))
-    _ = warned_output_of(agree_on("2026-05-01", "0%"), takes_over(3, "2920-01-01"))
+    _ = warned_output_of(agree_on("2026-05-01", "0%"), says.takes_over(3, "2920-01-01"))
     earlier = "{agree_on("2026-04-01", "0%")} --dry-run"
-    _ = warned_output_of(earlier, takes_over(5, "2026-05-01"))
+    _ = warned_output_of(earlier, says.takes_over(5, "2026-05-01"))
     _ = output_of("cancel Jamm 5")
-    _ = warned_output_of(earlier, takes_over(2, "2026-05-01"))
+    _ = warned_output_of(earlier, says.takes_over(2, "2026-05-01"))
   })
 }
 
@@ -693,7 +663,7 @@ test "status lists each boat's open losses and debts" with scenarios {
       """
     expect output_of("status jamm") == jamm
     expect output_of("status") == "{jamm}\n{output_of("status Ndar")}"
-    expect_refused("status Jam", "the book has no boat named Jam; a boat starts with agree")
+    expect_refused("status Jam", says.no_boat("Jam"))
   })
 }
 
@@ -712,7 +682,7 @@ test "history lists the sheets" with scenarios {
       """
     expect output_of("history JAMM") == output_of("history Jamm")
     expect output_of("history").lines().size == 5
-    expect_refused("history Jam", "the book has no boat named Jam; a boat starts with agree")
+    expect_refused("history Jam", says.no_boat("Jam"))
   })
 }
 
@@ -721,7 +691,7 @@ test "a sheet says the same when it's printed again" with scenarios {
     commands: List<Text> = [agree_jamm, good_trip, bad_trip, "pay Jamm Awa 500 --date 2020-03-09"]
     printed = commands.map(command => output_of(command))
     for at, first_time in printed { expect output_of("sheet {at + 1}") == first_time }
-    expect_refused("sheet 5", "the book has no sheet 5")
+    expect_refused("sheet 5", says.no_sheet(5))
   })
 }
 
@@ -767,7 +737,7 @@ test "a book with twins, bare parts and an early payment can have all of its deb
 
       """
     expect output_of(`pay Jamm "N'Diaye" 9000`).contains("sheet 6\nAboard: Moussa, Sérigne\n")
-    expect warned_output_of("pay Jamm Awa 3000", still_owes("Awa", 6000))
+    expect warned_output_of("pay Jamm Awa 3000", says.still_owes("Awa", 6000))
       .contains("sheet 3\nAboard: Pape, Cheikh\n")
     expect output_of("pay Jamm Awa 6000 --trip 2").contains("sheet 2\nAboard: Moussa, Ibou\n")
     expect not output_of("status").contains("owes")
@@ -850,18 +820,15 @@ test "canceling a sheet puts the boat back as it was, and keeps the sheet" with 
 test "sheets are canceled latest first, and only once" with scenarios {
   with_tool(() => {
     for command in [agree_jamm, bad_trip] { _ = output_of(command) }
-    expect_refused("cancel Jamm 1", "only the boat's latest sheet can be canceled, which is 2")
+    expect_refused("cancel Jamm 1", says.not_the_latest(2))
     _ = output_of("cancel Jamm 2")
     for number in [2, 3] {
-      expect_refused(
-        "cancel Jamm {number}",
-        "only the boat's latest sheet can be canceled, which is 1",
-      )
+      expect_refused("cancel Jamm {number}", says.not_the_latest(1))
     }
 
     _ = output_of("cancel Jamm 1")
     expect output_of("status") == ""
-    expect_refused(bad_trip, "the book has no boat named Jamm; a boat starts with agree")
+    expect_refused(bad_trip, says.no_boat("Jamm"))
   })
 }
 
@@ -877,11 +844,7 @@ test "a saved cancellation of anything but its boat's latest sheet is damage" wi
 
     commands: List<Text> = ["status", "history", "sheet 3", "sheet 7", "pay Jamm Awa 5"]
     for command in commands {
-      expect_refused(
-        command,
-        "line 7 of the book is damaged: it doesn't fit the lines before it",
-        exit_code: 3,
-      )
+      expect_refused(command, says.damaged(7, "it doesn't fit the lines before it"), exit_code: 3)
     }
   })
 }
@@ -912,11 +875,11 @@ test "only a boat's own fishers have an account with it" with scenarios {
     _ = output_of("cancel Jamm 5")
     _ = output_of(agree_jamm.replace("Jamm", "Ndar"))
     for who in ["Samba", "Awa", "The net", "Ìbou"] {
-      expect_refused("account Jamm '{who}'", "{who} isn't one of this boat's fishers")
+      expect_refused("account Jamm '{who}'", says.no_fisher(who))
     }
 
-    expect_refused("account Ndar Ibou", "Ibou isn't one of this boat's fishers")
-    expect_refused("account Jam Ibou", "the book has no boat named Jam; a boat starts with agree")
+    expect_refused("account Ndar Ibou", says.no_fisher("Ibou"))
+    expect_refused("account Jam Ibou", says.no_boat("Jam"))
   })
 }
 
@@ -961,11 +924,11 @@ test "an advance opens an account, and is no cost or loss" with scenarios {
 test "an advance is more than nothing, and counts toward the boat's amounts" with scenarios {
   with_tool(() => {
     _ = output_of(agree_plainly)
-    expect_refused("advance Jamm Ibou 0", "the amount can't be 0 F")
+    expect_refused("advance Jamm Ibou 0", says.empty_transfer)
     _ = output_of(plain_trip(2, "--crew Ibou --cash Fatou=1"))
     _ = output_of("advance Jamm Pape {Int.max_value() - 1}")
     for command in ["advance Jamm Ibou 1", "trip Jamm --crew Ibou --fuel 1 --food 0"] {
-      expect_refused(command, "the boat's amounts are too large to add up")
+      expect_refused(command, says.too_much_money)
     }
   })
 }
@@ -977,10 +940,7 @@ test "an advance's name has to pass for a crew member's" with scenarios {
       expect run_command("advance Jamm '{who}' 5").exit_code == 2
     }
 
-    expect_refused(
-      "advance Jamm Ibou\u{fe0f} 5",
-      "the name Ibou has an invisible character in it; type it again",
-    )
+    expect_refused("advance Jamm Ibou\u{fe0f} 5", says.invisible_character("Ibou"))
 
     // Twins that the book already has can borrow, and a buyer is no fisher's twin.
     for who in ["Sérigne", "Serigne", "Àwa"] { _ = output_of("advance Jamm {who} 5") }
@@ -988,15 +948,14 @@ test "an advance's name has to pass for a crew member's" with scenarios {
 }
 
 test "advances and crews are checked against each other for twins" with scenarios {
-  advice = "spell them the same, or tell them apart by another name"
   with_tool(() => {
     _ = output_of(agree_plainly)
     _ = output_of(plain_trip(2, "--crew Sérigne"))
-    expect_refused("advance Jamm Serigne 5", "Serigne looks like Sérigne; {advice}")
+    expect_refused("advance Jamm Serigne 5", says.twins("Serigne", "Sérigne"))
 
     _ = output_of("advance Jamm Ndèye 5")
-    expect_refused("advance Jamm Ndeye 5 --dry-run", "Ndeye looks like Ndèye; {advice}")
-    expect_refused(plain_trip(3, "--crew Ndeye"), "Ndeye looks like Ndèye; {advice}")
+    expect_refused("advance Jamm Ndeye 5 --dry-run", says.twins("Ndeye", "Ndèye"))
+    expect_refused(plain_trip(3, "--crew Ndeye"), says.twins("Ndeye", "Ndèye"))
 
     _ = output_of("cancel Jamm 3")
     _ = output_of(plain_trip(3, "--crew Ndeye"))
@@ -1018,9 +977,9 @@ test "a fisher's own sheet or an upkeep is listed, reprinted and canceled like a
     printed = output_of("{command} --date 2026-03-04")
     expect output_of("history").ends_with("Sheet 8: Jamm, {described}\n")
     undoing = if command.starts_with("repay") {
-      "The 5 000 F has to go back to Ibou."
+      says.goes_back(5000, "Ibou")
     } else {
-      "Any money that was handed out by it has to come back."
+      says.comes_back
     }
 
     expect output_of("cancel Jamm 8").contains("That was the {described}.\n{undoing}\n")
@@ -1094,17 +1053,12 @@ test "a sheet only repays advances up to its own day, oldest first" with scenari
   })
 }
 
-fn asks_for_advances(portion: Str) -> Text {
-  "the agreement in force on that day lets advances take at most {portion};"
-    + " give --advances to keep that portion or to change it"
-}
-
 test "a new agreement can't change what advances take by leaving it out" with scenarios {
   with_tool(() => {
     _ = output_of("{agree_plainly} --advances 10%")
     _ = output_of("advance Jamm Ibou 15000 --date 2026-03-01")
     agree = agree_plainly.replace("25%", "30%").replace("03-01", each("03-01", "03-02"))
-    expect_refused("{agree} {each("", "--dry-run")}", asks_for_advances("10%"))
+    expect_refused("{agree} {each("", "--dry-run")}", says.asks_for_advances("10%"))
 
     _ = output_of("{agree} --advances 10%")
     expect repaid_by(plain_trip(3, "--crew Ibou --cash Fatou=20000")) == 2000
@@ -1119,10 +1073,10 @@ test "an agreement can leave out --advances only after a half, however that's wr
     for _ in 0..2 { expect not output_of(agree_plainly).contains("Advances") }
 
     for number in [4, 3, 2] { _ = output_of("cancel Jamm {number}") }
-    expect_refused(agree_plainly, asks_for_advances("10%"))
+    expect_refused(agree_plainly, says.asks_for_advances("10%"))
     for portion in ["0%", "49.9%", "50.1%", "1/3", "499/999", "100%"] {
       _ = output_of("{agree_plainly} --advances {portion}")
-      expect_refused(agree_plainly, asks_for_advances(portion))
+      expect_refused(agree_plainly, says.asks_for_advances(portion))
     }
   })
 }
@@ -1159,11 +1113,11 @@ test "cash repays no more than is owed for advances up to its day" with scenario
     _ = output_of("repay Jamm Ibou 200 --date 2026-03-09")
     expect_refused(
       "repay Jamm Ibou 101 --date 2026-03-07",
-      "Ibou can't repay 101 F: 100 F is still owed for advances made by 2026-03-07",
+      says.more_than_advanced("Ibou", 101, owed: 100, date: "2026-03-07"),
     )
 
-    expect_refused("repay Jamm Ibou 0", "the amount can't be 0 F")
-    expect_refused("repay Jamm 'Ibou 2' 5", "Ibou 2 isn't one of this boat's fishers")
+    expect_refused("repay Jamm Ibou 0", says.empty_transfer)
+    expect_refused("repay Jamm 'Ibou 2' 5", says.no_fisher("Ibou 2"))
     expect output_of("repay Jamm ibou 1100 --date 2026-03-08") == """
       Sheet 5: Jamm, repayment of 2026-03-08
       Repaid by Ibou ................................. 1 100 F
@@ -1234,7 +1188,7 @@ test "any of the boat's fishers can be away, even twice or with nothing, and nob
     expect rows_of(once).has(("Held for fishers", 4000)) and not once.contains("to the owner")
     expect output_of("{command} --away '{who}, Ibou, {who}' --away '{who}'") == once
 
-    expect_refused("{command} --away Ibou,Awa", "Awa isn't one of this boat's fishers")
+    expect_refused("{command} --away Ibou,Awa", says.no_fisher("Awa"))
     expect run_command("{command} --away Ibou,").exit_code == 2
   })
 }
@@ -1245,15 +1199,15 @@ test "held money is handed over on any day, to an older book's fisher too" with 
     _ = output_of("pay Jamm N’Diaye 8000 --date 2026-03-15 --away 'Pape 0.5'")
     expect_refused(
       "hand-over Jamm 'Pape 0.5' 4001",
-      "Pape 0.5 can't be handed 4 001 F: 4 000 F is held in the box",
+      says.more_than_held("Pape 0.5", 4001, held: 4000),
     )
 
-    expect_refused("hand-over Jamm Pape 1", "Pape can't be handed 1 F: 0 F is held in the box")
-    expect_refused("hand-over Jamm Awa 1", "Awa isn't one of this boat's fishers")
-    expect_refused("hand-over Jamm 'Pape 0.5' 0", "the amount can't be 0 F")
+    expect_refused("hand-over Jamm Pape 1", says.more_than_held("Pape", 1, held: 0))
+    expect_refused("hand-over Jamm Awa 1", says.no_fisher("Awa"))
+    expect_refused("hand-over Jamm 'Pape 0.5' 0", says.empty_transfer)
     expect_refused(
       "repay Jamm 'Pape 0.5' 1 --date 2026-03-15",
-      "Pape 0.5 can't repay 1 F: 0 F is still owed for advances made by 2026-03-15",
+      says.more_than_advanced("Pape 0.5", 1, owed: 0, date: "2026-03-15"),
     )
 
     expect output_of("hand-over Jamm 'pape 0.5' 4000 --date 2020-01-01").starts_with("""
@@ -1427,7 +1381,7 @@ test "an older book goes on with advances, absences and a handover" with scenari
       """
     expect_refused(
       "repay Jamm Ibou 1451 --date 2026-03-12",
-      "Ibou can't repay 1 451 F: 1 450 F is still owed for advances made by 2026-03-12",
+      says.more_than_advanced("Ibou", 1451, owed: 1450, date: "2026-03-12"),
     )
 
     expect output_of("account Jamm ibou") == """
@@ -1464,18 +1418,14 @@ test "an older book goes on with advances, absences and a handover" with scenari
   })
 }
 
-fn no_remainders(on: Int) -> Text {
-  "there are no remainders to spend from trips up to {samples.day(on)}"
-}
-
 test "upkeep needs a boat, and remainders from its day or before" with scenarios {
   with_tool(() => {
     _ = output_of(agree_plainly)
-    expect_refused("upkeep Ndar", "the book has no boat named Ndar; a boat starts with agree")
-    expect_refused("upkeep Jamm --date 2026-03-02", no_remainders(2))
+    expect_refused("upkeep Ndar", says.no_boat("Ndar"))
+    expect_refused("upkeep Jamm --date 2026-03-02", says.no_remainders("2026-03-02"))
 
     _ = output_of(plain_trip(3, "--crew Ibou,Pape --cash Fatou=101"))
-    expect_refused("upkeep Jamm --date 2026-03-02 --dry-run", no_remainders(2))
+    expect_refused("upkeep Jamm --date 2026-03-02 --dry-run", says.no_remainders("2026-03-02"))
     expect rows_of(output_of("upkeep Jamm --date 2026-03-03")) == [
       ("Remainders spent on upkeep", 1),
       ("Losses carried forward", 0),
@@ -1483,7 +1433,7 @@ test "upkeep needs a boat, and remainders from its day or before" with scenarios
       ("Remainders in the box", 0),
       ("Spent on upkeep", 1),
     ]
-    expect_refused("upkeep Jamm --date 2026-03-03", no_remainders(3))
+    expect_refused("upkeep Jamm --date 2026-03-03", says.no_remainders("2026-03-03"))
   })
 }
 
@@ -1499,10 +1449,7 @@ test "upkeep leaves a remainder that late money could turn into shares" with sce
     spent = rows_of(output_of(upkeep))
     expect spent[0] == ("Remainders spent on upkeep", 30)
     expect spent.has(("Remainders in the box", 250))
-    expect_refused(
-      upkeep,
-      "{no_remainders(3)}; 250 F is kept for trips that buyers still owe for, even if written off",
-    )
+    expect_refused(upkeep, says.remainders_wait("2026-03-03", kept: 250))
 
     paid = rows_of(output_of("pay Jamm Awa 60 --trip 2 --date 2026-03-09"))
     expect paid.has(("Remainder from before", 250))
@@ -1530,7 +1477,7 @@ test "an older book goes on with upkeep, a cancellation and a trip that's entere
         Held for fishers ............................ 11 100 F
 
       """
-    expect_refused("upkeep Jamm --date 2026-03-07", no_remainders(7))
+    expect_refused("upkeep Jamm --date 2026-03-07", says.no_remainders("2026-03-07"))
     expect output_of("upkeep jamm --date 2026-03-08") == """
       Sheet 10: Jamm, upkeep of 2026-03-08
       Remainders spent on upkeep ....................... 200 F
@@ -1648,7 +1595,7 @@ test "an older book goes on with a refund, both warnings and a refused agreement
         Advances to be repaid ........................ 8 000 F
 
       """
-    paid = warned_output_of("pay Jamm Awa 4000 --date 2026-03-06", still_owes("Awa", 6000))
+    paid = warned_output_of("pay Jamm Awa 4000 --date 2026-03-06", says.still_owes("Awa", 6000))
     expect paid == """
       Sheet 9: Jamm, payment of 2026-03-06
       Awa paid ....................................... 4 000 F
@@ -1675,9 +1622,9 @@ test "an older book goes on with a refund, both warnings and a refused agreement
 
       """
     agree = "agree Jamm --net 20% --engine 0% --canoe 0%"
-    expect_refused("{agree} --date 2026-04-12 --recovery 30%", asks_for_advances("10%"))
+    expect_refused("{agree} --date 2026-04-12 --recovery 30%", says.asks_for_advances("10%"))
 
-    warning = takes_over(5, "2026-12-04")
+    warning = says.takes_over(5, "2026-12-04")
     agreed = warned_output_of("{agree} --date 2026-04-12 --recovery 30% --advances 50%", warning)
     expect agreed == """
       Sheet 10: Jamm, agreement from 2026-04-12
@@ -1800,18 +1747,18 @@ test "a book goes on with a write-off, a good trip and a repayment" with scenari
         Advances to be repaid ........................ 3 475 F
 
       """
-    expect_refused("cancel Jamm 5", "only the boat's latest sheet can be canceled, which is 6")
+    expect_refused("cancel Jamm 5", says.not_the_latest(6))
 
     // This also leaves nothing for the crew.
     expect_refused(
       "agree Jamm --date 2026-03-07 --net 50% --engine 25% --canoe 25% --recovery 25%",
-      asks_for_advances("10%"),
+      says.asks_for_advances("10%"),
     )
 
     // This also has a twin of Pape.
     expect_refused(
       plain_trip(7, "--crew Moussa,Pàpe --cash Fatou=1000 --away Samba"),
-      "Samba isn't one of this boat's fishers",
+      says.no_fisher("Samba"),
     )
 
     expect output_of("history JAMM") == """
@@ -1830,7 +1777,7 @@ test "a book with a line missing is damaged" with scenarios {
   lines = golden.with_loss_debt_and_advance.utf8_lossy().lines().map(line => "{line}\n")
   with_tool(() => {
     scenarios.write_file("catch.book", lines[0] + lines[2])
-    expect_refused("status", "line 2 of the book is damaged: it's numbered 3", exit_code: 3)
+    expect_refused("status", says.damaged(2, "it's numbered 3"), exit_code: 3)
   })
 }
 
@@ -1838,27 +1785,15 @@ test "a book with a line missing is damaged" with scenarios {
 test "an entry that breaks two rules is always refused for the same one" with scenarios {
   (command, message) = each(
     // The gear takes everything, and the boat is a twin.
-    (
-      "agree Jàmm --net 100% --engine 0% --canoe 0% --recovery 0%",
-      "the net, the engine and the canoe would leave nothing for the crew",
-    ),
+    ("agree Jàmm --net 100% --engine 0% --canoe 0% --recovery 0%", says.nothing_for_the_crew),
     // The amount is nothing, and the fisher is a twin.
-    ("advance Jamm Ìbou 0", "the amount can't be 0 F"),
+    ("advance Jamm Ìbou 0", says.empty_transfer),
     // The buyer owes nothing, and it's dated before its trip.
-    (
-      "write-off Jamm Fatou --trip 2 --date 2026-03-01",
-      "nothing is expected from Fatou for sheet 2",
-    ),
+    ("write-off Jamm Fatou --trip 2 --date 2026-03-01", says.nothing_to_write_off("Fatou", 2)),
     // A buyer has an invisible character, and a fisher is a twin.
-    (
-      plain_trip(3, "--crew Ìbou --cash \u{feff}Awa=5"),
-      "the name Awa has an invisible character in it; type it again",
-    ),
+    (plain_trip(3, "--crew Ìbou --cash \u{feff}Awa=5"), says.invisible_character("Awa")),
     // A fisher is a twin, and so is a buyer.
-    (
-      plain_trip(3, "--cash Àwa=5 --crew Ìbou"),
-      "Ìbou looks like Ibou; spell them the same, or tell them apart by another name",
-    ),
+    (plain_trip(3, "--cash Àwa=5 --crew Ìbou"), says.twins("Ìbou", "Ibou")),
   )
   with_tool(() => {
     scenarios.write_file("catch.book", golden.with_loss_debt_and_advance)
@@ -1956,7 +1891,7 @@ test "every command uses the book that --book names, and only agree starts one" 
   with_tool(() => {
     enter_open_accounts()
     elsewhere = "{command} --book other.book"
-    expect_refused(elsewhere, "\"other.book\": no such file or folder", exit_code: 3)
+    expect_refused(elsewhere, says.no_book("other.book"), exit_code: 3)
     expect read_file("other.book") is none
 
     scenarios.write_file("other.book", read_file("catch.book") else panic("the week was saved"))

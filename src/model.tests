@@ -5,6 +5,7 @@ import ./agreement { Agreement }
 import ./boat { Dated, Payment, Transfer }
 import ./book { Action, Upkeep, WriteOff }
 import ./samples { day, hand, item, name, portion, stake }
+import ./says
 import ./trip { Landing }
 
 pub type Small = Int where 0 <= it <= 9
@@ -514,15 +515,13 @@ data Standing { number: Int, hull: Hull, rows: List<Row>, before: Model }
 // What its cancellation has to say, so that cash goes the other way than its own rows sent it.
 fn Standing.undoing(self) -> List<Row> {
   if @rows[0].0.strip_prefix("Repaid by ") is some(fisher) {
-    return [("The {francs(@rows[0].1)} has to go back to {fisher}.", 0)]
+    return [(says.goes_back(@rows[0].1, fisher), 0)]
   }
 
   given_out = ["Cash received", "Advanced to", "Handed over to", "Remainders spent"]
   if not @rows.any(row => given_out.any(start => row.0.starts_with(start))) { return [] }
-  [("Any money that was handed out by it has to come back.", 0)]
+  [(says.comes_back, 0)]
 }
-
-fn francs(amount: Int) -> Text { "{amount.with_commas().replace(",", " ")} F" }
 
 // Each boat has a model to itself, so that nothing of one can reach the other.
 pub type Cooperative {
@@ -573,16 +572,6 @@ pub fn Cooperative.take_step(edit self, hull: Hull, step: Step) -> (Action, List
 
 pub fn Cooperative.new() -> Cooperative { Cooperative {} }
 
-pub fn still_owes(buyer: Str, amount: Int) -> Text {
-  "{buyer} still owes {francs(amount)} that was written off;"
-    + " paying a written-off debt needs --trip"
-}
-
-pub fn takes_over(number: Int, date: Str) -> Text {
-  "the agreement on sheet {number} takes over from this one on {date};"
-    + " if that's a slip, enter the right agreement for that date too"
-}
-
 // What the bookkeeper should be told of the step that was just accepted, if anything.
 pub fn Cooperative.warning(self, hull: Hull, step: Step) -> Text? {
   boat = @boats[Int(hull)]
@@ -591,14 +580,14 @@ pub fn Cooperative.warning(self, hull: Hull, step: Step) -> Text? {
     :pay(buyer, _, given, none, _) => {
       on = given.map(number => Int(number)) else 9
       amount = boat.trips.sum(trip => trip.due(buyer, on, trip.sheet) - trip.due(buyer, on, none))
-      if amount > 0 { some(still_owes(buyer.name, amount)) } else { none }
+      if amount > 0 { some(says.still_owes(buyer.name, amount)) } else { none }
     }
 
     // This is the first day on which a trip would go by another agreement.
     :agree(on, _) => {
       for later in Int(on)..=9 {
         in_force = boat.deal_on(later) else panic("the new one has begun")
-        if in_force.sheet != @sheets { return takes_over(in_force.sheet, "{day(later)}") }
+        if in_force.sheet != @sheets { return says.takes_over(in_force.sheet, "{day(later)}") }
       }
 
       none
