@@ -5,8 +5,32 @@ import ./model { Cooperative, Hull, long_season, rows_of }
 import ./samples
 import ./says
 
-const agree_jamm =
-  "agree Jamm --net 1/3 --engine 1part --canoe 1part --recovery 25% --coin 25 --date 2020-03-01"
+// The command for an agreement. Unless it's told otherwise, the crew has all that's shared. A term
+// that's none is left off the command line.
+fn agree(
+  boat: Str = "Jamm",
+  date: Str? = "2026-03-01",
+  net: Str = "0%",
+  engine: Str = "0%",
+  canoe: Str = "0%",
+  recovery: Str = "25%",
+  fuel: Str? = none,
+  food: Str? = none,
+  coin: Str? = none,
+  advances: Str? = none,
+) -> Text {
+  "agree {boat} --net '{net}' --engine '{engine}' --canoe '{canoe}' --recovery {recovery}"
+    + option("--fuel", fuel)
+    + option("--food", food)
+    + option("--coin", coin)
+    + option("--advances", advances)
+    + option("--date", date)
+}
+
+fn option(name: Str, value: Str?) -> Text { value.map(given => " {name} '{given}'") else "" }
+
+const first_agreement =
+  agree(date: "2020-03-01", net: "1/3", engine: "1part", canoe: "1part", coin: "25")
 
 fn with_tool(scene: fn()) { scenarios.run(main, autostart: false, scene) }
 
@@ -33,7 +57,7 @@ fn expect_refused(command: Str, message: Str, exit_code: u8 = 1) {
 
 test "an agreement starts the book, and is read back" with scenarios {
   with_tool(() => {
-    expect output_of(agree_jamm) == """
+    expect output_of(first_agreement) == """
       Sheet 1: Jamm, agreement from 2020-03-01
 
       First the catch pays
@@ -52,14 +76,14 @@ test "an agreement starts the book, and is read back" with scenarios {
         Shares are paid in steps of ..................... 25 F
 
       """
-    expect output_of(agree_jamm).starts_with("Sheet 2: Jamm")
+    expect output_of(first_agreement).starts_with("Sheet 2: Jamm")
   })
 }
 
 test "an agreement that leaves the crew nothing is refused" with scenarios {
   with_tool(
     () => expect_refused(
-      "agree Jamm --net 50% --engine 1/4 --canoe 1/4 --recovery 0%",
+      agree(date: none, net: "50%", engine: "1/4", canoe: "1/4", recovery: "0%"),
       says.nothing_for_the_crew,
     )
   )
@@ -67,8 +91,8 @@ test "an agreement that leaves the crew nothing is refused" with scenarios {
 
 test "a dry run saves nothing, and --book chooses another book" with scenarios {
   with_tool(() => {
-    expect output_of("{agree_jamm} --dry-run").starts_with("TRIAL ONLY: nothing was saved.")
-    _ = output_of("{agree_jamm} --book other.book")
+    expect output_of("{first_agreement} --dry-run").starts_with("TRIAL ONLY: nothing was saved.")
+    _ = output_of("{first_agreement} --book other.book")
     expect read_file("catch.book") is none and read_file("other.book") is not none
   })
 }
@@ -76,7 +100,7 @@ test "a dry run saves nothing, and --book chooses another book" with scenarios {
 test "a damaged book is left as it is" with scenarios {
   with_tool(() => {
     scenarios.write_file("catch.book", "[]\n")
-    expect_refused(agree_jamm, says.damaged(1, "must be an object"), exit_code: 3)
+    expect_refused(first_agreement, says.damaged(1, "must be an object"), exit_code: 3)
   })
 }
 
@@ -88,7 +112,7 @@ const good_trip = "trip Jamm --date 2020-03-03 --crew Moussa:2,Ibou,Pape:0.5"
 
 test "a bad trip's loss is carried forward, and a good trip pays a part of it" with scenarios {
   with_tool(() => {
-    _ = output_of(agree_jamm)
+    _ = output_of(first_agreement)
     expect output_of(bad_trip).contains("  Loss carried forward ........................ 30 000 F")
     expect output_of(good_trip) == """
       Sheet 3: Jamm, trip of 2020-03-03
@@ -133,7 +157,7 @@ test "a bad trip's loss is carried forward, and a good trip pays a part of it" w
 test "a sheet shows the catch's part of the food, and leaves out gear with no share"
     with scenarios {
   with_tool(() => {
-    _ = output_of(agree_jamm.replace("--net 1/3", "--net 0% --food 1/2"))
+    _ = output_of(agree(date: "2020-03-01", engine: "1part", canoe: "1part", food: "1/2"))
     printed = output_of(good_trip)
     expect printed.contains("  Food, 1/2 of 5 000 F ......................... 2 500 F")
     expect not printed.contains("The net")
@@ -143,11 +167,19 @@ test "a sheet shows the catch's part of the food, and leaves out gear with no sh
 // No two terms are alike here, so that an option that reached the wrong one would show.
 test "each term of an agreement is read back, and paid, under its own name" with scenarios {
   with_tool(() => {
-    agreed = output_of(
-      "agree Jamm --net 10% --engine 3parts --canoe 20% --recovery 30% --fuel 80% --food 50%"
-        + " --coin 5 --date 2020-03-01"
+    printed = output_of(
+      agree(
+        date: "2020-03-01",
+        net: "10%",
+        engine: "3parts",
+        canoe: "20%",
+        recovery: "30%",
+        fuel: "80%",
+        food: "50%",
+        coin: "5",
+      )
     )
-    expect agreed == """
+    expect printed == """
       Sheet 1: Jamm, agreement from 2020-03-01
 
       First the catch pays
@@ -186,7 +218,7 @@ test "each term of an agreement is read back, and paid, under its own name" with
 test "shares are paid to the franc unless agreed, and a hand with no part is listed"
     with scenarios {
   with_tool(() => {
-    _ = output_of("agree Jamm --net 0% --engine 0% --canoe 0% --recovery 0%")
+    _ = output_of(agree(date: none, recovery: "0%"))
     printed = output_of("trip Jamm --crew Ibou,Pape:0 --fuel 0 --food 0 --cash Fatou=101")
     expect printed.contains("""
         Ibou, 1 part ................................... 101 F
@@ -197,25 +229,25 @@ test "shares are paid to the franc unless agreed, and a hand with no part is lis
 
 test "an agreement's sheet shows the portion for advances only when it's given" with scenarios {
   with_tool(() => {
-    given = output_of("{agree_jamm} --advances 1/2")
+    given = output_of(agree(coin: "25", advances: "1/2"))
     expect given.ends_with("25 F\n  Advances take at most ............................ 1/2\n")
     expect output_of("sheet 1") == given
-    expect not output_of(agree_jamm).contains("Advances")
-    expect run_command("{agree_jamm} --advances 101%").exit_code == 2
+    expect not output_of(agree()).contains("Advances")
+    expect run_command(agree(advances: "101%")).exit_code == 2
   })
 }
 
 test "the coin can be typed as a sheet prints it" with scenarios {
   with_tool(() => {
-    printed = output_of(agree_jamm.replace("--coin 25", "--coin '1 000'"))
+    printed = output_of(agree(coin: "1 000"))
     expect printed.contains("  Shares are paid in steps of .................. 1 000 F")
-    expect run_command(agree_jamm.replace("--coin 25", "--coin 0")).exit_code == 2
+    expect run_command(agree(coin: "0")).exit_code == 2
   })
 }
 
 // Every place on the command line that takes francs. FRANCS stands for the amount.
 const commands_with_francs: List<Text> = [
-  "agree Jamm --net 0% --engine 0% --canoe 0% --recovery 0% --coin=FRANCS",
+  "{agree()} --coin=FRANCS",
   "trip Jamm --crew Ibou --food 0 --fuel=FRANCS",
   "trip Jamm --crew Ibou --fuel 0 --food=FRANCS",
   "trip Jamm --crew Ibou --fuel 0 --food 0 --cost Ice=FRANCS",
@@ -231,7 +263,7 @@ test "francs are read the same way wherever they're typed" (drawn: u32) with sce
   amount = Int(drawn) + 1
   spaced = amount.with_commas().replace(",", " ")
   with_tool(() => {
-    _ = output_of(agree_jamm)
+    _ = output_of(first_agreement)
     _ = output_of("{bad_trip} --credit Awa={amount}")
     _ = output_of("advance Jamm Ibou {amount}")
     _ = output_of(plain_trip(2, "--crew Pape --cash Fatou={amount * 1000} --away Pape"))
@@ -248,18 +280,18 @@ test "francs are read the same way wherever they're typed" (drawn: u32) with sce
 
 test "a trip whose money can't be shared or added up is refused" with scenarios {
   with_tool(() => {
-    _ = output_of("agree Jamm --net 1/3 --engine 0% --canoe 0% --recovery 0%")
+    _ = output_of(agree(date: none, net: "1/3", recovery: "0%"))
     trip = "trip Jamm --fuel 1 --food 0 --crew Ibou"
     expect_refused("{trip}:0", says.no_parts)
-    for option in ["--cost", "--cash", "--credit"] {
-      expect_refused("{trip} {option} Awa={Int.max_value()}", says.too_much_money)
+    for flag in ["--cost", "--cash", "--credit"] {
+      expect_refused("{trip} {flag} Awa={Int.max_value()}", says.too_much_money)
     }
   })
 }
 
 test "a long crew list is wrapped" with scenarios {
   with_tool(() => {
-    _ = output_of(agree_jamm)
+    _ = output_of(first_agreement)
     printed = output_of("{bad_trip} --crew 'Ndèye Fall, Abdoulaye Diop' --crew Souleymane")
     expect printed.contains("Cheikh, Ndèye Fall,\n  Abdoulaye Diop, Souleymane\n")
   })
@@ -268,7 +300,7 @@ test "a long crew list is wrapped" with scenarios {
 test "a trip with a mistake in it is refused" with scenarios {
   with_tool(() => {
     expect_refused(bad_trip, says.no_book("catch.book"), exit_code: 3)
-    _ = output_of(agree_jamm)
+    _ = output_of(first_agreement)
     expect_refused(bad_trip.replace("Jamm", "Jam"), says.no_boat("Jam"))
 
     expect_refused(bad_trip.replace("03-02", "02-02"), says.no_agreement("2020-02-02"))
@@ -283,7 +315,7 @@ test "a trip with a mistake in it is refused" with scenarios {
 test "a command line that could be misread is refused" with scenarios {
   extra = each("--crew Pape:0,5", "--crew Pape,", "--cash 500", "--cash Awa=5.000", "--fuel 1")
   with_tool(() => {
-    _ = output_of(agree_jamm)
+    _ = output_of(first_agreement)
     expect run_command("{bad_trip} {extra}").exit_code == 2
   })
 }
@@ -291,7 +323,7 @@ test "a command line that could be misread is refused" with scenarios {
 test "a number in the crew list isn't taken for a fisher" with scenarios {
   number = each("0.5", "2", ".5", "1/2", "-1", "1 000", "\u{a0}5", "99999999999999999999", "0.5:2")
   with_tool(() => {
-    _ = output_of(agree_jamm)
+    _ = output_of(first_agreement)
     expect run_command("{bad_trip} --crew 'Pape,{number}'").exit_code == 2
     expect run_command("{bad_trip} --crew 'Pape 2,Nan'").exit_code == 2
     expect output_of("{bad_trip} --crew 'Pape (2),Pape2,Nan'").contains("Pape (2), Pape2, Nan\n")
@@ -301,14 +333,14 @@ test "a number in the crew list isn't taken for a fisher" with scenarios {
 test "a crew list that would share among the wrong people is refused" with scenarios {
   crew = each("Pape,½", "Pape,٢", "Pape,50%", "Pape:1,5parts", "Pape;Samba", "Pape\nSamba")
   with_tool(() => {
-    _ = output_of(agree_jamm)
+    _ = output_of(first_agreement)
     expect run_command("{bad_trip} --crew '{crew}'").exit_code == 2
   })
 }
 
 test "parts with no colon aren't taken for the end of a name" with scenarios {
   with_tool(() => {
-    _ = output_of(agree_plainly)
+    _ = output_of(agree())
     before = read_file("catch.book")
     command = plain_trip(3, "--crew 'Moussa,Pape 0.5' --cash Awa=9000")
     result = run_command("{command} {each("", "--dry-run")}")
@@ -320,12 +352,10 @@ test "parts with no colon aren't taken for the end of a name" with scenarios {
 // Text that's pasted from a spreadsheet or a message can bring such a character along.
 test "a buyer's name with an invisible character is refused" with scenarios {
   with_tool(() => {
-    _ = output_of(agree_jamm)
+    _ = output_of(first_agreement)
     expect_refused(good_trip.replace("Awa", "\u{feff}Awa"), says.invisible_character("Awa"))
   })
 }
-
-const agree_plainly = "agree Jamm --net 0% --engine 0% --canoe 0% --recovery 25% --date 2026-03-01"
 
 fn plain_trip(on: Int, options: Str) -> Text {
   "trip Jamm --date {samples.day(on)} --fuel 0 --food 0 {options}"
@@ -336,10 +366,10 @@ test "a name that's spelled a second way is refused, even in a dry run" with sce
     (plain_trip(3, "--crew Pape --credit N’Diaye=9000"), "N’Diaye", "N'Diaye"),
     (plain_trip(3, "--crew Moussa,Serigne --cash Awa=9000"), "Serigne", "Sérigne"),
     (plain_trip(3, "--crew Pape --cash Ndèye=500 --credit Ndeye=500"), "Ndeye", "Ndèye"),
-    (agree_plainly.replace("Jamm", "Jàmm"), "Jàmm", "Jamm"),
+    (agree(boat: "Jàmm"), "Jàmm", "Jamm"),
   )
   with_tool(() => {
-    _ = output_of(agree_plainly)
+    _ = output_of(agree())
     _ = output_of(plain_trip(2, `--crew Moussa,Sérigne --credit "N'Diaye=9000"`))
     expect_refused("{command} {each("", "--dry-run")}", says.twins(typed, other))
   })
@@ -348,9 +378,9 @@ test "a name that's spelled a second way is refused, even in a dry run" with sce
 // Five sheets. Awa owes 90 000 F for sheet 3, and 50 000 F for sheet 5, whose crew and agreement
 // are new.
 fn enter_first_week() {
-  for command in [agree_jamm, bad_trip, good_trip] { _ = output_of(command) }
+  for command in [first_agreement, bad_trip, good_trip] { _ = output_of(command) }
   _ = output_of(
-    "agree Jamm --net 50% --engine 1part --canoe 1part --recovery 100% --date 2020-03-04"
+    agree(date: "2020-03-04", net: "50%", engine: "1part", canoe: "1part", recovery: "100%")
   )
   _ = output_of("trip Jamm --date 2020-03-04 --crew Samba --fuel 30000 --food 0 --credit Awa=50000")
 }
@@ -448,7 +478,7 @@ test "a write-off can be dated on its trip's day, and no earlier" with scenarios
 
 // Awa owes 6 000 F for sheet 2, which is written off on the 10th, and 9 000 F for sheet 3.
 fn enter_a_write_off() {
-  _ = output_of(agree_plainly)
+  _ = output_of(agree())
   _ = output_of(plain_trip(2, "--crew Moussa,Ibou --credit Awa=6000"))
   _ = output_of(plain_trip(3, "--crew Pape,Cheikh --credit Awa=9000"))
   _ = output_of("write-off Jamm Awa --trip 2 --date 2026-03-10")
@@ -556,8 +586,8 @@ test "a refusal says what's still owed, whatever came after the payment's day" (
 
     older = if on >= 3 and not names_the_trip { 90_000 - Int(paid_later) } else { 0 }
     newer = if on >= 4 { 50_000 } else { 0 }
-    (option, trip) = if names_the_trip { ("--trip 5", some(5)) } else { ("", none) }
-    command = "pay Jamm Awa 200000 --date 2020-03-0{on} {option}"
+    (which, trip) = if names_the_trip { ("--trip 5", some(5)) } else { ("", none) }
+    command = "pay Jamm Awa 200000 --date 2020-03-0{on} {which}"
     if is_written_off and on >= 4 and not names_the_trip {
       return expect_refused(command, says.asks_for_the_trip("Awa", 5, "2020-03-0{on}"))
     }
@@ -596,31 +626,27 @@ test "any entry but an agreement can be dated today, and no later" with scenario
 
 test "an agreement can be dated ahead, and waits for its day" with scenarios {
   with_tool(() => {
-    agree = "agree Jamm --engine 0% --canoe 0% --recovery 0%"
     trip = "trip Jamm --crew Ibou --fuel 0 --food 0 --cash Fatou=100"
-    expect output_of("{agree} --net 10%").starts_with("Sheet 1: Jamm, agreement from 2027-03-01\n")
-    _ = output_of("{agree} --net 20% --date 2027-03-02")
+    expect output_of(agree(date: none, net: "10%"))
+      .starts_with("Sheet 1: Jamm, agreement from 2027-03-01\n")
+    _ = output_of(agree(date: "2027-03-02", net: "20%"))
     expect output_of(trip).contains("The net, 10%")
     scenarios.wait(24h)
     expect output_of(trip).contains("The net, 20%")
   })
 }
 
-fn agree_on(date: Str, net: Str) -> Text {
-  "agree Jamm --net {net} --engine 0% --canoe 0% --recovery 0% --date {date}"
-}
-
 test "an agreement says when a mistyped one will take over, and can replace it" with scenarios {
   with_tool(() => {
-    _ = output_of(agree_on("2026-12-04", "50%"))
-    (meant, warning) = (agree_on("2026-04-12", "20%"), says.takes_over(1, "2026-12-04"))
+    _ = output_of(agree(date: "2026-12-04", net: "50%"))
+    (meant, warning) = (agree(date: "2026-04-12", net: "20%"), says.takes_over(1, "2026-12-04"))
     trial = warned_output_of("{meant} --dry-run", warning)
-    agreed = warned_output_of(meant, warning)
-    expect trial.ends_with(agreed) and output_of("sheet 2") == agreed
+    printed = warned_output_of(meant, warning)
+    expect trial.ends_with(printed) and output_of("sheet 2") == printed
 
     trip = "trip Jamm --date 2026-12-05 --crew Ibou --fuel 0 --food 0 --cash Awa=10 --credit Awa=10"
     expect output_of(trip).contains("The net, 50%")
-    _ = output_of(agree_on("2026-12-04", "20%"))
+    _ = output_of(agree(date: "2026-12-04", net: "20%"))
     expect output_of(trip).contains("The net, 20%")
     expect output_of("pay Jamm Awa 10").contains("The net, 50%")
   })
@@ -628,10 +654,10 @@ test "an agreement says when a mistyped one will take over, and can replace it" 
 
 test "an agreement is told of its boat's next one that stands, and of a day's last" with scenarios {
   with_tool(() => {
-    for date in ["2026-05-01", "2026-05-01", "2920-01-01"] { _ = output_of(agree_on(date, "0%")) }
-    _ = output_of(agree_on("2026-04-02", "0%").replace("Jamm", "Ndar"))
-    _ = warned_output_of(agree_on("2026-05-01", "0%"), says.takes_over(3, "2920-01-01"))
-    earlier = "{agree_on("2026-04-01", "0%")} --dry-run"
+    for date in ["2026-05-01", "2026-05-01", "2920-01-01"] { _ = output_of(agree(date: date)) }
+    _ = output_of(agree(boat: "Ndar", date: "2026-04-02"))
+    _ = warned_output_of(agree(date: "2026-05-01"), says.takes_over(3, "2920-01-01"))
+    earlier = "{agree(date: "2026-04-01")} --dry-run"
     _ = warned_output_of(earlier, says.takes_over(5, "2026-05-01"))
     _ = output_of("cancel Jamm 5")
     _ = warned_output_of(earlier, says.takes_over(2, "2026-05-01"))
@@ -641,7 +667,7 @@ test "an agreement is told of its boat's next one that stands, and of a day's la
 test "status lists each boat's open losses and debts" with scenarios {
   with_tool(() => {
     enter_first_week()
-    _ = output_of(agree_jamm.replace("Jamm", "Ndar"))
+    _ = output_of(agree(boat: "Ndar"))
     jamm = """
       Jamm: 3 trips
 
@@ -669,8 +695,8 @@ test "status lists each boat's open losses and debts" with scenarios {
 
 test "history lists the sheets" with scenarios {
   with_tool(() => {
-    for command in [agree_jamm, good_trip] { _ = output_of(command) }
-    _ = output_of(agree_jamm.replace("Jamm", "Ndar"))
+    for command in [first_agreement, good_trip] { _ = output_of(command) }
+    _ = output_of(agree(boat: "Ndar"))
     _ = output_of("pay Jamm Awa 1000 --date 2020-03-09")
     _ = output_of("write-off Jamm Awa --trip 2 --date 2020-04-01")
     expect output_of("history Jamm") == """
@@ -688,7 +714,12 @@ test "history lists the sheets" with scenarios {
 
 test "a sheet says the same when it's printed again" with scenarios {
   with_tool(() => {
-    commands: List<Text> = [agree_jamm, good_trip, bad_trip, "pay Jamm Awa 500 --date 2020-03-09"]
+    commands: List<Text> = [
+      first_agreement,
+      good_trip,
+      bad_trip,
+      "pay Jamm Awa 500 --date 2020-03-09",
+    ]
     printed = commands.map(command => output_of(command))
     for at, first_time in printed { expect output_of("sheet {at + 1}") == first_time }
     expect_refused("sheet 5", says.no_sheet(5))
@@ -795,10 +826,10 @@ test "the twins that a book already has can sail and buy again" with scenarios {
 
 test "canceling a sheet puts the boat back as it was, and keeps the sheet" with scenarios {
   with_tool(() => {
-    for command in [agree_jamm, bad_trip] { _ = output_of(command) }
+    for command in [first_agreement, bad_trip] { _ = output_of(command) }
     before = output_of("status Jamm")
     mistaken = output_of(good_trip)
-    _ = output_of(agree_jamm.replace("Jamm", "Ndar"))
+    _ = output_of(agree(boat: "Ndar"))
     expect output_of("cancel Jamm 3") == """
       Sheet 5: Jamm, cancellation of sheet 3
       That was the trip of 2020-03-03, with 3 aboard.
@@ -819,7 +850,7 @@ test "canceling a sheet puts the boat back as it was, and keeps the sheet" with 
 
 test "sheets are canceled latest first, and only once" with scenarios {
   with_tool(() => {
-    for command in [agree_jamm, bad_trip] { _ = output_of(command) }
+    for command in [first_agreement, bad_trip] { _ = output_of(command) }
     expect_refused("cancel Jamm 1", says.not_the_latest(2))
     _ = output_of("cancel Jamm 2")
     for number in [2, 3] {
@@ -837,7 +868,7 @@ test "a saved cancellation of anything but its boat's latest sheet is damage" wi
   (boat, canceled) = each(("Jamm", 3), ("Jamm", 6), ("Jamm", 7), ("Jamm", 99), ("Teranga", 5))
   with_tool(() => {
     enter_first_week()
-    _ = output_of(Sample.agree.arguments)
+    _ = output_of(agree(boat: "Ndar"))
     saved = read_file("catch.book") else panic("the week was saved")
     line = `{"sheet":7,"boat":"` + boat + `","action":{"cancel":` + "{canceled}}}\n"
     scenarios.write_file("catch.book", saved + line)
@@ -851,7 +882,7 @@ test "a saved cancellation of anything but its boat's latest sheet is damage" wi
 
 test "an account adds up a fisher's shares from the standing sheets" with scenarios {
   with_tool(() => {
-    _ = output_of(agree_plainly.replace("--net 0%", "--net 50%"))
+    _ = output_of(agree(net: "50%"))
     _ = output_of(plain_trip(5, "--crew Moussa:2,Ibou --cash Fatou=600 --credit Awa=6000"))
     _ = output_of(plain_trip(2, "--crew IBOU --cash Fatou=40"))
     _ = output_of("pay Jamm Awa 6000")
@@ -873,7 +904,7 @@ test "only a boat's own fishers have an account with it" with scenarios {
   with_tool(() => {
     enter_first_week()
     _ = output_of("cancel Jamm 5")
-    _ = output_of(agree_jamm.replace("Jamm", "Ndar"))
+    _ = output_of(agree(boat: "Ndar"))
     for who in ["Samba", "Awa", "The net", "Ìbou"] {
       expect_refused("account Jamm '{who}'", says.no_fisher(who))
     }
@@ -885,7 +916,7 @@ test "only a boat's own fishers have an account with it" with scenarios {
 
 test "an advance opens an account, and is no cost or loss" with scenarios {
   with_tool(() => {
-    _ = output_of(agree_plainly)
+    _ = output_of(agree())
     _ = output_of(plain_trip(2, "--crew Moussa,Ibou"))
     _ = output_of("advance Jamm Samba 700 --date 2026-02-01")
     expect output_of("advance Jamm IBOU 5000 --date 2026-03-04") == """
@@ -923,7 +954,7 @@ test "an advance opens an account, and is no cost or loss" with scenarios {
 
 test "an advance is more than nothing, and counts toward the boat's amounts" with scenarios {
   with_tool(() => {
-    _ = output_of(agree_plainly)
+    _ = output_of(agree())
     expect_refused("advance Jamm Ibou 0", says.empty_transfer)
     _ = output_of(plain_trip(2, "--crew Ibou --cash Fatou=1"))
     _ = output_of("advance Jamm Pape {Int.max_value() - 1}")
@@ -949,7 +980,7 @@ test "an advance's name has to pass for a crew member's" with scenarios {
 
 test "advances and crews are checked against each other for twins" with scenarios {
   with_tool(() => {
-    _ = output_of(agree_plainly)
+    _ = output_of(agree())
     _ = output_of(plain_trip(2, "--crew Sérigne"))
     expect_refused("advance Jamm Serigne 5", says.twins("Serigne", "Sérigne"))
 
@@ -990,7 +1021,7 @@ test "a fisher's own sheet or an upkeep is listed, reprinted and canceled like a
 
 test "canceling a repayment gives the fisher his cash back" with scenarios {
   with_tool(() => {
-    _ = output_of(agree_plainly)
+    _ = output_of(agree())
     _ = output_of("advance Jamm Ibou 8000 --date 2026-03-04")
     _ = output_of("repay Jamm IBOU 5000 --date 2026-03-05")
     trial = output_of("cancel Jamm 3 --dry-run")
@@ -1013,7 +1044,7 @@ test "canceling a repayment gives the fisher his cash back" with scenarios {
 
 test "a share repays advances up to its portion, or what's owed to the franc" with scenarios {
   with_tool(() => {
-    _ = output_of("{agree_plainly} --coin 100")
+    _ = output_of(agree(coin: "100"))
     _ = output_of("advance Jamm Pape 123 --date 2026-03-02")
     _ = output_of("advance Jamm Ibou 5000 --date 2026-03-02")
     expect output_of(plain_trip(2, "--crew IBOU,Moussa,Pape --cash Fatou=2100")).contains("""
@@ -1042,7 +1073,7 @@ fn repaid_by(command: Str) -> Int {
 
 test "a sheet only repays advances up to its own day, oldest first" with scenarios {
   with_tool(() => {
-    _ = output_of(agree_plainly)
+    _ = output_of(agree())
     _ = output_of("advance Jamm Ibou 1000 --date 2026-03-08")
     _ = output_of("advance Jamm Ibou 300 --date 2026-03-04")
     expect repaid_by(plain_trip(3, "--crew Ibou --cash Fatou=9000 --credit Awa=9000")) == 0
@@ -1055,12 +1086,13 @@ test "a sheet only repays advances up to its own day, oldest first" with scenari
 
 test "a new agreement can't change what advances take by leaving it out" with scenarios {
   with_tool(() => {
-    _ = output_of("{agree_plainly} --advances 10%")
+    _ = output_of(agree(advances: "10%"))
     _ = output_of("advance Jamm Ibou 15000 --date 2026-03-01")
-    agree = agree_plainly.replace("25%", "30%").replace("03-01", each("03-01", "03-02"))
-    expect_refused("{agree} {each("", "--dry-run")}", says.asks_for_advances("10%"))
+    date = each("2026-03-01", "2026-03-02")
+    left_out = agree(date: date, recovery: "30%")
+    expect_refused("{left_out} {each("", "--dry-run")}", says.asks_for_advances("10%"))
 
-    _ = output_of("{agree} --advances 10%")
+    _ = output_of(agree(date: date, recovery: "30%", advances: "10%"))
     expect repaid_by(plain_trip(3, "--crew Ibou --cash Fatou=20000")) == 2000
   })
 }
@@ -1068,15 +1100,15 @@ test "a new agreement can't change what advances take by leaving it out" with sc
 test "an agreement can leave out --advances only after a half, however that's written"
     with scenarios {
   with_tool(() => {
-    _ = output_of("{agree_plainly} --advances 10%")
-    _ = output_of("{agree_plainly} --advances {each("1/2", "2/4", "50%", "50.0%", "500/1000")}")
-    for _ in 0..2 { expect not output_of(agree_plainly).contains("Advances") }
+    _ = output_of(agree(advances: "10%"))
+    _ = output_of(agree(advances: each("1/2", "2/4", "50%", "50.0%", "500/1000")))
+    for _ in 0..2 { expect not output_of(agree()).contains("Advances") }
 
     for number in [4, 3, 2] { _ = output_of("cancel Jamm {number}") }
-    expect_refused(agree_plainly, says.asks_for_advances("10%"))
+    expect_refused(agree(), says.asks_for_advances("10%"))
     for portion in ["0%", "49.9%", "50.1%", "1/3", "499/999", "100%"] {
-      _ = output_of("{agree_plainly} --advances {portion}")
-      expect_refused(agree_plainly, says.asks_for_advances(portion))
+      _ = output_of(agree(advances: portion))
+      expect_refused(agree(), says.asks_for_advances(portion))
     }
   })
 }
@@ -1084,15 +1116,15 @@ test "an agreement can leave out --advances only after a half, however that's wr
 // Pape is named first, though his only share comes after Ibou's.
 test "a payment's blocks add up its trips, each by its own agreement" with scenarios {
   with_tool(() => {
-    _ = output_of("{agree_plainly} --advances 0%")
+    _ = output_of(agree(advances: "0%"))
     for who in ["Ibou", "Pape"] { _ = output_of("advance Jamm {who} 9000 --date 2026-03-01") }
     _ = output_of(plain_trip(2, "--crew Pape:0,Ibou --credit Awa=1000"))
-    _ = output_of("{agree_plainly} --advances 1/3 --coin 50")
+    _ = output_of(agree(coin: "50", advances: "1/3"))
     for on in [3, 4] {
       _ = output_of(plain_trip(on, "--crew Ibou,Pape --credit Awa=800"))
     }
 
-    _ = output_of("{agree_plainly} --advances 100%")
+    _ = output_of(agree(advances: "100%"))
     expect output_of("pay Jamm Awa 2600").contains("""
       Shares of Pape ................................... 800 F
         To repay advances .............................. 200 F
@@ -1107,7 +1139,7 @@ test "a payment's blocks add up its trips, each by its own agreement" with scena
 
 test "cash repays no more than is owed for advances up to its day" with scenarios {
   with_tool(() => {
-    _ = output_of(agree_plainly)
+    _ = output_of(agree())
     _ = output_of("advance Jamm Ibou 1000 --date 2026-03-08")
     _ = output_of("advance Jamm Ibou 300 --date 2026-03-04")
     _ = output_of("repay Jamm Ibou 200 --date 2026-03-09")
@@ -1134,7 +1166,7 @@ test "cash repays no more than is owed for advances up to its day" with scenario
 
 test "what's left of an absent fisher's share is held, and never repays an advance" with scenarios {
   with_tool(() => {
-    _ = output_of(agree_plainly)
+    _ = output_of(agree())
     _ = output_of("advance Jamm Ibou 900 --date 2026-03-01")
     landed = output_of(plain_trip(2, "--crew Pape,Ibou,Moussa --cash Fatou=3000 --away ibou,Pape"))
     expect landed.contains("""
@@ -1223,9 +1255,8 @@ test "held money is handed over on any day, to an older book's fisher too" with 
 test "an older book goes on with advances, absences and a handover" with scenarios {
   with_tool(() => {
     scenarios.write_file("catch.book", golden.before_accounts)
-    agree = "agree Jamm --date 2026-03-03 --net 1/3 --engine 1part --canoe 0%"
-      + " --recovery 25% --coin 25 --advances 25%"
-    expect output_of(agree) == """
+    command = agree(date: "2026-03-03", net: "1/3", engine: "1part", coin: "25", advances: "25%")
+    expect output_of(command) == """
       Sheet 3: Jamm, agreement from 2026-03-03
 
       First the catch pays
@@ -1420,7 +1451,7 @@ test "an older book goes on with advances, absences and a handover" with scenari
 
 test "upkeep needs a boat, and remainders from its day or before" with scenarios {
   with_tool(() => {
-    _ = output_of(agree_plainly)
+    _ = output_of(agree())
     expect_refused("upkeep Ndar", says.no_boat("Ndar"))
     expect_refused("upkeep Jamm --date 2026-03-02", says.no_remainders("2026-03-02"))
 
@@ -1440,7 +1471,7 @@ test "upkeep needs a boat, and remainders from its day or before" with scenarios
 test "upkeep leaves a remainder that late money could turn into shares" with scenarios {
   is_written_off = each(false, true)
   with_tool(() => {
-    _ = output_of("{agree_plainly} --coin 100")
+    _ = output_of(agree(coin: "100"))
     _ = output_of(plain_trip(2, "--crew Moussa,Ibou,Pape --cash Fatou=250 --credit Awa=60"))
     _ = output_of(plain_trip(2, "--crew Samba --cash Fatou=130"))
     if is_written_off { _ = output_of("write-off Jamm Awa --trip 2") }
@@ -1621,12 +1652,17 @@ test "an older book goes on with a refund, both warnings and a refused agreement
         Advances to be repaid ........................ 8 000 F
 
       """
-    agree = "agree Jamm --net 20% --engine 0% --canoe 0%"
-    expect_refused("{agree} --date 2026-04-12 --recovery 30%", says.asks_for_advances("10%"))
+    expect_refused(
+      agree(date: "2026-04-12", net: "20%", recovery: "30%"),
+      says.asks_for_advances("10%"),
+    )
 
     warning = says.takes_over(5, "2026-12-04")
-    agreed = warned_output_of("{agree} --date 2026-04-12 --recovery 30% --advances 50%", warning)
-    expect agreed == """
+    printed = warned_output_of(
+      agree(date: "2026-04-12", net: "20%", recovery: "30%", advances: "50%"),
+      warning,
+    )
+    expect printed == """
       Sheet 10: Jamm, agreement from 2026-04-12
 
       First the catch pays
@@ -1646,7 +1682,7 @@ test "an older book goes on with a refund, both warnings and a refused agreement
         Advances take at most ............................ 50%
 
       """
-    trial = warned_output_of("{agree} --date 2026-05-01 --recovery 25% --dry-run", warning)
+    trial = warned_output_of("{agree(date: "2026-05-01", net: "20%")} --dry-run", warning)
     expect trial == """
       TRIAL ONLY: nothing was saved.
 
@@ -1751,7 +1787,7 @@ test "a book goes on with a write-off, a good trip and a repayment" with scenari
 
     // This also leaves nothing for the crew.
     expect_refused(
-      "agree Jamm --date 2026-03-07 --net 50% --engine 25% --canoe 25% --recovery 25%",
+      agree(date: "2026-03-07", net: "50%", engine: "25%", canoe: "25%"),
       says.asks_for_advances("10%"),
     )
 
@@ -1785,7 +1821,7 @@ test "a book with a line missing is damaged" with scenarios {
 test "an entry that breaks two rules is always refused for the same one" with scenarios {
   (command, message) = each(
     // The gear takes everything, and the boat is a twin.
-    ("agree Jàmm --net 100% --engine 0% --canoe 0% --recovery 0%", says.nothing_for_the_crew),
+    (agree(boat: "Jàmm", date: none, net: "100%", recovery: "0%"), says.nothing_for_the_crew),
     // The amount is nothing, and the fisher is a twin.
     ("advance Jamm Ìbou 0", says.empty_transfer),
     // The buyer owes nothing, and it's dated before its trip.
@@ -1810,10 +1846,19 @@ fn command_for(boat: Str, action: Action) -> Text {
   match action {
     :agreement(dated) => {
       terms = dated.agreement
-      "agree {boat} --date {dated.date} --net '{terms.net}' --engine '{terms.engine}'"
-        + " --canoe '{terms.canoe}' --recovery {terms.recovery} --fuel {terms.fuel}"
-        + " --food {terms.food} --coin {terms.coin}"
-        + (terms.advances.map(portion => " --advances {portion}") else "")
+      advances = terms.advances.map(portion => "{portion}")
+      agree(
+        boat,
+        date: "{dated.date}",
+        net: "{terms.net}",
+        engine: "{terms.engine}",
+        canoe: "{terms.canoe}",
+        recovery: "{terms.recovery}",
+        fuel: "{terms.fuel}",
+        food: "{terms.food}",
+        coin: "{terms.coin}",
+        advances: advances,
+      )
     }
     :trip(landing) => {
       var command = "trip {boat} --date {landing.date} --fuel {landing.fuel} --food {landing.food}"
@@ -1861,7 +1906,7 @@ test "a season that's typed as commands matches the model" (seed: u64) with scen
 
 // Every kind of command that writes, and one that reads. Each can follow `enter_open_accounts`.
 table Sample | arguments: Str {
-  agree      | "agree Ndar --net 0% --engine 1part --canoe 1part --recovery 10% --date 2020-03-01"
+  agree      | agree(boat: "Ndar", engine: "1part", canoe: "1part", recovery: "10%")
   trip       | "trip Jamm --date 2020-03-05 --crew Ibou --fuel 100 --food 0 --cash Fatou=5000"
   pay        | "pay Jamm Awa 100000 --date 2020-03-09"
   write_off  | "write-off Jamm Awa --trip 5 --date 2020-03-09"
@@ -1920,7 +1965,7 @@ test "whatever fails, a payment is wholly in the book or not at all" with scenar
 }
 
 test "whatever fails, a new book is whole or missing" with scenarios {
-  with_tool(() => scenarios.check_all_or_nothing(agree_jamm, reads: ["history"]))
+  with_tool(() => scenarios.check_all_or_nothing(first_agreement, reads: ["history"]))
 }
 
 test "no sheet is printed for an entry that couldn't be saved" with scenarios {
@@ -1935,7 +1980,7 @@ test "no sheet is printed for an entry that couldn't be saved" with scenarios {
 
 test "a sheet that can't be printed is reported as saved" with scenarios {
   with_tool(() => {
-    process = scenarios.start_command(agree_jamm)
+    process = scenarios.start_command(first_agreement)
     process.close_output()
     expect process.wait_for_exit(1m) == 4
     expect output_of("history") == "Sheet 1: Jamm, agreement from 2020-03-01\n"
@@ -1944,7 +1989,7 @@ test "a sheet that can't be printed is reported as saved" with scenarios {
 
 test "a reader that goes away ends a listing quietly" with scenarios {
   with_tool(() => {
-    _ = output_of(agree_jamm)
+    _ = output_of(first_agreement)
     process = scenarios.start_command("history")
     process.close_output()
     expect process.wait_for_exit(1m) == 141
