@@ -52,8 +52,10 @@ pub fn Agreement.repayment_limit(self, share: Francs) -> Francs {
   claim result == @repayable(share) and result <= share
 
   // No share gives up more than the agreed portion, or a whole coin less.
-  claim if @advances is some(agreed) {
-    result * agreed.denominator <= share * agreed.numerator < (result + @coin) * agreed.denominator
+  claim if @advances is some(portion) {
+    result * portion.denominator
+      <= share * portion.numerator
+      < (result + @coin) * portion.denominator
   } else {
     result * 2 <= share < (result + @coin) * 2
   }
@@ -66,7 +68,11 @@ pub spec fn Agreement.repayable(self, share: Int) -> Int { @for_advances(share) 
 
 // The agreed portion of a share, before it's rounded to the coin.
 pub spec fn Agreement.for_advances(self, share: Int) -> Int {
-  if @advances is some(agreed) { share * agreed.numerator / agreed.denominator } else { share / 2 }
+  if @advances is some(portion) {
+    share * portion.numerator / portion.denominator
+  } else {
+    share / 2
+  }
 }
 
 // Everyone who shares in a trip: the net, the engine, the canoe, and then the crew as it's listed.

@@ -14,8 +14,8 @@ import ./units { Francs, Name }
 // An agreement, and the first day whose trips it governs.
 pub data Dated { date: time.Date, agreement: Agreement }
 
-// The same, with the number of its sheet.
-pub data Agreed { sheet: Int, date: time.Date, agreement: Agreement }
+// One of a boat's agreements has the number of the sheet that entered it.
+pub data NumberedAgreement { sheet: Int, dated: Dated }
 
 // A buyer's late money. With no `trip`, it goes to the buyer's oldest debts first.
 pub data Payment {
@@ -48,7 +48,7 @@ pub type Refusal =
 
 pub type Boat {
   pub readonly name: Name,
-  pub readonly agreements: List<Agreed> = [],  // In the order they were entered.
+  pub readonly agreements: List<NumberedAgreement> = [],  // In the order they were entered.
   pub readonly trips: List<Trip> = [],  // By date, and within a day in the order they were entered.
 
   // By the key of each fisher's name, in the order they were first entered.

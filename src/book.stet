@@ -11,7 +11,7 @@ import json { Json }
 import time
 import ./account { Shares }
 import ./agreement { Unshareable }
-import ./boat { Agreed, Boat, Dated, Payment, Refusal, Transfer }
+import ./boat { Boat, Dated, NumberedAgreement, Payment, Refusal, Transfer }
 import ./trip { Debt, Landing, Receipt, Trip }
 import ./twins { Twins }
 import ./units { Francs, Name, Portion }

@@ -55,13 +55,13 @@ test "an older book's write-off from before its trip still stands" {
 
 test "any name and any terms that can be typed are read back from the book" (
   typed: Text,
-  agreed: agreement.Agreement,
+  agreement: agreement.Agreement,
   date: time.Date,
 ) {
   spelling = "{typed}{each("a", "\u{200b}a")}"
   boat = Name.read(spelling) else return
-  if not agreed.leaves_something_for_the_crew() { return }
-  action = Action.agreement(Dated { date, agreement: agreed })
+  if not agreement.leaves_something_for_the_crew() { return }
+  action = Action.agreement(Dated { date, agreement })
   entry = Entry { sheet: 1, boat, action }
   if spelling.chars.any(c => unicode.is_default_ignorable(c)) {
     // Only an older book has such a name.

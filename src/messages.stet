@@ -69,7 +69,7 @@ pub fn warning(reason: Warning) -> Text {
     :written_off_debts(buyer, total) => "{buyer} still owes {francs(total)} that was written off;"
       + " paying a written-off debt needs --trip"
     :later_agreement(next) =>
-      "the agreement on sheet {next.sheet} takes over from this one on {next.date};"
+      "the agreement on sheet {next.sheet} takes over from this one on {next.dated.date};"
         + " if that's a slip, enter the right agreement for that date too"
   }
 }

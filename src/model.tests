@@ -283,8 +283,8 @@ fn Model.receive(edit self, at: Int, amount: Int, edit rows: List<Row>) {
 
 fn Model.deal_on(self, on: Int) -> ModelDeal? {
   var in_force: ModelDeal? = none
-  for agreed in @deals {
-    if (in_force?.from else 0) <= agreed.from <= on { in_force = agreed }
+  for entered in @deals {
+    if (in_force?.from else 0) <= entered.from <= on { in_force = entered }
   }
 
   in_force

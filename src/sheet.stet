@@ -2,7 +2,7 @@
 import unicode
 import ./account { Account, Shares }
 import ./agreement { Agreement, Stake }
-import ./boat { Boat, Dated, Transfer }
+import ./boat { Boat, Transfer }
 import ./book { Action, Entry, Sheet }
 import ./trip { Landing, Receipt, Terms, Trip }
 import ./units { Francs, Name, Portion }
@@ -38,7 +38,7 @@ pub fn sheet_text(sheet: Sheet) -> Text {
   match sheet.outcome {
     :agreed(dated) => {
       page.line("{title}, agreement from {dated.date}")
-      page.agreement(dated)
+      page.agreement(dated.agreement)
     }
     :landed(landing, receipt, withheld) => {
       page.line("{title}, trip of {landing.date}")
@@ -162,19 +162,18 @@ fn describe(action: Action) -> Text {
   }
 }
 
-fn Page.agreement(edit self, dated: Dated) {
-  agreed = dated.agreement
+fn Page.agreement(edit self, agreement: Agreement) {
   @heading("First the catch pays")
-  @row("  Of the fuel", "{agreed.fuel}")
-  @row("  Of the food", "{agreed.food}")
+  @row("  Of the fuel", "{agreement.fuel}")
+  @row("  Of the food", "{agreement.food}")
   @row("  Of other costs", "{units.everything}")
   @heading("Of what's left")
-  @row("  Old losses take at most", "{agreed.recovery}")
+  @row("  Old losses take at most", "{agreement.recovery}")
   @heading("The rest is shared")
   gear: List<(Text, Stake)> = [
-    ("net", agreed.net),
-    ("engine", agreed.engine),
-    ("canoe", agreed.canoe),
+    ("net", agreement.net),
+    ("engine", agreement.engine),
+    ("canoe", agreement.canoe),
   ]
   for (what, stake) in gear {
     if stake is :portion(_) { @row("  The {what}, off the top", "{stake}") }
@@ -185,8 +184,8 @@ fn Page.agreement(edit self, dated: Dated) {
   }
 
   @row("  The crew", "by their parts")
-  @row("  Shares are paid in steps of", francs(agreed.coin))
-  if agreed.advances is some(portion) { @row("  Advances take at most", "{portion}") }
+  @row("  Shares are paid in steps of", francs(agreement.coin))
+  if agreement.advances is some(portion) { @row("  Advances take at most", "{portion}") }
 }
 
 fn Page.crew(edit self, terms: Terms) {
@@ -204,7 +203,7 @@ fn Page.crew(edit self, terms: Terms) {
   @line(line)
 }
 
-fn Page.sales_and_costs(edit self, landing: Landing, agreed: Agreement) {
+fn Page.sales_and_costs(edit self, landing: Landing, agreement: Agreement) {
   @heading(
     if landing.cash.is_empty() and landing.credit.is_empty() {
       "Nothing was sold."
@@ -216,8 +215,8 @@ fn Page.sales_and_costs(edit self, landing: Landing, agreed: Agreement) {
   for sale in landing.credit { @money("  {sale.name} will pay later", sale.amount) }
 
   @heading("Costs for the catch to pay")
-  @money(cost_words("Fuel", agreed.fuel, landing.fuel), agreed.fuel_cost(landing.fuel))
-  @money(cost_words("Food", agreed.food, landing.food), agreed.food_cost(landing.food))
+  @money(cost_words("Fuel", agreement.fuel, landing.fuel), agreement.fuel_cost(landing.fuel))
+  @money(cost_words("Food", agreement.food, landing.food), agreement.food_cost(landing.food))
   for cost in landing.other_costs { @money("  {cost.name}", cost.amount) }
 }
 

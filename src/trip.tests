@@ -5,9 +5,14 @@ fn trip_costing(fuel: Francs, credit: Francs = 0) -> Trip {
 }
 
 test "the agreement says how much of the fuel and food the catch pays for" {
-  agreed = Agreement { ..terms("0%", "1part", "1part"), fuel: portion("1/3"), food: portion("0%") }
+  agreement = Agreement {
+    ..terms("0%", "1part", "1part"),
+    fuel: portion("1/3"),
+    food: portion("0%"),
+  }
+
   landed = Landing { ..landing(1, 1000), food: 500, other_costs: [item("ice", 40)] }
-  expect Trip(2, agreed, landed).costs == 333 + 40
+  expect Trip(2, agreement, landed).costs == 333 + 40
 }
 
 test "cash covers the trip's costs before anything is shared" {

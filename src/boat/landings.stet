@@ -5,14 +5,14 @@ part of boat
 pub fn Boat.land(edit self, sheet: Int, landing: Landing) -> Receipt {
   claim if fails { identical(self, old self) }
   claim succeeds
-    == ((old self).agreement_on(landing.date) is some(dated)
+    == ((old self).agreement_on(landing.date) is some(in_force)
       and is_a_crew(landing.crew)
-      and dated.agreement.split(landing.crew) succeeds
+      and in_force.dated.agreement.split(landing.crew) succeeds
       and old @turnover + all_amounts(landing) <= Int.max_value())
   claim if succeeds {
     result.amount == landing.cash.sum(sale => sale.amount)
       and result.terms.crew == landing.crew
-      and @agreement_on(landing.date)?.agreement == result.terms.agreement
+      and @agreement_on(landing.date)?.dated.agreement == result.terms.agreement
   }
 
   claim if succeeds { received(@trips) == received(old @trips) + result.amount }
@@ -36,10 +36,10 @@ pub fn Boat.land(edit self, sheet: Int, landing: Landing) -> Receipt {
     }
   }
 
-  dated = @agreement_on(landing.date) else fail Refusal.no_agreement_yet(landing.date)
+  in_force = @agreement_on(landing.date) else fail Refusal.no_agreement_yet(landing.date)
   check_crew(landing.crew)
   turnover = add_amounts(@turnover, landing) else fail Refusal.too_much_money
-  landed = Trip(sheet, dated.agreement, landing)
+  landed = Trip(sheet, in_force.dated.agreement, landing)
 
   at = @trips.partition_point(trip => trip.terms.date <= landing.date)
   @turnover = turnover

@@ -51,7 +51,7 @@ pub fn add_entry(saved: [u8], boat: Name, action: Action) -> (List<u8>, Sheet) {
     earlier = Book.read(saved).boat_before(Entry { sheet: result.1.number, boat, action })
     if earlier.agreement_on(dated.date) is some(in_force) {
       every share: Francs {
-        dated.agreement.for_advances(share) == in_force.agreement.for_advances(share)
+        dated.agreement.for_advances(share) == in_force.dated.agreement.for_advances(share)
       }
     }
   }
@@ -122,22 +122,22 @@ fn check_advances_left_out(boat: Boat, dated: Dated) {
     == (dated.agreement.advances is not none
       or if boat.agreement_on(dated.date) is some(in_force) {
         every share: Francs {
-          dated.agreement.for_advances(share) == in_force.agreement.for_advances(share)
+          dated.agreement.for_advances(share) == in_force.dated.agreement.for_advances(share)
         }
       })
 
   claim if fails Slip.advances_left_out(told) {
-    boat.agreement_on(dated.date)?.agreement.advances == told
+    boat.agreement_on(dated.date)?.dated.agreement.advances == told
   }
 
   if dated.agreement.advances is not none { return }
-  portion = boat.agreement_on(dated.date)?.agreement.advances else return
+  portion = boat.agreement_on(dated.date)?.dated.agreement.advances else return
   if portion.numerator * 2 == portion.denominator { return }
 
   // Both portions of this share are whole francs, so rounding can't hide the difference.
   spec share = 2 * portion.denominator
   prove boat.agreement_on(dated.date) is some(in_force)
-    and dated.agreement.for_advances(share) != in_force.agreement.for_advances(share)
+    and dated.agreement.for_advances(share) != in_force.dated.agreement.for_advances(share)
 
   fail Slip.advances_left_out(portion)
 }
@@ -202,7 +202,9 @@ fn Book.landings(self, boat: Name) -> List<Landing> {
 }
 
 // Why an entry that was accepted may not do what was meant. It's no part of the sheet or the book.
-pub type Warning = written_off_debts(buyer: Name, total: Francs) | later_agreement(Agreed)
+pub type Warning =
+  | written_off_debts(buyer: Name, total: Francs)
+  | later_agreement(NumberedAgreement)
 
 pub fn Sheet.warning(self) -> Warning? {
   match @outcome {
