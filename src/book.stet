@@ -52,11 +52,14 @@ pub type Outcome =
   | landed(Landing, Receipt, withheld: Map<Text, Shares>)
   | paid(Payment, List<Receipt>, withheld: Map<Text, Shares>)
   | written_off(WriteOff, Debt)
-  | canceled(Entry, says_refund: Bool)
+  | canceled(sheet: Int, Action, Undoing)
   | advanced(Transfer)
   | repaid(Transfer)
   | handed_over(Transfer)
   | spent(Upkeep, Francs)
+
+// What a cancellation asks to be done with the cash that its sheet moved.
+pub type Undoing = no_cash | comes_back | refund(Transfer)
 
 // All that a sheet says. `boat` is as it stood just afterward.
 pub data Sheet { number: Int, boat: Boat, outcome: Outcome, canceled_by: Int? = none }
@@ -150,12 +153,24 @@ fn Book.sheet_for(self, entry: Entry, take boat: Boat) -> Sheet {
   claim if succeeds { result.number == entry.sheet }
 
   outcome: Outcome = if entry.action is :cancel(number) {
-    :canceled(@entries[number - 1], entry.says_refund)
+    canceled = @entries[number - 1].action
+    :canceled(number, canceled, entry.undoing_of(canceled))
   } else {
     apply(edit boat, entry)
   }
 
   Sheet { number: entry.sheet, boat, outcome }
+}
+
+fn Entry.undoing_of(self, canceled: Action) -> Undoing {
+  match canceled {
+    :agreement(_) | :write_off(_) | :cancel(_) => :no_cash
+    :trip(_) | :payment(_) | :advance(_) | :handover(_) | :upkeep(_) => :comes_back
+    :repayment(cash) if @says_refund => :refund(cash)
+
+    // Only an older cancellation gets here. It asked for the cash the wrong way, and still does.
+    :repayment(_) => :comes_back
+  }
 }
 
 // The numbers of the sheets that still stand, by the key of their boat's name. Cancellations are

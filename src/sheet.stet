@@ -88,13 +88,13 @@ pub fn sheet_text(sheet: Sheet) -> Text {
       page.money("Remainders spent on upkeep", amount)
       page.totals(sheet.boat)
     }
-    :canceled(entry, says_refund) => {
-      page.line("{title}, cancellation of sheet {entry.sheet}")
-      page.line("That was the {describe(entry.action)}.")
-      if says_refund and entry.action is :repayment(cash) {
-        page.line("The {francs(cash.amount)} has to go back to {cash.fisher}.")
-      } else if moves_money(entry.action) {
-        page.line("Any money that was handed out by it has to come back.")
+    :canceled(number, action, undoing) => {
+      page.line("{title}, cancellation of sheet {number}")
+      page.line("That was the {describe(action)}.")
+      match undoing {
+        :no_cash => {}
+        :comes_back => page.line("Any money that was handed out by it has to come back.")
+        :refund(cash) => page.line("The {francs(cash.amount)} has to go back to {cash.fisher}.")
       }
 
       page.totals(sheet.boat)
@@ -142,10 +142,6 @@ pub fn history_text(entries: [Entry]) -> Text {
   }
 
   page.text
-}
-
-fn moves_money(action: Action) -> Bool {
-  action is :trip(_) | :payment(_) | :advance(_) | :repayment(_) | :handover(_) | :upkeep(_)
 }
 
 fn describe(action: Action) -> Text {

@@ -20,7 +20,7 @@ pub fn add_entry(saved: [u8], boat: Name, action: Action) -> (List<u8>, Sheet) {
 
   // It ends with this entry's line, under the number and with the wording that are on the sheet.
   claim if succeeds {
-    says_refund = result.1.outcome is :canceled(_, true)
+    says_refund = result.1.outcome is :canceled(_, _, :refund(_))
     line = json.encode(Entry { sheet: result.1.number, boat, action, says_refund })
     result.0.ends_with("{line}\n")
   }
