@@ -15,6 +15,8 @@ spec fn repayable_in(receipt: Receipt, key: Str, count: Int) -> Int {
   range_list(0, count).sum(at => receipt.terms.agreement.repayable(share_at(receipt, key, at)))
 }
 
+// The crew's payouts come after the net's, the engine's and the canoe's. This counts those three
+// for itself, so that it checks `Receipt.crew_share`.
 spec fn share_at(receipt: Receipt, key: Str, at: Int) -> Int {
   hand = receipt.terms.crew.get(at) else return 0
   if hand.name.key() == key { receipt.payouts.get(3 + at) else 0 } else { 0 }

@@ -2,8 +2,11 @@
 import ./split { Coin, Split, Weight }
 import ./units { Francs, Name, Parts, Portion }
 
-// What the net, the engine or the canoe earns. Portions come off the top, and what's left is
-// divided by parts, among the crew and any gear that counts as so many fishers.
+// In any list of those who share in a trip, the gear comes first, in this order, and then the crew.
+pub type Gear = net | engine | canoe
+
+// What a piece of gear earns. Portions come off the top, and what's left is divided by parts, among
+// the crew and any gear that counts as so many fishers.
 pub type Stake = portion(Portion) | parts(Parts)
 
 pub Stake is Shown {
@@ -75,13 +78,22 @@ pub spec fn Agreement.for_advances(self, share: Int) -> Int {
   }
 }
 
-// Everyone who shares in a trip: the net, the engine, the canoe, and then the crew as it's listed.
+pub fn Agreement.stake_of(self, gear: Gear) -> Stake {
+  match gear {
+    :net => @net
+    :engine => @engine
+    :canoe => @canoe
+  }
+}
+
+// Everyone who shares in a trip: the gear, and then the crew as it's listed.
 pub fn Agreement.stakes(self, crew: [Hand]) -> List<Stake> {
+  // These spell out the three pieces of gear, so that they check `Gear` and don't just repeat it.
   claim result.size == 3 + crew.size
   claim result[0] == @net and result[1] == @engine and result[2] == @canoe
   claim every at, hand in crew { result[3 + at] == :parts(hand.parts) }
 
-  var stakes: List<Stake> = [@net, @engine, @canoe]
+  var stakes = Gear.all.map(gear => @stake_of(gear))
   for hand in crew { stakes.push(:parts(hand.parts)) }
   stakes
 }

@@ -1,7 +1,7 @@
 // Words the sheets. They're read aloud, so each line says one thing, with at most one amount.
 import unicode
 import ./account { Account, Shares }
-import ./agreement { Agreement, Stake }
+import ./agreement { Agreement, Gear }
 import ./boat { Boat, Transfer }
 import ./book { Action, Entry, Sheet }
 import ./trip { Landing, Receipt, Terms, Trip }
@@ -158,6 +158,12 @@ fn describe(action: Action) -> Text {
   }
 }
 
+table gear_words(gear: Gear) -> Str {
+  :net    => "The net"
+  :engine => "The engine"
+  :canoe  => "The canoe"
+}
+
 fn Page.agreement(edit self, agreement: Agreement) {
   @heading("First the catch pays")
   @row("  Of the fuel", "{agreement.fuel}")
@@ -166,17 +172,14 @@ fn Page.agreement(edit self, agreement: Agreement) {
   @heading("Of what's left")
   @row("  Old losses take at most", "{agreement.recovery}")
   @heading("The rest is shared")
-  gear: List<(Text, Stake)> = [
-    ("net", agreement.net),
-    ("engine", agreement.engine),
-    ("canoe", agreement.canoe),
-  ]
-  for (what, stake) in gear {
-    if stake is :portion(_) { @row("  The {what}, off the top", "{stake}") }
+  for gear in Gear.all {
+    stake = agreement.stake_of(gear)
+    if stake is :portion(_) { @row("  {gear_words(gear)}, off the top", "{stake}") }
   }
 
-  for (what, stake) in gear {
-    if stake is :parts(_) { @row("  The {what}, beside the crew", "{stake}") }
+  for gear in Gear.all {
+    stake = agreement.stake_of(gear)
+    if stake is :parts(_) { @row("  {gear_words(gear)}, beside the crew", "{stake}") }
   }
 
   @row("  The crew", "by their parts")
@@ -245,10 +248,9 @@ fn Page.shares(edit self, receipt: Receipt, new_money: Int) {
   @money("Shared out", new_money + receipt.old_remainder)
 
   crew = receipt.terms.crew
-  gear: List<Text> = ["The net", "The engine", "The canoe"]
-  holders = gear + crew.map(hand => "{hand.name}")
+  holders = Gear.all.map(gear => "{gear_words(gear)}") + crew.map(hand => "{hand.name}")
   for at, stake in receipt.terms.agreement.stakes(crew) {
-    is_gear_without_a_share = at < gear.size and receipt.terms.split.weights[at] == 0
+    is_gear_without_a_share = at < Gear.all.size and receipt.terms.split.weights[at] == 0
     if not is_gear_without_a_share { @money("  {holders[at]}, {stake}", receipt.payouts[at]) }
   }
 

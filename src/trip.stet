@@ -1,6 +1,6 @@
 // One trip's figures: what it cost, what it has received, and where that went.
 import time
-import ./agreement { Agreement, Hand }
+import ./agreement { Agreement, Gear, Hand }
 import ./split { Split }
 import ./units { Francs, Name }
 
@@ -54,8 +54,8 @@ pub type Receipt {
   claim @amount + @old_remainder
     == @to_costs + @recoveries.sum(paid => paid.amount) + @payouts.sum() + @remainder
 
-// What it gives to `terms.crew[at]`, who comes after the net, the engine and the canoe.
-pub fn Receipt.crew_share(self, at: Size) -> Francs { @payouts[3 + at] }
+// What it gives to `terms.crew[at]`, who comes after the gear.
+pub fn Receipt.crew_share(self, at: Size) -> Francs { @payouts[Gear.all.size + at] }
 
 // The receipt is for the cash that took a trip from `before` to `after`, and hands each
 // holder what their share has grown by, on that trip's own terms.
