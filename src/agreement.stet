@@ -44,6 +44,9 @@ pub data Agreement {
   advances: Portion? = none,  // The most that advances take of a share, if it was given.
 }
 
+// The most that advances take of a share, if the agreement doesn't say.
+pub const default_for_advances = Portion { numerator: 1, denominator: 2 }
+
 pub type Unshareable = nothing_for_the_crew | no_parts | too_many_parts
 
 // What the catch has to pay of a trip's fuel and food.
@@ -63,13 +66,14 @@ pub fn Agreement.repayment_limit(self, share: Francs) -> Francs {
     result * 2 <= share < (result + @coin) * 2
   }
 
-  portion = @advances else Portion { numerator: 1, denominator: 2 }
+  portion = @advances else default_for_advances
   portion.of_francs(share) / @coin * @coin
 }
 
 pub spec fn Agreement.repayable(self, share: Int) -> Int { @for_advances(share) / @coin * @coin }
 
-// The agreed portion of a share, before it's rounded to the coin.
+// The agreed portion of a share, or else a half, before it's rounded to the coin. Like the claims
+// above, it has its own half, so that it checks `default_for_advances`.
 pub spec fn Agreement.for_advances(self, share: Int) -> Int {
   if @advances is some(portion) {
     share * portion.numerator / portion.denominator

@@ -10,7 +10,7 @@ part book/new_entry
 import json { Json }
 import time
 import ./account { Shares }
-import ./agreement { Unshareable }
+import ./agreement { Unshareable, default_for_advances }
 import ./boat { Boat, Dated, NumberedAgreement, Payment, Refusal, Transfer }
 import ./trip { Debt, Landing, Receipt, Trip }
 import ./twins { Twins }

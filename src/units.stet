@@ -32,6 +32,11 @@ pub data Portion { numerator: Int, denominator: Denominator } where 0 <= numerat
 
 pub const everything = Portion { numerator: 100, denominator: 100 }
 
+// Whether they're as much, however they're written, as 50% and 1/2 are.
+pub fn Portion.is_as_much_as(self, other: Portion) -> Bool {
+  @numerator * other.denominator == other.numerator * @denominator
+}
+
 // Rounds down, so that it's never more than the portion.
 pub fn Portion.of_francs(self, amount: Francs) -> Francs {
   claim result * @denominator <= amount * @numerator < (result + 1) * @denominator

@@ -115,7 +115,7 @@ fn Book.judge_new(self, entry: Entry) -> Sheet {
   sheet
 }
 
-// With no portion for advances, an agreement gives them a half, and its sheet doesn't say so.
+// With no portion for advances, an agreement gives them the default, and its sheet doesn't say so.
 fn check_advances_left_out(boat: Boat, dated: Dated) {
   // It's only refused if it would change what some share repays.
   claim succeeds
@@ -132,7 +132,7 @@ fn check_advances_left_out(boat: Boat, dated: Dated) {
 
   if dated.agreement.advances is not none { return }
   portion = boat.agreement_on(dated.date)?.dated.agreement.advances else return
-  if portion.numerator * 2 == portion.denominator { return }
+  if portion.is_as_much_as(default_for_advances) { return }
 
   // Both portions of this share are whole francs, so rounding can't hide the difference.
   spec share = 2 * portion.denominator
