@@ -10,6 +10,10 @@ import ./trip { Landing }
 
 pub type Small = Int where 0 <= it <= 9
 pub type Day = Int where 1 <= it <= 4
+
+// The day of a step that has none. It's later than any Day, so it comes after every trip.
+const last_day = 9
+
 pub type Buyer = awa | fatou
 pub type Hull = jamm | ndar
 
@@ -33,9 +37,12 @@ pub data Deal {
   canoe: Gear,
   ninths: Small,
   half_fuel: Bool,
-  coin: Small,
+  coin_size: Small,
   advance_ninths: Small?,
 }
+
+// From 1 F to 28 F, so that some coins leave no remainder and others a large one.
+fn Deal.coin(self) -> Int { @coin_size * 3 + 1 }
 
 pub data Outing {
   on: Day,
@@ -53,7 +60,7 @@ pub type Sum = fixed(Small) | all_but_a_franc | all | a_franc_too_much
 // A trip is chosen by its place among the boat's, and a sheet by how far back it is in the book.
 pub type Target = trip(Small) | sheets_back(Small)
 
-// A payment or a write-off with no day comes after every trip.
+// A payment or a write-off with no day is on `last_day`.
 pub type Step =
   | agree(Day, Deal)
   | sail(Outing)
@@ -135,7 +142,7 @@ fn ModelTrip.share_out(edit self, edit rows: List<Row>) {
     holders.push(("{fisher.name}, {fisher.parts} {noun}", 0, fisher.halves))
   }
 
-  (left, all_halves, coin) = (6 - holders.sum(h => h.1), holders.sum(h => h.2), @deal.coin * 3 + 1)
+  (left, all_halves, coin) = (6 - holders.sum(h => h.1), holders.sum(h => h.2), @deal.coin())
   for (who, sixths, halves) in holders {
     exact = if sixths > 0 { @pot * sixths / 6 } else { @pot * left * halves / (6 * all_halves) }
     due = exact - exact % coin
@@ -163,7 +170,7 @@ data Model {
   upkeeps: List<Int> = [],
 }
 
-fn Model.owed(self, fisher: Fisher, on: Int = 9) -> Int {
+fn Model.owed(self, fisher: Fisher, on: Int = last_day) -> Int {
   @loans.filter(loan => loan.fisher == fisher and loan.on <= on).sum(loan => loan.unpaid)
 }
 
@@ -189,7 +196,7 @@ fn Model.settle(edit self, at: Int, rows: [Row], on: Int, away: [Fisher]) -> Lis
   for fisher in trip.crew {
     amount = total_of(rows, ["{fisher.name},"])
     exact = if trip.deal.advance_ninths is some(ninths) { amount * ninths / 9 } else { amount / 2 }
-    repaid = min(exact - exact % (trip.deal.coin * 3 + 1), @owed(fisher, on))
+    repaid = min(exact - exact % trip.deal.coin(), @owed(fisher, on))
     @pay_back(fisher, on, repaid)
     @shares.push(Share {
       fisher,
@@ -302,7 +309,7 @@ fn Model.agree(edit self, sheet: Int, on: Int, deal: Deal) -> (Action, List<Row>
     net: stake(deal.net.text),
     engine: stake(deal.engine.text),
     canoe: stake(deal.canoe.text),
-    coin: deal.coin * 3 + 1,
+    coin: deal.coin(),
     advances: deal.advance_ninths.map(ninths => portion("{ninths}/9")),
   }
 
@@ -459,11 +466,13 @@ fn Model.upkeep(edit self, on: Int) -> (Action, List<Row>?) {
   (:upkeep(Upkeep { date: day(on) }), if amount > 0 { some(rows) } else { none })
 }
 
+fn Model.in_the_box(self) -> Int { @trips.sum(trip => trip.remainder()) }
+
 fn Model.totals(self) -> List<Row> {
   of_trips: List<Row> = [
     ("Losses carried forward", @trips.sum(trip => trip.loss())),
     ("Expected from buyers", @trips.sum(trip => trip.expected())),
-    ("Remainders in the box", @trips.sum(trip => trip.remainder())),
+    ("Remainders in the box", @in_the_box()),
   ]
   of_trips + unless_zero([
     ("Spent on upkeep", @upkeeps.sum()),
@@ -541,12 +550,15 @@ pub fn Cooperative.take_step(edit self, hull: Hull, step: Step) -> (Action, List
     :pay(buyer, sum, on, target, away) => next.pay(
       buyer,
       sum,
-      on.map(given => Int(given)) else 9,
+      on.map(given => Int(given)) else last_day,
       target.map(given => before.sheet_of(given, number)),
       away,
     )
-    :write_off(buyer, on, target) =>
-      next.write_off(buyer, on.map(given => Int(given)) else 9, before.sheet_of(target, number))
+    :write_off(buyer, on, target) => next.write_off(
+      buyer,
+      on.map(given => Int(given)) else last_day,
+      before.sheet_of(target, number),
+    )
     :advance(fisher, size, on) => next.advance(fisher, size * 59, on)
     :repay(fisher, sum, on) => next.repay(fisher, sum, on)
     :hand_over(fisher, sum, on) => next.hand_over(fisher, sum, on)
@@ -578,14 +590,14 @@ pub fn Cooperative.warning(self, hull: Hull, step: Step) -> Text? {
   match step {
     // This is all that the buyer could have paid by naming a trip, and couldn't without.
     :pay(buyer, _, given, none, _) => {
-      on = given.map(number => Int(number)) else 9
+      on = given.map(number => Int(number)) else last_day
       amount = boat.trips.sum(trip => trip.due(buyer, on, trip.sheet) - trip.due(buyer, on, none))
       if amount > 0 { some(says.still_owes(buyer.name, amount)) } else { none }
     }
 
     // This is the first day on which a trip would go by another agreement.
     :agree(on, _) => {
-      for later in Int(on)..=9 {
+      for later in Int(on)..=last_day {
         in_force = boat.deal_on(later) else panic("the new one has begun")
         if in_force.sheet != @sheets { return says.takes_over(in_force.sheet, "{day(later)}") }
       }
@@ -611,7 +623,7 @@ pub fn Cooperative.accounts_for_every_franc(self, hull: Hull) -> Bool {
   rows = @standing.filter(stands => stands.hull == hull).flat_map(stands => stands.rows)
   spent = total_of(rows, ["To this", "To the loss", "The ", "moussa,", "ibou,", "pape,"])
   upkeep = total_of(rows, ["Remainders spent"])
-  total_of(rows, ["Cash received"]) == spent + upkeep + @boats[Int(hull)].totals()[2].1
+  total_of(rows, ["Cash received"]) == spent + upkeep + @boats[Int(hull)].in_the_box()
 }
 
 fn pick<T: Copy>(edit rng: Rng, choices: [T]) -> T {
@@ -624,8 +636,13 @@ pub fn long_season(seed: u64) -> List<(Hull, Step)> {
   var rng = random.new(seed), steps = List<(Hull, Step)>()
   for at in 0..60 {
     hull = if at < 2 { Hull.all[at] } else if rng.chance(0.75) { Hull.jamm } else { Hull.ndar }
-    steps.push((hull, if at < 2 { :agree(1 + at, any_deal(edit rng)) } else { any_step(edit rng) }))
-    if at >= 2 and rng.chance(0.7) { steps.push((hull, any_extra_step(edit rng))) }
+    if at < 2 {
+      steps.push((hull, :agree(1 + at, any_deal(edit rng))))
+      continue
+    }
+
+    steps.push((hull, any_trip_or_debt_step(edit rng)))
+    if rng.chance(0.7) { steps.push((hull, any_account_or_upkeep_step(edit rng))) }
   }
 
   steps
@@ -638,7 +655,7 @@ fn any_deal(edit rng: Rng) -> Deal {
     canoe: pick(edit rng, Gear.all),
     ninths: rng.below(10),
     half_fuel: rng.chance(0.5),
-    coin: rng.below(10),
+    coin_size: rng.below(10),
     advance_ninths: if rng.chance(0.7) { some(rng.below(10)) } else { none },
   }
 }
@@ -651,7 +668,7 @@ fn any_sum(edit rng: Rng) -> Sum {
 fn any_away(edit rng: Rng) -> List<Fisher> { Fisher.all.filter(_ => rng.chance(0.2)) }
 
 // These have cancellations of their own, or they'd use up the few that a season has.
-fn any_extra_step(edit rng: Rng) -> Step {
+fn any_account_or_upkeep_step(edit rng: Rng) -> Step {
   (on, fisher) = (rng.between(1, 4), pick(edit rng, Fisher.all))
   match rng.below(7) {
     0 => :repay(fisher, any_sum(edit rng), on)
@@ -662,7 +679,8 @@ fn any_extra_step(edit rng: Rng) -> Step {
   }
 }
 
-fn any_step(edit rng: Rng) -> Step {
+// A few of these are agreements or cancellations.
+fn any_trip_or_debt_step(edit rng: Rng) -> Step {
   (on, buyer) = (rng.between(1, 4), pick(edit rng, Buyer.all))
   target = if rng.chance(0.8) { Target.trip(rng.below(10)) } else { :sheets_back(rng.below(10)) }
   match rng.below(20) {
