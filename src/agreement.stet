@@ -97,7 +97,9 @@ pub fn Agreement.stakes(self, crew: [Hand]) -> List<Stake> {
   claim result[0] == @net and result[1] == @engine and result[2] == @canoe
   claim every at, hand in crew { result[3 + at] == :parts(hand.parts) }
 
-  var stakes = Gear.all.map(gear => @stake_of(gear))
+  var stakes = List<Stake>()
+  stakes.reserve(Gear.all.size + crew.size)
+  for gear in Gear.all { stakes.push(@stake_of(gear)) }
   for hand in crew { stakes.push(:parts(hand.parts)) }
   stakes
 }
