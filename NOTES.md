@@ -28,6 +28,7 @@ These are the ones that neither SPEC.md nor README.md gives.
 - A new agreement takes nothing from the last one. Unless they're given again, the catch pays all of the fuel and food, and the coin is 1 F.
 - The gear's portions have to leave something over, and somebody has to have a part.
 - A write-off covers all that one buyer still owes for one trip, so for a discount, enter the payment and write off the rest. If the debt is paid after all, it's shared with those who were aboard, even if their trip lost money.
+- A repayment in cash goes to the oldest advances first, as a share does.
 - Canceling a trip, a payment, an advance, a handover or an upkeep says that its money has to come back. Canceling a repayment says that its amount has to go back to the fisher.
 - Amounts are whole francs, and may have spaces between thousands. A boat's costs, sales and advances together have to fit in 63 bits.
 - A percentage has at most one decimal, and a fraction's denominator is at most 1000. Parts run from 0 to 1000, with at most two decimals. These keep the arithmetic exact.
